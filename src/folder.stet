@@ -1,0 +1,27 @@
+// The files in a workshop's folder. No other module reads or writes any.
+import io
+import ./roster { Roster }
+import ./sheet { Mistake }
+
+// Why a file couldn't be used, in words for the leader.
+pub data Trouble { message: Text }
+
+pub fn load(folder: Path) -> Roster {
+  text = read(folder, "roster.csv") else fail Trouble {
+    message: "that folder has no roster.csv, which needs the columns name and experience",
+  }
+
+  Roster.parse(text) catch e { fail trouble_in("roster.csv", e) }
+}
+
+// Returns none if there's no such file.
+fn read(folder: Path, file: Str) -> Text? {
+  io.read_text("{folder}/{file}") catch e {
+    if e.reason is :missing { return none }
+    fail Trouble { message: e.unquoted() }
+  }
+}
+
+fn trouble_in(file: Str, mistake: Mistake) -> Trouble {
+  Trouble { message: "{file}, row {mistake.row}: {mistake.message}" }
+}
