@@ -1,0 +1,28 @@
+fn board_of(people: Size, tables: [Table]) -> Board {
+  var board = Board.new(people)
+  for number in tables { board.add_table(number) }
+  board
+}
+
+test "people start unplaced, and move between lanes" {
+  var board = board_of(3, [1, 2])
+  expect board.lanes() == [:unplaced, :at(1), :at(2), :absent]
+  expect board.members(:unplaced) == [0, 1, 2]
+  board.move(2, :at(1))
+  board.move(0, :at(1))
+  board.move(1, :absent)
+  expect board.lanes().map(lane => board.members(lane)) == [[], [0, 2], [], [1]]
+}
+
+test "removing a table leaves its people unplaced" {
+  var board = board_of(2, [1, 2])
+  board.move(0, :at(1))
+  board.move(1, :at(2))
+  board.remove_last_table()
+  expect board.tables == [1] and board.places == [:at(1), :unplaced]
+}
+
+test "a new table gets the lowest free number" {
+  expect board_of(1, [1, 3]).free_table_number() == 2
+  expect board_of(1, []).free_table_number() == 1
+}
