@@ -9,10 +9,14 @@ import terminal
 import extra/term_ui as ui
 import ./app { App }
 import ./folder
+import ./grid
 import ./view
 
 // Divides the people in FOLDER/roster.csv into tables.
-data Options { folder: cli.File }
+data Options {
+  folder: cli.File,
+  tables: grid.Count?,  // start with N tables
+}
 
 Options is cli.Cli { folder as "FOLDER" }
 
@@ -38,7 +42,11 @@ fn main() -> u8 {
     return io.report(1, "fresh-groups: {system.unquoted_line(trouble.message)}")
   }
 
-  var app = App.new(roster)
+  if options.tables is some(tables) and tables > roster.size() {
+    return cli.report(cli.invalid("fresh-groups", "--tables is more than the number of people"))
+  }
+
+  var app = App.new(roster, options.tables)
   ending = run_on_screen(edit app) catch e {
     return io.report(1, "fresh-groups: can't use the terminal: {e}")
   }

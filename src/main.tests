@@ -41,5 +41,6 @@ test "it says why it can't start" with scenarios {
 
     write_file("club/roster.csv", four_people)
     expect run_command("club").stderr.contains("can't use the terminal")
+    for tables in [0, 5] { expect run_command("club --tables {tables}").exit_code == 2 }
   })
 }

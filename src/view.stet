@@ -1,12 +1,68 @@
 // What the screen shows, and what each key does.
 import extra/term_ui as ui
+import extra/tui { Key, Run, Style }
 import ./app { App }
+import ./grid { Direction, Grid, narrow_lane }
+import ./lanes { muted, warning }
 
+// The rows above and below the lanes.
+const margin_rows = 4
+
+// Each direction has an arrow, and a letter as in vi.
+table direction_keys(direction: Direction) -> (Key, Key) {
+  :up    => (:up, :char('k'))
+  :down  => (:down, :char('j'))
+  :left  => (:left, :char('h'))
+  :right => (:right, :char('l'))
+}
+
+// This runs several times for each key, so the state changes only inside a handler.
 pub fn show(edit app: App) {
-  ui.panel("Roster", height: :fill, () => {
-    for person in app.roster.people { ui.label("{person.experience.mark} {person.name}") }
+  ui.with_size((columns, rows) => {
+    side_width = min(max(columns / 6, narrow_lane), columns / 2)
+    lane_rows = max(rows - margin_rows, 0)
+    grid = Grid.fit(app.board, columns - side_width, lane_rows)
+    header(app, grid)
+    lanes.show(app, grid, side_width, lane_rows)
+    about_highlighted(app)
+    ui.label("")
+    ui.label("q quit", style: muted)
+    handle_keys(edit app, grid)
   })
+}
 
-  if ui.is_pressed(:char('q'), help: "quit") { ui.quit() }
-  ui.key_help()
+fn handle_keys(edit app: App, grid: Grid) {
+  for direction in Direction.all {
+    (arrow, letter) = direction_keys(direction)
+    if ui.is_pressed(arrow) or ui.is_pressed(letter) { app.highlight_neighbor(grid, direction) }
+  }
+
+  if ui.is_pressed(:char('q')) { ui.quit() }
+}
+
+fn header(app: App, grid: Grid) {
+  board = app.board
+  unplaced = board.head_count(:unplaced)
+  var runs: List<Run> = [Run { text: "{board.places.size - board.head_count(:absent)} here" }]
+  if unplaced > 0 {
+    runs.push(Run { text: "  {unplaced} unplaced", style: warning })
+  }
+
+  (first, end) = grid.page(board, app.current_lane())
+  if end - first < board.tables.size {
+    runs.push(Run { text: "  tables {first + 1}-{end} of {board.tables.size}", style: muted })
+  }
+
+  ui.styled_text(runs, wraps: false)
+}
+
+fn about_highlighted(app: App) {
+  person = app.roster.people[app.highlighted]
+  var runs: List<Run> = [Run { text: person.name, style: Style { bold: true } }]
+  if person.experience is not :unknown {
+    style = lanes.experience_style(person.experience)
+    runs.push(Run { text: " {person.experience.mark} {person.experience.name}", style })
+  }
+
+  ui.styled_text(runs, wraps: false)
 }
