@@ -1,6 +1,6 @@
 // The state of the interface, and what the leader can do to it.
 import ./board { Board, Place }
-import ./grid { Count, Direction, Grid }
+import ./grid { Count, Direction, Grid, cycle }
 import ./roster { PersonId, Roster }
 
 const usual_table_size = 5
@@ -9,7 +9,15 @@ pub type App {
   pub readonly roster: Frozen<Roster>,
   pub readonly board: Board,
   pub readonly highlighted: PersonId = 0,
+  // What came of the last key.
+  pub notice: Notice? = none,
+  // The states that undo goes back through, the latest last.
+  earlier: List<Frozen<Snapshot>> = [],
 }
+
+pub type Notice = done(Text) | refused(Text)
+
+type Snapshot { board: Board, highlighted: PersonId }
 
 pub fn App.new(take roster: Roster, tables: Count? = none) -> App {
   var board = Board.new(roster.size())
@@ -25,3 +33,68 @@ pub fn App.current_lane(self) -> Place { @board.places[@highlighted] }
 pub fn App.highlight_neighbor(edit self, grid: Grid, direction: Direction) {
   @highlighted = grid.neighbor(@board, @highlighted, direction)
 }
+
+// From Unplaced the highlight goes on to the next name, so that digits alone can deal everyone.
+pub fn App.send_to(edit self, lane: Place) {
+  if lane is :at(number) and not @board.has_lane(lane) {
+    return @refuse("There's no table {number}. Press + to add one.")
+  }
+
+  was_unplaced = @current_lane() is :unplaced
+  @move_highlighted(lane)
+  if was_unplaced {
+    waiting = @board.members(:unplaced)
+    next = waiting.first_where(person => person >= @highlighted) else waiting.first()
+    if next is some(person) { @highlighted = person }
+  }
+}
+
+// Moves the highlighted person to the next lane, or with a step of -1 to the one before.
+pub fn App.shift(edit self, step: Int) {
+  if @current_lane() is :absent { return @refuse_absent() }
+  @move_highlighted(
+    cycle(@board.lanes().filter(lane => lane is not :absent), @current_lane(), step)
+  )
+}
+
+fn App.move_highlighted(edit self, lane: Place) {
+  if @current_lane() is :absent { return @refuse_absent() }
+  if @current_lane() == lane { return }
+  @remember()
+  @board.move(@highlighted, lane)
+}
+
+fn App.refuse_absent(edit self) {
+  @refuse("{@roster.name(@highlighted)} is absent. Press a if they've come.")
+}
+
+pub fn App.toggle_absence(edit self) {
+  @remember()
+  @board.move(@highlighted, if @current_lane() is :absent { :unplaced } else { :absent })
+}
+
+pub fn App.add_table(edit self) {
+  @remember()
+  number = @board.free_table_number()
+  @board.add_table(number)
+  @notice = :done("Added table {number}.")
+}
+
+pub fn App.remove_table(edit self) {
+  if @board.tables.size <= 1 { return @refuse("That's the only table.") }
+  @remember()
+  @notice = :done("Removed table {@board.tables[@board.tables.size - 1]}.")
+  @board.remove_last_table()
+}
+
+pub fn App.undo(edit self) {
+  snapshot = @earlier.pop() else return @refuse("There's nothing to undo.")
+  @board = snapshot.board
+  @highlighted = snapshot.highlighted
+}
+
+fn App.remember(edit self) {
+  @earlier.push(Frozen.of(Snapshot { board: @board, highlighted: @highlighted }))
+}
+
+fn App.refuse(edit self, reason: Str) { @notice = :refused(reason) }

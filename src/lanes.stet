@@ -9,6 +9,8 @@ import ./roster { Experience, PersonId }
 const borders = 2
 
 pub const muted = Style { dim: true }
+pub const good = Style { color: :green, bold: true }
+pub const alarm = Style { color: :red, bold: true }
 pub const warning = Style { color: :yellow, bold: true }
 
 pub table experience_style(experience: Experience) -> Style {

@@ -3,7 +3,7 @@ import extra/term_ui as ui
 import extra/tui { Key, Run, Style }
 import ./app { App }
 import ./grid { Direction, Grid, narrow_lane }
-import ./lanes { muted, warning }
+import ./lanes { alarm, good, muted, warning }
 
 // The rows above and below the lanes.
 const margin_rows = 4
@@ -26,8 +26,14 @@ pub fn show(edit app: App) {
     lanes.show(app, grid, side_width, lane_rows)
     about_highlighted(app)
     ui.label("")
-    ui.label("q quit", style: muted)
+    status_line(app)
     handle_keys(edit app, grid)
+  })
+
+  // A notice lasts until the next key.
+  ui.intercept_keys(_ => {
+    app.notice = none
+    false
   })
 }
 
@@ -37,6 +43,18 @@ fn handle_keys(edit app: App, grid: Grid) {
     if ui.is_pressed(arrow) or ui.is_pressed(letter) { app.highlight_neighbor(grid, direction) }
   }
 
+  for number, digit in "0123456789".char_list() {
+    if ui.is_pressed(:char(digit)) {
+      app.send_to(if number == 0 { :unplaced } else { :at(number) })
+    }
+  }
+
+  if ui.is_pressed(:char('<')) or ui.is_pressed(:left, mods: :shift) { app.shift(-1) }
+  if ui.is_pressed(:char('>')) or ui.is_pressed(:right, mods: :shift) { app.shift(1) }
+  if ui.is_pressed(:char('a')) { app.toggle_absence() }
+  if ui.is_pressed(:char('+')) { app.add_table() }
+  if ui.is_pressed(:char('-')) { app.remove_table() }
+  if ui.is_pressed(:char('u')) { app.undo() }
   if ui.is_pressed(:char('q')) { ui.quit() }
 }
 
@@ -65,4 +83,12 @@ fn about_highlighted(app: App) {
   }
 
   ui.styled_text(runs, wraps: false)
+}
+
+fn status_line(app: App) {
+  match app.notice {
+    some(:done(text)) => ui.label(text, style: good)
+    some(:refused(text)) => ui.label(text, style: alarm)
+    none => ui.label("1-9 < > move  a absent  u undo  q quit", style: muted)
+  }
 }

@@ -1,4 +1,5 @@
 // A Session runs the view with no terminal.
+import ./board { Place }
 import ./roster { Roster }
 
 const down = "\x1b[B"
@@ -31,4 +32,40 @@ test "a long lane follows the highlight, and counts the names that it hides" {
   expect press(edit app, "").text().contains("↑0 ↓16 more")
   frame = press(edit app, "k")
   expect ui.highlighted_text(frame).trim() == "Guest 39" and frame.text().contains("↑16 ↓0 more")
+}
+
+test "digits deal the unplaced people one after another" {
+  var app = small_app()
+  screen = press(edit app, "121122").text()
+  expect app.board.places == [:at(1), :at(2), :at(1), :at(1), :at(2), :at(2)]
+  expect screen.contains("○1 ◐1 ●1 = 3") and screen.contains("○1 ◐0 ●1 ·1 = 3")
+  expect screen.contains("Unplaced 0")
+}
+
+test "< and > carry a person through the lanes, but never into Absent" {
+  var app = small_app()
+  for (keys, lane) in [(">", Place.at(1)), ("\x1b[1;2C", :at(2)), (">", :unplaced), ("<", :at(2))] {
+    _ = press(edit app, keys)
+    expect app.highlighted == 0 and app.current_lane() == lane
+  }
+}
+
+test "an absent person can't be seated until they've come" {
+  var app = small_app()
+  expect press(edit app, "a" + each("1", ">")).text().contains("Ann is absent")
+  expect app.current_lane() == :absent
+  expect not press(edit app, "a1").text().contains("is absent")
+  expect app.board.places[0] == :at(1)
+}
+
+test "tables come and go, and u takes back each change" {
+  var app = small_app()
+  expect press(edit app, "3").text().contains("There's no table 3")
+  _ = press(edit app, "+3-")
+  expect app.board.tables == [1, 2] and app.board.places[0] == :unplaced
+  _ = press(edit app, "u")
+  expect app.board.places[0] == :at(3)
+  expect press(edit app, "uuu").text().contains("nothing to undo")
+  expect app.board.tables == [1, 2] and app.board.head_count(:unplaced) == 6
+  expect press(edit app, "--").text().contains("That's the only table")
 }
