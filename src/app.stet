@@ -1,7 +1,9 @@
 // The state of the interface, and what the leader can do to it.
 import ./board { Board, Place }
 import ./grid { Count, Direction, Grid, cycle }
+import ./pairs { Rules }
 import ./roster { PersonId, Roster }
+import ./ties { Ties }
 
 const usual_table_size = 5
 
@@ -19,8 +21,8 @@ pub type Notice = done(Text) | refused(Text)
 
 type Snapshot { board: Board, highlighted: PersonId }
 
-pub fn App.new(take roster: Roster, tables: Count? = none) -> App {
-  var board = Board.new(roster.size())
+pub fn App.new(take roster: Roster, rules: Rules, tables: Count? = none) -> App {
+  var board = Board.new(Ties.new(roster.size(), rules))
   for number in 1..=(tables else roster.size().ceil_div(usual_table_size)) {
     board.add_table(number)
   }
@@ -70,7 +72,11 @@ fn App.refuse_absent(edit self) {
 
 pub fn App.toggle_absence(edit self) {
   @remember()
-  @board.move(@highlighted, if @current_lane() is :absent { :unplaced } else { :absent })
+  if @board.is_here(@highlighted) {
+    @board.mark_absent(@highlighted)
+  } else {
+    @board.mark_present(@highlighted)
+  }
 }
 
 pub fn App.add_table(edit self) {

@@ -1,5 +1,7 @@
 // Where everyone is in one round.
+import ./pairs { Pair }
 import ./roster { PersonId }
+import ./ties { Ties }
 
 // The number on a table.
 pub type Table = Int where it >= 1
@@ -7,7 +9,20 @@ pub type Table = Int where it >= 1
 // Each place is a lane on the screen.
 pub type Place = unplaced | at(Table) | absent
 
-pub type Board { pub readonly tables: List<Table>, pub readonly places: List<Place> }
+pub type Board {
+  pub readonly ties: Frozen<Ties>,
+  pub readonly tables: List<Table>,
+  pub readonly places: List<Place>,
+}
+  // Everyone has a place, and the members of a party who are here all have the same one.
+  claim @places.size == @ties.party_of.size
+  claim every one, place in @places {
+    every other, other_place in @places {
+      if @ties.party_of[one] == @ties.party_of[other] {
+        place == other_place or place is :absent or other_place is :absent
+      }
+    }
+  }
   // No two tables have the same number.
   claim every i in 0..@tables.size {
     every j in 0..i { @tables[j] != @tables[i] }
@@ -18,8 +33,9 @@ pub type Board { pub readonly tables: List<Table>, pub readonly places: List<Pla
   }
 
 // Everyone starts unplaced, with no tables.
-pub fn Board.new(people: Size) -> Board {
-  Board { tables: [], places: List.filled(people, Place.unplaced) }
+pub fn Board.new(take ties: Ties) -> Board {
+  places = List.filled(ties.party_of.size, Place.unplaced)
+  Board { ties: Frozen.of(ties), tables: [], places }
 }
 
 pub fn Board.has_lane(self, lane: Place) -> Bool {
@@ -55,14 +71,54 @@ pub fn Board.members(self, lane: Place) -> List<PersonId> {
 
 pub fn Board.head_count(self, lane: Place) -> Size { @places.count(place => place == lane) }
 
-pub fn Board.move(edit self, person: PersonId, to: Place) {
-  require person < @places.size and @has_lane(to)
-  claim @places.size == (old @places).size
-  claim every other, was in old @places {
-    @places[other] == if other == person { to } else { was }
+pub fn Board.is_here(self, person: PersonId) -> Bool { @places[person] is not :absent }
+
+pub fn Board.are_linked(self, one: PersonId, other: PersonId) -> Bool {
+  @ties.party_of[one] == @ties.party_of[other]
+}
+
+// Returns the members of this person's party who are here.
+pub fn Board.party(self, person: PersonId) -> List<PersonId> {
+  claim every other in result { other < @places.size }
+  claim every other in 0..@places.size {
+    result.has(other) == (@are_linked(person, other) and @is_here(other))
   }
 
-  @places[person] = to
+  var members = List<PersonId>()
+  for other in 0..@places.size {
+    if @are_linked(person, other) and @is_here(other) { members.push(other) }
+  }
+
+  members
+}
+
+pub fn Board.share_a_table(self, pair: Pair) -> Bool {
+  @places[pair.first] is :at(_) and @places[pair.first] == @places[pair.second]
+}
+
+// Returns the keep-apart rules that are broken.
+pub fn Board.clashes(self) -> List<Pair> { @ties.apart.filter(pair => @share_a_table(pair)) }
+
+// Moves a person, and those who are linked to them.
+pub fn Board.move(edit self, person: PersonId, to: Place) {
+  require person < @places.size and @is_here(person)
+  require @has_lane(to) and to is not :absent
+  claim @places.size == (old @places).size
+  claim every other, was in old @places {
+    @places[other] == if @are_linked(person, other) and was is not :absent { to } else { was }
+  }
+
+  @places = List.filled_by(@places.size, other => {
+    if @are_linked(person, other) and @is_here(other) { to } else { @places[other] }
+  })
+}
+
+// Those who are linked to them stay where they are.
+pub fn Board.mark_absent(edit self, person: PersonId) { @places[person] = :absent }
+
+// They join their party if any of it is here, and are otherwise unplaced.
+pub fn Board.mark_present(edit self, person: PersonId) {
+  @places[person] = if @party(person).first() is some(other) { @places[other] } else { :unplaced }
 }
 
 // Does nothing if the board has that table already.
@@ -89,4 +145,13 @@ pub fn Board.remove_last_table(edit self) {
 
   removed = Place.at(@tables.remove(@tables.size - 1))
   @places = @places.map(place => if place == removed { Place.unplaced } else { place })
+}
+
+// Two people who must stay together, and are both here, are never in different lanes.
+pub proof fn links_hold(board: Board) {
+  claim every link in board.ties.together {
+    if board.is_here(link.first) and board.is_here(link.second) {
+      board.places[link.first] == board.places[link.second]
+    }
+  }
 }

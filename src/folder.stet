@@ -1,17 +1,25 @@
 // The files in a workshop's folder. No other module reads or writes any.
 import io
+import ./pairs { Rules }
 import ./roster { Roster }
 import ./sheet { Mistake }
 
 // Why a file couldn't be used, in words for the leader.
 pub data Trouble { message: Text }
 
-pub fn load(folder: Path) -> Roster {
+pub fn load(folder: Path) -> (Roster, Rules) {
   text = read(folder, "roster.csv") else fail Trouble {
     message: "that folder has no roster.csv, which needs the columns name and experience",
   }
 
-  Roster.parse(text) catch e { fail trouble_in("roster.csv", e) }
+  roster = Roster.parse(text) catch e { fail trouble_in("roster.csv", e) }
+  rules = load_rules(folder, roster)
+  (roster, rules)
+}
+
+fn load_rules(folder: Path, roster: Roster) -> Rules {
+  text = read(folder, "pairs.csv") else return Rules {}
+  Rules.parse(text, roster) catch e { fail trouble_in("pairs.csv", e) }
 }
 
 // Returns none if there's no such file.

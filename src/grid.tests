@@ -1,6 +1,8 @@
+import ./ties { Ties }
+
 // Deals the people around the tables, so that table 1 has 0, `tables`, 2 * `tables` and so on.
 fn dealt(people: Size, tables: Count) -> Board {
-  var board = Board.new(people)
+  var board = Board.new(Ties.new(people))
   for number in 1..=tables { board.add_table(number) }
   for person in 0..people { board.move(person, :at(person % tables + 1)) }
   board

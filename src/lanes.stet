@@ -70,6 +70,7 @@ fn table_lane(app: App, number: Table, height: Size) {
 }
 
 fn border_of(app: App, lane: Place) -> Style {
+  if app.board.clashes().any(pair => app.board.places[pair.first] == lane) { return alarm }
   if lane == app.current_lane() { Style { bold: true } } else { muted }
 }
 
@@ -88,10 +89,18 @@ fn names(app: App, members: [PersonId], room: Int) {
 
 fn name_row(app: App, person: PersonId) {
   experience = app.roster.people[person].experience
-  style = Style { reverse: person == app.highlighted }
+  clashes = app.board.clashes().any(pair => pair.has(person))
+  style = Style {
+    ..if clashes { alarm } else { Style {} },
+    reverse: person == app.highlighted,
+    underline: person != app.highlighted and app.board.are_linked(person, app.highlighted),
+  }
+
   ui.row(() => {
     ui.label("{experience.mark} ", style: experience_style(experience), width: :fixed(2))
     ui.label(app.roster.name(person), style: style, width: :fill)
+    if app.board.ties.together.any(link => link.has(person)) { ui.label("&") }
+    if clashes { ui.label("!", style: alarm) }
   })
 }
 

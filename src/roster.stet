@@ -58,5 +58,9 @@ pub fn Roster.size(self) -> Size { @people.size }
 
 pub fn Roster.name(self, person: PersonId) -> Str { @people[person].name }
 
+pub fn Roster.names(self, people: [PersonId]) -> Text {
+  people.map(person => @people[person].name).join(", ")
+}
+
 // Case, and how an accent was typed, make no difference.
 pub fn Roster.find(self, name: Str) -> PersonId? { @by_name.get(unicode.name_key(name)) }

@@ -4,6 +4,7 @@ import extra/tui { Key, Run, Style }
 import ./app { App }
 import ./grid { Direction, Grid, narrow_lane }
 import ./lanes { alarm, good, muted, warning }
+import ./pairs { Pair }
 
 // The rows above and below the lanes.
 const margin_rows = 4
@@ -66,6 +67,11 @@ fn header(app: App, grid: Grid) {
     runs.push(Run { text: "  {unplaced} unplaced", style: warning })
   }
 
+  clashes = board.clashes().size
+  if clashes > 0 {
+    runs.push(Run { text: "  {clashes.with_noun("clash", "clashes")}", style: alarm })
+  }
+
   (first, end) = grid.page(board, app.current_lane())
   if end - first < board.tables.size {
     runs.push(Run { text: "  tables {first + 1}-{end} of {board.tables.size}", style: muted })
@@ -82,7 +88,20 @@ fn about_highlighted(app: App) {
     runs.push(Run { text: " {person.experience.mark} {person.experience.name}", style })
   }
 
+  ties = app.board.ties
+  runs.extend(rule_runs(app, "stays with", ties.together, Style {}))
+  is_clashing = app.board.clashes().any(pair => pair.has(app.highlighted))
+  runs.extend(
+    rule_runs(app, "keep apart from", ties.apart, if is_clashing { alarm } else { Style {} })
+  )
+
   ui.styled_text(runs, wraps: false)
+}
+
+fn rule_runs(app: App, words: Str, rules: [Pair], style: Style) -> List<Run> {
+  others = rules.filter(pair => pair.has(app.highlighted)).map(pair => pair.other(app.highlighted))
+  if others.is_empty() { return [] }
+  [Run { text: "  {words} {app.roster.names(others)}", style }]
 }
 
 fn status_line(app: App) {

@@ -1,11 +1,15 @@
 // A Session runs the view with no terminal.
 import ./board { Place }
+import ./pairs { Rules }
 import ./roster { Roster }
 
 const down = "\x1b[B"
 const six_people = "name,experience\nAnn,1\nBo,1\nCy,2\nDi,3\nEd,3\nFlo\n"
 
-fn small_app() -> App { App.new(Roster.parse(six_people), 2) }
+fn small_app(rules: Str = "") -> App {
+  roster = Roster.parse(six_people)
+  App.new(roster, Rules.parse("keep,first,second\n{rules}", roster), 2)
+}
 
 fn press(edit app: App, keys: Str, size: (Int, Int) = (80, 24)) -> tui.Frame {
   var session = ui.Session.new(size)
@@ -28,7 +32,8 @@ test "the arrows and their letters move the highlight" {
 }
 
 test "a long lane follows the highlight, and counts the names that it hides" {
-  var app = App.new(Roster.parse("name\n" + List.filled_by(30, n => "Guest {n + 10}").join("\n")))
+  var app =
+    App.new(Roster.parse("name\n" + List.filled_by(30, n => "Guest {n + 10}").join("\n")), Rules {})
   expect press(edit app, "").text().contains("↑0 ↓16 more")
   frame = press(edit app, "k")
   expect ui.highlighted_text(frame).trim() == "Guest 39" and frame.text().contains("↑16 ↓0 more")
@@ -68,4 +73,19 @@ test "tables come and go, and u takes back each change" {
   expect press(edit app, "uuu").text().contains("nothing to undo")
   expect app.board.tables == [1, 2] and app.board.head_count(:unplaced) == 6
   expect press(edit app, "--").text().contains("That's the only table")
+}
+
+test "linked people are marked, and move together" {
+  var app = small_app(rules: "together,Ann,Cy")
+  expect press(edit app, "").text().contains("stays with Cy")
+  expect press(edit app, "2").text().count("&") == 2
+  expect app.board.members(:at(2)) == [0, 2] and app.highlighted == 1
+}
+
+test "a broken keep-apart rule is shown until it's mended" {
+  var app = small_app(rules: "apart,Ann,Bo")
+  expect press(edit app, "").text().contains("keep apart from Bo")
+  screen = press(edit app, "11").text()
+  expect screen.contains("1 clash") and screen.count("!") == 2
+  expect not press(edit app, "l2").text().contains("clash")
 }

@@ -1,0 +1,66 @@
+// The pairs who must stay together or apart.
+import ./roster { PersonId, Roster }
+import ./sheet { Row, Sheet }
+
+pub data Pair { first: PersonId, second: PersonId }
+
+pub data Rules { together: List<Pair> = [], apart: List<Pair> = [] }
+
+// People who are linked, directly or through others, form a party. Someone with no links is a party
+// of one.
+pub type Party = Size
+
+pub fn Pair.has(self, person: PersonId) -> Bool { @first == person or @second == person }
+
+pub fn Pair.other(self, person: PersonId) -> PersonId {
+  if @first == person { @second } else { @first }
+}
+
+pub fn Pair.is_among(self, people: Size) -> Bool { @first < people and @second < people }
+
+// Returns each person's party.
+pub fn parties(people: Size, together: [Pair]) -> List<Party> {
+  require every link in together { link.is_among(people) }
+  claim result.size == people
+  claim every link in together { result[link.first] == result[link.second] }
+
+  var party_of: List<Party> = List.filled_by(people, person => person)
+  for link in together {
+    (kept, merged) = (party_of[link.first], party_of[link.second])
+    party_of = party_of.map(party => if party == merged { kept } else { party })
+  }
+
+  party_of
+}
+
+// A name that isn't on the roster is refused, since a misspelling would otherwise drop a rule.
+pub fn Rules.parse(text: Str, roster: Roster) -> Rules {
+  sheet = Sheet.parse(text)
+  (keep, first, second) = (sheet.column("keep"), sheet.column("first"), sheet.column("second"))
+  var together = Set<Pair>(), apart = Map<Pair, Row>()
+  for row in sheet.rows {
+    (one, other) = (person_in(row, first, roster), person_in(row, second, roster))
+    if one == other { fail row.mistake("{roster.name(one)} is named twice") }
+    pair = Pair { first: min(one, other), second: max(one, other) }
+    match row.cell(keep).lower_ascii() {
+      "together" => _ = together.add(pair)
+      "apart" => apart[pair] = row
+      else => fail row.mistake("keep has to be together or apart")
+    }
+  }
+
+  party_of = parties(roster.size(), together.keys())
+  for pair, row in apart {
+    if party_of[pair.first] == party_of[pair.second] {
+      names = "{roster.name(pair.first)} and {roster.name(pair.second)}"
+      fail row.mistake("{names} can't be kept apart, because other rows keep them together")
+    }
+  }
+
+  Rules { together: together.keys(), apart: apart.keys() }
+}
+
+fn person_in(row: Row, column: Size, roster: Roster) -> PersonId {
+  name = row.name(column)
+  roster.find(name) else fail row.mistake("{name} isn't on the roster")
+}
