@@ -1,7 +1,8 @@
 // The state of the interface, and what the leader can do to it.
 import ./board { Board, Place }
+import ./folder { Workshop }
 import ./grid { Count, Direction, Grid, cycle }
-import ./pairs { Rules }
+import ./history { Round }
 import ./roster { PersonId, Roster }
 import ./ties { Ties }
 
@@ -9,6 +10,7 @@ const usual_table_size = 5
 
 pub type App {
   pub readonly roster: Frozen<Roster>,
+  pub readonly round: Round,
   pub readonly board: Board,
   pub readonly highlighted: PersonId = 0,
   // What came of the last key.
@@ -17,17 +19,24 @@ pub type App {
   earlier: List<Frozen<Snapshot>> = [],
 }
 
-pub type Notice = done(Text) | refused(Text)
+pub type Notice = done(Text) | caution(Text) | refused(Text)
 
 type Snapshot { board: Board, highlighted: PersonId }
 
-pub fn App.new(take roster: Roster, rules: Rules, tables: Count? = none) -> App {
-  var board = Board.new(Ties.new(roster.size(), rules))
+pub fn App.new(take workshop: Workshop, tables: Count? = none) -> App {
+  Workshop { roster, rules, history } = take workshop
+  round = history.round_numbers().last() else panic("there's always a round to work on")
+  var board = Board.new(Ties.new(roster.size(), rules, history.meetings_before(round)))
   for number in 1..=(tables else roster.size().ceil_div(usual_table_size)) {
     board.add_table(number)
   }
 
-  App { roster: Frozen.of(roster), board }
+  App { roster: Frozen.of(roster), round, board, notice: about_unknown(history.unknown_names) }
+}
+
+fn about_unknown(names: [Text]) -> Notice? {
+  if names.is_empty() { return none }
+  :caution("In earlier rounds, but not on the roster: {names.join(", ")}")
 }
 
 pub fn App.current_lane(self) -> Place { @board.places[@highlighted] }

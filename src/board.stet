@@ -1,7 +1,7 @@
 // Where everyone is in one round.
 import ./pairs { Pair }
 import ./roster { PersonId }
-import ./ties { Ties }
+import ./ties { Meeting, Ties }
 
 // The number on a table.
 pub type Table = Int where it >= 1
@@ -98,6 +98,14 @@ pub fn Board.share_a_table(self, pair: Pair) -> Bool {
 
 // Returns the keep-apart rules that are broken.
 pub fn Board.clashes(self) -> List<Pair> { @ties.apart.filter(pair => @share_a_table(pair)) }
+
+// Returns the pairs who share a table and have done so before.
+pub fn Board.repeats(self) -> List<Meeting> {
+  @ties.met.filter(meeting => @share_a_table(meeting.pair))
+}
+
+// A pair counts once for each time that they've met.
+pub fn Board.repeat_count(self) -> Int { @repeats().sum(meeting => meeting.times) }
 
 // Moves a person, and those who are linked to them.
 pub fn Board.move(edit self, person: PersonId, to: Place) {

@@ -1,5 +1,6 @@
 // The files in a workshop's folder. No other module reads or writes any.
 import io
+import ./history { History }
 import ./pairs { Rules }
 import ./roster { Roster }
 import ./sheet { Mistake }
@@ -7,14 +8,24 @@ import ./sheet { Mistake }
 // Why a file couldn't be used, in words for the leader.
 pub data Trouble { message: Text }
 
-pub fn load(folder: Path) -> (Roster, Rules) {
+pub data Workshop { roster: Roster, rules: Rules, history: History }
+
+pub fn load(folder: Path) -> Workshop {
+  roster = load_roster(folder)
+  Workshop { rules: load_rules(folder, roster), history: load_history(folder, roster), roster }
+}
+
+fn load_roster(folder: Path) -> Roster {
   text = read(folder, "roster.csv") else fail Trouble {
     message: "that folder has no roster.csv, which needs the columns name and experience",
   }
 
-  roster = Roster.parse(text) catch e { fail trouble_in("roster.csv", e) }
-  rules = load_rules(folder, roster)
-  (roster, rules)
+  Roster.parse(text) catch e { fail trouble_in("roster.csv", e) }
+}
+
+fn load_history(folder: Path, roster: Roster) -> History {
+  text = read(folder, "rounds.csv") else return History.new()
+  History.parse(text, roster) catch e { fail trouble_in("rounds.csv", e) }
 }
 
 fn load_rules(folder: Path, roster: Roster) -> Rules {

@@ -38,15 +38,15 @@ fn run_on_screen(edit app: App) -> ui.Ending {
 
 fn main() -> u8 {
   options = cli.read<Options>("fresh-groups") catch e { return cli.report(e) }
-  (roster, rules) = folder.load(options.folder.path()) catch trouble {
+  workshop = folder.load(options.folder.path()) catch trouble {
     return io.report(1, "fresh-groups: {system.unquoted_line(trouble.message)}")
   }
 
-  if options.tables is some(tables) and tables > roster.size() {
+  if options.tables is some(tables) and tables > workshop.roster.size() {
     return cli.report(cli.invalid("fresh-groups", "--tables is more than the number of people"))
   }
 
-  var app = App.new(roster, rules, options.tables)
+  var app = App.new(workshop, options.tables)
   ending = run_on_screen(edit app) catch e {
     return io.report(1, "fresh-groups: can't use the terminal: {e}")
   }

@@ -62,5 +62,12 @@ pub fn Roster.names(self, people: [PersonId]) -> Text {
   people.map(person => @people[person].name).join(", ")
 }
 
+// Returns the first word of the name, unless someone else's begins with that too.
+pub fn Roster.short_name(self, person: PersonId) -> Str {
+  word = @name(person).cut(' ').0
+  is_shared = @people.count(other => other.name.cut(' ').0 == word) > 1
+  if is_shared { @name(person) } else { word }
+}
+
 // Case, and how an accent was typed, make no difference.
 pub fn Roster.find(self, name: Str) -> PersonId? { @by_name.get(unicode.name_key(name)) }

@@ -33,3 +33,8 @@ test "any text is read or refused" (rows: Text) {
   roster = Roster.parse("name,experience\n{rows}") catch _ { return }
   for id, person in roster.people { expect roster.find(person.name) == id }
 }
+
+test "a short name is never ambiguous" {
+  roster = Roster.parse("name\nAnn Lee\nAnn Roy\nBo Chen")
+  expect roster.short_name(0) == "Ann Lee" and roster.short_name(2) == "Bo"
+}

@@ -1,24 +1,31 @@
 // What bears on who should sit with whom. It stays the same throughout a round.
 import ./pairs { Pair, Party, Rules }
 
+// Two people who have shared a table, and in how many rounds.
+pub data Meeting { pair: Pair, times: Size }
+
 pub type Ties {
   pub readonly party_of: List<Party>,
   pub readonly together: List<Pair>,
   pub readonly apart: List<Pair>,
+  pub readonly met: List<Meeting>,
 }
+  claim every meeting in @met { meeting.pair.is_among(@party_of.size) }
   claim every pair in @apart { pair.is_among(@party_of.size) }
   // People who must stay together are in one party.
   claim every link in @together {
     link.is_among(@party_of.size) and @party_of[link.first] == @party_of[link.second]
   }
 
-pub fn Ties.new(people: Size, rules: Rules = Rules {}) -> Ties {
+pub fn Ties.new(people: Size, rules: Rules = Rules {}, take met: List<Meeting> = []) -> Ties {
   require every pair in rules.apart { pair.is_among(people) }
-  claim result.together == rules.together and result.apart == rules.apart
+  require every meeting in met { meeting.pair.is_among(people) }
+  claim result.together == rules.together and result.apart == rules.apart and result.met == met
 
   Ties {
     party_of: pairs.parties(people, rules.together),
     together: rules.together,
     apart: rules.apart,
+    met,
   }
 }

@@ -3,7 +3,7 @@ import extra/term_ui as ui
 import extra/tui { Key, Run, Style }
 import ./app { App }
 import ./grid { Direction, Grid, narrow_lane }
-import ./lanes { alarm, good, muted, warning }
+import ./lanes { Marks, alarm, good, muted, repeat_style, warning }
 import ./pairs { Pair }
 
 // The rows above and below the lanes.
@@ -23,9 +23,10 @@ pub fn show(edit app: App) {
     side_width = min(max(columns / 6, narrow_lane), columns / 2)
     lane_rows = max(rows - margin_rows, 0)
     grid = Grid.fit(app.board, columns - side_width, lane_rows)
-    header(app, grid)
-    lanes.show(app, grid, side_width, lane_rows)
-    about_highlighted(app)
+    marks = Marks.of(app)
+    header(app, marks, grid)
+    lanes.show(app, marks, grid, side_width, lane_rows)
+    about_highlighted(app, marks)
     ui.label("")
     status_line(app)
     handle_keys(edit app, grid)
@@ -59,15 +60,25 @@ fn handle_keys(edit app: App, grid: Grid) {
   if ui.is_pressed(:char('q')) { ui.quit() }
 }
 
-fn header(app: App, grid: Grid) {
+fn header(app: App, marks: Marks, grid: Grid) {
   board = app.board
   unplaced = board.head_count(:unplaced)
-  var runs: List<Run> = [Run { text: "{board.places.size - board.head_count(:absent)} here" }]
+  var runs: List<Run> = [
+    Run { text: "Round {app.round}", style: Style { bold: true } },
+    Run { text: "  {board.places.size - board.head_count(:absent)} here" },
+  ]
+
   if unplaced > 0 {
     runs.push(Run { text: "  {unplaced} unplaced", style: warning })
   }
 
-  clashes = board.clashes().size
+  repeats = board.repeat_count()
+  runs.push(Run {
+    text: "  {repeats.with_noun("repeat", "repeats")}",
+    style: if repeats == 0 { good } else { repeat_style },
+  })
+
+  clashes = marks.clashes.size
   if clashes > 0 {
     runs.push(Run { text: "  {clashes.with_noun("clash", "clashes")}", style: alarm })
   }
@@ -80,7 +91,7 @@ fn header(app: App, grid: Grid) {
   ui.styled_text(runs, wraps: false)
 }
 
-fn about_highlighted(app: App) {
+fn about_highlighted(app: App, marks: Marks) {
   person = app.roster.people[app.highlighted]
   var runs: List<Run> = [Run { text: person.name, style: Style { bold: true } }]
   if person.experience is not :unknown {
@@ -90,10 +101,18 @@ fn about_highlighted(app: App) {
 
   ties = app.board.ties
   runs.extend(rule_runs(app, "stays with", ties.together, Style {}))
-  is_clashing = app.board.clashes().any(pair => pair.has(app.highlighted))
+  is_clashing = marks.clashes.any(pair => pair.has(app.highlighted))
   runs.extend(
     rule_runs(app, "keep apart from", ties.apart, if is_clashing { alarm } else { Style {} })
   )
+
+  met = marks.repeats.filter(meeting => meeting.pair.has(app.highlighted)).map(meeting => {
+    "{app.roster.short_name(meeting.pair.other(app.highlighted))}{lanes.how_often(meeting)}"
+  })
+
+  if not met.is_empty() {
+    runs.push(Run { text: "  has met {met.join(", ")}", style: repeat_style })
+  }
 
   ui.styled_text(runs, wraps: false)
 }
@@ -107,6 +126,7 @@ fn rule_runs(app: App, words: Str, rules: [Pair], style: Style) -> List<Run> {
 fn status_line(app: App) {
   match app.notice {
     some(:done(text)) => ui.label(text, style: good)
+    some(:caution(text)) => ui.label(text, style: warning)
     some(:refused(text)) => ui.label(text, style: alarm)
     none => ui.label("1-9 < > move  a absent  u undo  q quit", style: muted)
   }

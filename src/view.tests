@@ -1,14 +1,25 @@
 // A Session runs the view with no terminal.
 import ./board { Place }
+import ./folder { Workshop }
+import ./history { History }
 import ./pairs { Rules }
 import ./roster { Roster }
 
 const down = "\x1b[B"
 const six_people = "name,experience\nAnn,1\nBo,1\nCy,2\nDi,3\nEd,3\nFlo\n"
+const two_rounds = "1,1,Ann\n1,1,Bo\n1,1,Cy\n2,2,Ann\n2,2,Bo\n2,1,Cy\n2,1,Di\n"
 
-fn small_app(rules: Str = "") -> App {
-  roster = Roster.parse(six_people)
-  App.new(roster, Rules.parse("keep,first,second\n{rules}", roster), 2)
+fn workshop(people: Str, rules: Str = "", rounds: Str = "") -> Workshop {
+  roster = Roster.parse(people)
+  Workshop {
+    rules: Rules.parse("keep,first,second\n{rules}", roster),
+    history: History.parse("round,table,name\n{rounds}", roster),
+    roster,
+  }
+}
+
+fn small_app(rules: Str = "", rounds: Str = "") -> App {
+  App.new(workshop(six_people, rules, rounds), 2)
 }
 
 fn press(edit app: App, keys: Str, size: (Int, Int) = (80, 24)) -> tui.Frame {
@@ -32,8 +43,7 @@ test "the arrows and their letters move the highlight" {
 }
 
 test "a long lane follows the highlight, and counts the names that it hides" {
-  var app =
-    App.new(Roster.parse("name\n" + List.filled_by(30, n => "Guest {n + 10}").join("\n")), Rules {})
+  var app = App.new(workshop("name\n" + List.filled_by(30, n => "Guest {n + 10}").join("\n")))
   expect press(edit app, "").text().contains("↑0 ↓16 more")
   frame = press(edit app, "k")
   expect ui.highlighted_text(frame).trim() == "Guest 39" and frame.text().contains("↑16 ↓0 more")
@@ -88,4 +98,21 @@ test "a broken keep-apart rule is shown until it's mended" {
   screen = press(edit app, "11").text()
   expect screen.contains("1 clash") and screen.count("!") == 2
   expect not press(edit app, "l2").text().contains("clash")
+}
+
+test "a lane shows its repeated pairs, and how often they've met" {
+  var app = small_app(rounds: two_rounds)
+  expect press(edit app, "").text().contains("Round 3  6 here  6 unplaced  0 repeats")
+  screen = press(edit app, "111222h").text()
+  for text in ["4 repeats", "Table 1 ↻4", "Ann+Bo ×2", "Ann+Cy", "Bo+Cy", "has met Ann, Bo"] {
+    expect screen.contains(text)
+  }
+
+  expect not screen.contains("Cy+Di")
+  expect press(edit app, "", (80, 12)).text().contains("(+1)")
+}
+
+test "a name that's only in earlier rounds is pointed out" {
+  var app = small_app(rounds: "1,1,Anne")
+  expect press(edit app, "").text().contains("not on the roster: Anne")
 }
