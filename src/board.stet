@@ -1,5 +1,5 @@
 // Where everyone is in one round.
-import ./pairs { Pair }
+import ./pairs { Pair, Party }
 import ./roster { PersonId }
 import ./ties { Meeting, Ties }
 
@@ -8,6 +8,9 @@ pub type Table = Int where it >= 1
 
 // Each place is a lane on the screen.
 pub type Place = unplaced | at(Table) | absent
+
+// One party goes from a table to another, and some come back in exchange.
+pub data Swap { from: Table, to: Table, going: Party, coming: List<Party> }
 
 pub type Board {
   pub readonly ties: Frozen<Ties>,
@@ -127,6 +130,25 @@ pub fn Board.mark_absent(edit self, person: PersonId) { @places[person] = :absen
 // They join their party if any of it is here, and are otherwise unplaced.
 pub fn Board.mark_present(edit self, person: PersonId) {
   @places[person] = if @party(person).first() is some(other) { @places[other] } else { :unplaced }
+}
+
+pub fn Board.place_after(self, swap: Swap, person: PersonId) -> Place {
+  (place, party) = (@places[person], @ties.party_of[person])
+  if place == :at(swap.from) and party == swap.going { return :at(swap.to) }
+  if place == :at(swap.to) and swap.coming.has(party) { return :at(swap.from) }
+  place
+}
+
+pub fn Board.is_moved_by(self, swap: Swap, person: PersonId) -> Bool {
+  @place_after(swap, person) != @places[person]
+}
+
+pub fn Board.swapped(self, swap: Swap) -> Board {
+  require @tables.has(swap.from) and @tables.has(swap.to)
+  claim identical(result.ties, @ties) and result.places.size == @places.size
+  claim every person, place in result.places { place == @place_after(swap, person) }
+
+  Board { ..self, places: List.filled_by(@places.size, person => @place_after(swap, person)) }
 }
 
 // Does nothing if the board has that table already.

@@ -1,0 +1,177 @@
+// Finds the swap that does most to bring strangers together.
+import ./board { Board, Place, Swap, Table }
+import ./pairs { Pair, Party }
+import ./roster { PersonId }
+import ./ties { Meeting }
+
+// A linked party can swap with several smaller ones. The search would be exponential without a
+// limit on how many.
+const max_parties_coming = 3
+
+// How much a swap lowers the number of repeat meetings, and of pairs who have met before.
+pub data Gain { repeats: Int, pairs: Int }
+
+Gain is Ordered
+
+pub data Suggestion { swap: Swap, gain: Gain }
+
+// These say what the claims mean, and share no code with the search.
+spec fn sit_together(places: [Place], pair: Pair) -> Bool {
+  pair.first < places.size
+    and pair.second < places.size
+    and places[pair.first] is :at(_)
+    and places[pair.first] == places[pair.second]
+}
+
+spec fn repeat_meetings(met: [Meeting], places: [Place]) -> Int {
+  met.sum(meeting => if sit_together(places, meeting.pair) { meeting.times } else { 0 })
+}
+
+spec fn repeated_pairs(met: [Meeting], places: [Place]) -> Int {
+  met.sum(meeting => if sit_together(places, meeting.pair) { 1 } else { 0 })
+}
+
+pub fn best_swap(board: Board, person: PersonId) -> Suggestion? {
+  // It reduces repeat meetings, by just as many as it says.
+  claim if result is some(suggestion) {
+    after = board.swapped(suggestion.swap).places
+    suggestion.gain.repeats > 0
+      and repeat_meetings(board.ties.met, after)
+        == repeat_meetings(board.ties.met, board.places) - suggestion.gain.repeats
+  }
+
+  // It doesn't do that by putting more people with someone they know.
+  claim if result is some(suggestion) {
+    after = board.swapped(suggestion.swap).places
+    repeated_pairs(board.ties.met, after) <= repeated_pairs(board.ties.met, board.places)
+  }
+
+  // Nobody that it moves ends up with someone they must be kept apart from.
+  claim if result is some(suggestion) {
+    after = board.swapped(suggestion.swap).places
+    every pair in board.ties.apart {
+      if sit_together(after, pair) {
+        after[pair.first] == board.places[pair.first]
+          and after[pair.second] == board.places[pair.second]
+      }
+    }
+  }
+
+  :at(from) = board.places[person] else return none
+  at_stake = board.ties.met.filter(meeting => is_at_stake(board, from, meeting.pair))
+  var best: Suggestion? = none
+  for swap in candidates(board, person, from) {
+    invariant if best is some(leader) { is_fair(board, from, at_stake, leader) }
+
+    gain = gain_of(board, at_stake, swap)
+    if gain.repeats <= 0 or gain.pairs < 0 or causes_clash(board, swap) { continue }
+    if best is some(leader) and gain <= leader.gain { continue }
+    best = Suggestion { swap, gain }
+  }
+
+  chosen = try best
+  proof gain_is_exact(board, chosen.swap, board.swapped(chosen.swap).places, board.ties.met)
+  chosen
+}
+
+// A swap with table `from` can't part or join any other pair.
+fn is_at_stake(board: Board, from: Table, pair: Pair) -> Bool {
+  board.share_a_table(pair)
+    or board.places[pair.first] == :at(from)
+    or board.places[pair.second] == :at(from)
+}
+
+fn gain_of(board: Board, meetings: [Meeting], swap: Swap) -> Gain {
+  claim result.repeats == repeats_saved(board, meetings, swap)
+  claim result.pairs == pairs_saved(board, meetings, swap)
+
+  Gain {
+    repeats: meetings.sum(meeting => saving(board, swap, meeting.pair, meeting.times)),
+    pairs: meetings.sum(meeting => saving(board, swap, meeting.pair, 1)),
+  }
+}
+
+// Returns `weight` if the swap parts this pair, and minus that if it joins them.
+fn saving(board: Board, swap: Swap, pair: Pair, weight: Size) -> Int {
+  before = if board.share_a_table(pair) { weight } else { 0 }
+  after = if will_share_a_table(board, swap, pair) { weight } else { 0 }
+  before - after
+}
+
+fn will_share_a_table(board: Board, swap: Swap, pair: Pair) -> Bool {
+  place = board.place_after(swap, pair.first)
+  place is :at(_) and place == board.place_after(swap, pair.second)
+}
+
+fn causes_clash(board: Board, swap: Swap) -> Bool {
+  board.ties.apart.any(pair => {
+    will_share_a_table(board, swap, pair)
+      and (board.is_moved_by(swap, pair.first) or board.is_moved_by(swap, pair.second))
+  })
+}
+
+// Returns the ways for this person's party to trade places with as many people from another table.
+fn candidates(board: Board, person: PersonId, from: Table) -> List<Swap> {
+  claim every swap in result { swap.from == from and board.tables.has(swap.to) }
+
+  going = board.ties.party_of[person]
+  seats = board.party(person).size
+  var swaps = List<Swap>()
+  for to in board.tables {
+    if to == from { continue }
+    var sizes = Map<Party, Int>()
+    for member in board.members(:at(to)) { sizes.increment(board.ties.party_of[member]) }
+    for coming in selections(sizes.entry_list(), seats, max_parties_coming) {
+      swaps.push(Swap { from, to, going, coming })
+    }
+  }
+
+  swaps
+}
+
+// Returns each choice of at most `limit` parties whose sizes add up to `seats`.
+fn selections(sizes: [MapEntry<Party, Int>], seats: Int, limit: Int) -> List<List<Party>> {
+  var found = List<List<Party>>()
+  for position, entry in sizes {
+    if entry.value == seats { found.push([entry.key]) }
+    if entry.value < seats and limit > 1 {
+      for rest in selections(sizes[position + 1..], seats - entry.value, limit - 1) {
+        found.push([entry.key] + rest)
+      }
+    }
+  }
+
+  found
+}
+
+// The rest of this file is the proof of `best_swap`.
+spec fn repeats_saved(board: Board, meetings: [Meeting], swap: Swap) -> Int {
+  meetings.sum(meeting => saving(board, swap, meeting.pair, meeting.times))
+}
+
+spec fn pairs_saved(board: Board, meetings: [Meeting], swap: Swap) -> Int {
+  meetings.sum(meeting => saving(board, swap, meeting.pair, 1))
+}
+
+spec fn is_fair(board: Board, from: Table, at_stake: [Meeting], suggestion: Suggestion) -> Bool {
+  suggestion.swap.from == from
+    and board.tables.has(suggestion.swap.to)
+    and 0 < suggestion.gain.repeats == repeats_saved(board, at_stake, suggestion.swap)
+    and 0 <= pairs_saved(board, at_stake, suggestion.swap)
+    and not causes_clash(board, suggestion.swap)
+}
+
+// Looking only at the pairs that are at stake gives the change for the whole board.
+proof fn gain_is_exact(board: Board, swap: Swap, after: [Place], met: [Meeting]) {
+  require after.size == board.places.size
+  require every person, place in after { place == board.place_after(swap, person) }
+  require every meeting in met { meeting.pair.is_among(after.size) }
+
+  spec at_stake = met.filter(meeting => is_at_stake(board, swap.from, meeting.pair))
+  claim repeats_saved(board, at_stake, swap)
+    == repeat_meetings(met, board.places) - repeat_meetings(met, after)
+  claim pairs_saved(board, at_stake, swap)
+    == repeated_pairs(met, board.places) - repeated_pairs(met, after)
+
+  if met.size > 0 { gain_is_exact(board, swap, after, met[..met.size - 1]) }
+}

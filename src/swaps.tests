@@ -1,0 +1,133 @@
+import random
+import ./pairs { Rules }
+import ./ties { Ties }
+
+fn pair(first: PersonId, second: PersonId) -> Pair { Pair { first, second } }
+
+fn met(first: PersonId, second: PersonId, times: Size = 1) -> Meeting {
+  Meeting { pair: pair(first, second), times }
+}
+
+fn seated(tables: [Table], take meetings: List<Meeting>, rules: Rules = Rules {}) -> Board {
+  var board = Board.new(Ties.new(tables.size, rules, meetings))
+  for person, number in tables {
+    board.add_table(number)
+    board.move(person, :at(number))
+  }
+
+  board
+}
+
+fn tables_after_swap(board: Board, person: PersonId) -> List<Int>? {
+  suggestion = try best_swap(board, person)
+  board.swapped(suggestion.swap).places.map(place => if place is :at(number) { number } else { 0 })
+}
+
+test "it picks the swap that leaves the fewest repeats" {
+  board = seated([1, 1, 2, 2], [met(0, 1, 3), met(1, 2)])
+  expect tables_after_swap(board, 0) == [2, 1, 2, 1]
+  expect best_swap(board, 0)?.gain == Gain { repeats: 3, pairs: 1 }
+}
+
+test "it passes over a swap that would break a keep-apart rule" {
+  meetings: List<Meeting> = [met(0, 1, 3), met(1, 2)]
+  rules = Rules { apart: [each(pair(0, 2), pair(1, 3))] }
+  expect tables_after_swap(seated([1, 1, 2, 2], meetings, rules), 0) == [2, 1, 1, 2]
+}
+
+test "it suggests nothing that leaves as many repeats, or fewer strangers" {
+  expect best_swap(seated([1, 1, 2, 2], []), 0) is none
+  expect best_swap(seated([1, 1, 2], [met(0, 1), met(1, 2)]), 0) is none
+  expect best_swap(seated([1, 1, 1, 2], [met(0, 1, 3), met(1, 3), met(2, 3)]), 0) is none
+}
+
+test "a linked pair trades places with two people" {
+  board = seated([1, 1, 1, 2, 2, 2], [met(0, 2), met(1, 3)], Rules { together: [pair(0, 1)] })
+  expect tables_after_swap(board, 1) == [2, 2, 1, 1, 1, 2]
+}
+
+// A slow model, which tries every set of people at every other table. Returns the fewest repeats
+// that a fair swap can leave, if that's an improvement.
+fn fewest_repeats(board: Board, person: PersonId) -> Int? {
+  before = board.places
+  if before[person] is not :at(_) { return none }
+  everyone = List.filled_by(before.size, each => each)
+  party_of = board.ties.party_of
+  going =
+    everyone.filter(each => party_of[each] == party_of[person] and before[each] is not :absent)
+  var totals = List<Int>()
+  for bits in 1..(1 << before.size) {
+    coming = everyone.filter(each => ((bits >> each) & 1) == 1)
+    there = before[coming[0]]
+    if coming.size != going.size or there is not :at(_) or there == before[person] { continue }
+    if coming.any(each => before[each] != there) { continue }
+    if Set.of(coming.map(each => party_of[each])).size > 3 { continue }
+    var after = copy before
+    for each in going { after[each] = there }
+    for each in coming { after[each] = before[person] }
+    splits_a_party = everyone.any(each => {
+      after[each] == there
+        and before[each] == there
+        and coming.any(other => party_of[other] == party_of[each])
+    })
+
+    clashes = board.ties.apart.any(rule => {
+      are_at_one_table(after, rule) and (going + coming).any(each => rule.has(each))
+    })
+
+    (was, now) = (tally(board, before), tally(board, after))
+    if not splits_a_party and not clashes and now.0 < was.0 and now.1 <= was.1 {
+      totals.push(now.0)
+    }
+  }
+
+  totals.min()
+}
+
+fn are_at_one_table(places: [Place], pair: Pair) -> Bool {
+  (places[pair.first], places[pair.second]) is (:at(one), :at(other)) and one == other
+}
+
+fn tally(board: Board, places: [Place]) -> (Int, Int) {
+  repeats = board.ties.met.filter(meeting => are_at_one_table(places, meeting.pair))
+  (repeats.sum(meeting => meeting.times), repeats.size)
+}
+
+test "it finds the best fair swap whenever there is one, and keeps each table's size" {
+  var found = 0
+  for seed in 0..300 {
+    board = random_board(seed)
+    for person in 0..board.places.size {
+      suggestion = best_swap(board, person)
+      after = suggestion.map(best => board.swapped(best.swap))
+      expect after.map(each => each.repeat_count()) == fewest_repeats(board, person)
+      if after is some(swapped) {
+        found += 1
+        expect swapped.places[person] != board.places[person]
+        for lane in board.lanes() { expect swapped.head_count(lane) == board.head_count(lane) }
+      }
+    }
+  }
+
+  expect found > 300
+}
+
+// Nine people at up to three tables, with a few links and clashes, and someone away or unplaced.
+fn random_board(seed: Int) -> Board {
+  var rng = random.new(seed), rules = Rules {}, meetings = List<Meeting>()
+  for second in 0..9 {
+    for first in 0..second {
+      if rng.below(2) == 0 { meetings.push(met(first, second, 1 + rng.below(3))) }
+      match rng.below(20) {
+        0 => rules.together.push(pair(first, second))
+        1 => rules.apart.push(pair(first, second))
+        else => {}
+      }
+    }
+  }
+
+  var board = seated(List.filled_by(9, _ => 1 + rng.below(3)), meetings, rules)
+  if rng.below(3) == 0 { board.move(rng.below(9), :unplaced) }
+  if rng.below(3) == 0 { board.mark_absent(rng.below(9)) }
+  board
+}
