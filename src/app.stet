@@ -1,9 +1,11 @@
 // The state of the interface, and what the leader can do to it.
 import ./board { Board, Place }
+import ./fill
 import ./folder { Workshop }
 import ./grid { Count, Direction, Grid, cycle }
 import ./history { Round }
 import ./roster { PersonId, Roster }
+import ./swaps { Suggestion }
 import ./ties { Ties }
 
 const usual_table_size = 5
@@ -86,6 +88,38 @@ pub fn App.toggle_absence(edit self) {
   } else {
     @board.mark_present(@highlighted)
   }
+}
+
+pub fn App.fill_tables(edit self) {
+  if not @board.places.has(:unplaced) { return @refuse("Nobody is unplaced.") }
+  @remember()
+  fill.seat_unplaced(edit @board, @roster)
+  left = @board.members(:unplaced)
+  if not left.is_empty() {
+    @notice = :caution("Every table would break a keep-apart rule for {@roster.names(left)}.")
+  }
+}
+
+pub fn App.suggestion(self) -> Suggestion? { swaps.best_swap(@board, @highlighted) }
+
+pub fn App.accept_swap(edit self) {
+  suggestion = @suggestion() else return @refuse("There's no swap to make for this person.")
+  @remember()
+  @board = @board.swapped(suggestion.swap)
+}
+
+// Goes through the lanes in order, starting after the highlight.
+pub fn App.highlight_next_swap(edit self) {
+  everyone = @board.lanes().flat_map(lane => @board.members(lane))
+  for step in 1..=everyone.size {
+    person = cycle(everyone, @highlighted, step)
+    if swaps.best_swap(@board, person) is not none {
+      @highlighted = person
+      return
+    }
+  }
+
+  @notice = :done("No single swap would lower the repeats any further.")
 }
 
 pub fn App.add_table(edit self) {

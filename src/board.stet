@@ -148,7 +148,7 @@ pub fn Board.swapped(self, swap: Swap) -> Board {
   claim identical(result.ties, @ties) and result.places.size == @places.size
   claim every person, place in result.places { place == @place_after(swap, person) }
 
-  Board { ..self, places: List.filled_by(@places.size, person => @place_after(swap, person)) }
+  Board { ..copy self, places: List.filled_by(@places.size, person => @place_after(swap, person)) }
 }
 
 // Does nothing if the board has that table already.

@@ -6,6 +6,7 @@ import ./board { Place, Table }
 import ./grid { Grid }
 import ./pairs { Pair }
 import ./roster { Experience, PersonId }
+import ./swaps { Suggestion }
 import ./ties { Meeting }
 
 const borders = 2
@@ -27,6 +28,7 @@ pub table experience_style(experience: Experience) -> Style {
 pub data Marks {
   repeats: List<Meeting>,
   clashes: List<Pair>,
+  suggestion: Suggestion?,
   // Those who have met the highlighted person.
   acquainted: List<PersonId>,
 }
@@ -35,6 +37,7 @@ pub fn Marks.of(app: App) -> Marks {
   Marks {
     repeats: app.board.repeats(),
     clashes: app.board.clashes(),
+    suggestion: app.suggestion(),
     acquainted: app.board.ties.met.filter_map(meeting => {
       if meeting.pair.has(app.highlighted) { meeting.pair.other(app.highlighted) } else { none }
     }),
@@ -90,8 +93,8 @@ fn table_lane(app: App, marks: Marks, number: Table, height: Size) {
   room = height - borders - 1
   ui.panel(title, width: :fill, border_style: border_of(app, marks, lane), () => {
     names(app, marks, members, room)
-    ui.spacer()
     repeated_pairs(app, repeats, max(room - members.size, 0))
+    ui.spacer()
     mix(app, members)
   })
 }
@@ -123,8 +126,13 @@ fn name_row(app: App, marks: Marks, person: PersonId) {
     ui.label(app.roster.name(person), style: name_style(app, marks, person), width: :fill)
     if app.board.ties.together.any(link => link.has(person)) { flag("&", Style {}) }
     if marks.clashes.any(pair => pair.has(person)) { flag("!", alarm) }
+    if is_in_swap(app, marks, person) { flag("⇄", good) }
     if repeats > 0 { flag("↻{repeats}", repeat_style) }
   })
+}
+
+fn is_in_swap(app: App, marks: Marks, person: PersonId) -> Bool {
+  marks.suggestion is some(suggestion) and app.board.is_moved_by(suggestion.swap, person)
 }
 
 // A fixed width makes a long name give way, and not the flag beside it.
@@ -135,6 +143,7 @@ fn flag(text: Str, style: Style) {
 fn name_style(app: App, marks: Marks, person: PersonId) -> Style {
   if person == app.highlighted { return Style { reverse: true } }
   if marks.clashes.any(pair => pair.has(person)) { return alarm }
+  if is_in_swap(app, marks, person) { return good }
   if app.board.are_linked(person, app.highlighted) { return Style { underline: true } }
   if marks.acquainted.has(person) { muted } else { Style {} }
 }

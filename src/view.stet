@@ -27,7 +27,7 @@ pub fn show(edit app: App) {
     header(app, marks, grid)
     lanes.show(app, marks, grid, side_width, lane_rows)
     about_highlighted(app, marks)
-    ui.label("")
+    advice(app, marks)
     status_line(app)
     handle_keys(edit app, grid)
   })
@@ -53,6 +53,9 @@ fn handle_keys(edit app: App, grid: Grid) {
 
   if ui.is_pressed(:char('<')) or ui.is_pressed(:left, mods: :shift) { app.shift(-1) }
   if ui.is_pressed(:char('>')) or ui.is_pressed(:right, mods: :shift) { app.shift(1) }
+  if ui.is_pressed(:enter) { app.accept_swap() }
+  if ui.is_pressed(:char('n')) { app.highlight_next_swap() }
+  if ui.is_pressed(:char('f')) { app.fill_tables() }
   if ui.is_pressed(:char('a')) { app.toggle_absence() }
   if ui.is_pressed(:char('+')) { app.add_table() }
   if ui.is_pressed(:char('-')) { app.remove_table() }
@@ -123,11 +126,31 @@ fn rule_runs(app: App, words: Str, rules: [Pair], style: Style) -> List<Run> {
   [Run { text: "  {words} {app.roster.names(others)}", style }]
 }
 
+fn advice(app: App, marks: Marks) {
+  suggestion = marks.suggestion else return ui.label(without_swap(app), style: muted)
+  swap = suggestion.swap
+  coming = app.board.members(:at(swap.to)).filter(person => app.board.is_moved_by(swap, person))
+  before = app.board.repeat_count()
+  outcome = "repeats {before} → {before - suggestion.gain.repeats}"
+  ui.label(
+    "Enter: {outcome}, swapping with {app.roster.names(coming)} at table {swap.to}",
+    style: good,
+  )
+}
+
+fn without_swap(app: App) -> Str {
+  match app.current_lane() {
+    :unplaced => "Type a table's number to seat them, or f to seat everyone."
+    :at(_) => "No swap for them would lower the repeats."
+    :absent => "Absent, so they meet nobody in this round."
+  }
+}
+
 fn status_line(app: App) {
   match app.notice {
     some(:done(text)) => ui.label(text, style: good)
     some(:caution(text)) => ui.label(text, style: warning)
     some(:refused(text)) => ui.label(text, style: alarm)
-    none => ui.label("1-9 < > move  a absent  u undo  q quit", style: muted)
+    none => ui.label("1-9 < > move  a absent  f fill  n next swap  u undo  q quit", style: muted)
   }
 }

@@ -116,3 +116,28 @@ test "a name that's only in earlier rounds is pointed out" {
   var app = small_app(rounds: "1,1,Anne")
   expect press(edit app, "").text().contains("not on the roster: Anne")
 }
+
+test "Enter makes the swap that's offered" {
+  var app = small_app(rounds: two_rounds)
+  screen = press(edit app, "111222hkk").text()
+  expect screen.contains("Enter: repeats 4 → 1, swapping with Ed at table 2")
+  expect screen.count("⇄") == 2
+  expect press(edit app, "\r").text().contains("6 here  1 repeat")
+  expect app.board.members(:at(2)) == [0, 3, 5]
+  expect press(edit app, "\r").text().contains("There's no swap to make")
+  expect press(edit app, "u").text().contains("4 repeats")
+}
+
+test "n finds the next person with a swap, until nobody has one" {
+  var app = small_app(rounds: "1,1,Bo\n1,1,Cy")
+  _ = press(edit app, "111222hkkn")
+  expect app.highlighted == 1
+  expect press(edit app, "\rn").text().contains("No single swap would lower")
+}
+
+test "f seats everyone that it can, and names the others" {
+  var app = small_app(rules: "apart,Ann,Bo\napart,Bo,Cy\napart,Ann,Cy")
+  expect press(edit app, "f").text().contains("would break a keep-apart rule for Cy")
+  expect app.board.members(:unplaced) == [2]
+  expect press(edit app, "+ff").text().contains("Nobody is unplaced")
+}
