@@ -1,7 +1,8 @@
 // The saved rounds. rounds.csv has a row for each person who came to a round, with their table, or
 // with a blank if they were unplaced. Someone who was absent has no row.
+import csv
 import unicode
-import ./board { Table }
+import ./board { Board, Table }
 import ./pairs { Pair }
 import ./roster { PersonId, Roster }
 import ./sheet { Row, Sheet }
@@ -67,6 +68,9 @@ pub fn History.round_numbers(self) -> List<Round> {
   numbers
 }
 
+// Returns a round's seats in the roster's order, or none at all if it hasn't been saved.
+pub fn History.seats(self, round: Round) -> List<Seat> { @rounds.get(round) else [] }
+
 // Returns each pair who shared a table in the rounds before this one, and how often.
 pub fn History.meetings_before(self, round: Round) -> List<Meeting> {
   var counts = Map<Pair, Size>()
@@ -83,4 +87,69 @@ pub fn History.meetings_before(self, round: Round) -> List<Meeting> {
   }
 
   counts.map((pair, times) => Meeting { pair, times })
+}
+
+// Returns what's recorded of this board.
+pub fn seats_of(board: Board) -> List<Seat> {
+  // Nobody who is absent is recorded, and nobody is recorded at a table that isn't theirs.
+  claim every seat in result {
+    seat.person < board.places.size
+      and board.places[seat.person]
+        == if seat.table is some(number) { :at(number) } else { :unplaced }
+  }
+
+  // Everyone else is recorded, once.
+  claim every person, place in board.places {
+    place is :absent or any seat in result { seat.person == person }
+  }
+
+  claim every i in 1..result.size { result[i - 1].person < result[i].person }
+
+  var seats = List<Seat>()
+  for person, place in board.places {
+    match place {
+      :at(number) => seats.push(Seat { person, table: number })
+      :unplaced => seats.push(Seat { person, table: none })
+      :absent => {}
+    }
+  }
+
+  seats
+}
+
+pub const empty_file = "round,table,name\n"
+
+// Returns the file with this round's seats in it. The leader may keep the file by hand too, so her
+// other rounds, her own columns and any rows for people who have left stay as she wrote them.
+pub fn with_round(text: Str, roster: Roster, round: Round, seats: [Seat]) -> Text {
+  sheet = Sheet.parse(text)
+  columns = Columns.of(sheet)
+  var unwritten = Map.of(seats, seat => (seat.person, seat)), changes = List<csv.Change>()
+  for row in sheet.rows {
+    if columns.round_in(row) != round { continue }
+    person = roster.find(row.name(columns.name)) else continue
+    match unwritten.swap_remove(person) {
+      some(seat) => if seat.table != columns.table_in(row) {
+        changes.push(:set(row.number, columns.table, table_cell(seat)))
+      }
+      none => changes.push(:remove(row.number))
+    }
+  }
+
+  for seat in unwritten.values()
+      .sorted_by(seat => (seat.table is none, seat.table else 0, seat.person)) {
+    var cells = List.filled(sheet.header.cells.size, Text())
+    cells[columns.round] = "{round}"
+    cells[columns.table] = table_cell(seat)
+    cells[columns.name] = roster.name(seat.person)
+    changes.push(:append(cells))
+  }
+
+  csv.with_changes(text, csv.Writer.for_programs(sheet.separator), changes) catch _ {
+    panic("the text has been parsed, and the changes are to its own rows")
+  }
+}
+
+fn table_cell(seat: Seat) -> Text {
+  if seat.table is some(number) { "{number}" } else { "" }
 }

@@ -1,4 +1,5 @@
 import ./sheet { Mistake }
+import ./ties { Ties }
 
 const names: List<Text> = ["Ann", "Bo", "Cy", "Di"]
 
@@ -61,4 +62,46 @@ test "two people have met once for each earlier round at one table" (
   }
 
   expect meetings.sorted_by(meeting => (meeting.pair.second, meeting.pair.first)) == expected
+}
+
+fn board_with(attendance: [Attendance; 4]) -> Board {
+  var board = Board.new(Ties.new(4))
+  for number in 1..=2 { board.add_table(number) }
+  for person, each in attendance {
+    match each {
+      :away => board.mark_absent(person)
+      :unplaced => {}
+      :table_one => board.move(person, :at(1))
+      :table_two => board.move(person, :at(2))
+    }
+  }
+
+  board
+}
+
+test "a round is written by table, with no row for someone who is absent" {
+  seats = seats_of(board_with([:unplaced, :table_two, :away, :table_one]))
+  expect with_round(empty_file, four_people(), 3, seats)
+    == "round,table,name\n3,1,Di\n3,2,Bo\n3,,Ann\n"
+}
+
+test "saving again changes only what it has to" {
+  before = "\u{feff}Name;Round;Table;Note\r\nann;2;1;late\r\n\r\nZed;2;1;\r\nBo;2;1;x\r\nCy;2\r\nBo;1;2;\"a\""
+  seats = seats_of(board_with([:table_two, :away, :table_one, :table_one]))
+  expect with_round(before, four_people(), 2, seats)
+    == "\u{feff}Name;Round;Table;Note\r\nann;2;2;late\r\n\r\nZed;2;1;\r\nCy;2;1\r\nBo;1;2;\"a\"\r\nDi;2;1;"
+}
+
+type EarlyRound = Int where 1 <= it <= 3
+
+test "each round reads back as it was last saved" (saves: List<(EarlyRound, [Attendance; 4])>) {
+  roster = Roster.parse("name,experience\n\"Lee, Ann\",\nBo; Jr,\n\"Cy \"\"C\"\"\",\n=Di|7,")
+  var text = copy each(empty_file, "name;table;round\r\n", "table\tname\tround")
+  var latest = Map<Round, List<Seat>>()
+  for (round, attendance) in saves {
+    latest[round] = seats_of(board_with(attendance))
+    text = with_round(text, roster, round, latest[round])
+    history = History.parse(text, roster)
+    for number in 1..=3 { expect history.seats(number) == (latest.get(number) else []) }
+  }
 }
