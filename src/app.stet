@@ -3,7 +3,7 @@ import ./board { Board, Place }
 import ./fill
 import ./folder { Workshop }
 import ./grid { Count, Direction, Grid, cycle }
-import ./history { Round }
+import ./history { History, Round }
 import ./roster { PersonId, Roster }
 import ./swaps { Suggestion }
 import ./ties { Ties }
@@ -12,9 +12,15 @@ const usual_table_size = 5
 
 pub type App {
   pub readonly roster: Frozen<Roster>,
+  pub readonly history: Frozen<History>,
   pub readonly round: Round,
   pub readonly board: Board,
   pub readonly highlighted: PersonId = 0,
+  // Where everyone was when the round was opened, or last saved.
+  saved_places: List<Place>,
+  pub question: Question? = none,
+  // The view asks for a save here, and src/saving.stet carries it out.
+  pub pending_save: Save? = none,
   // What came of the last key.
   pub notice: Notice? = none,
   // The states that undo goes back through, the latest last.
@@ -22,6 +28,12 @@ pub type App {
 }
 
 pub type Notice = done(Text) | caution(Text) | refused(Text)
+
+// `replaces` says that the leader has agreed to overwrite someone else's version of the round.
+pub data Save { replaces: Bool = false }
+
+// Each of these is answered with yes or no.
+pub type Question = save_unfinished(Save) | replace(Save) | quit_unsaved
 
 type Snapshot { board: Board, highlighted: PersonId }
 
@@ -33,7 +45,14 @@ pub fn App.new(take workshop: Workshop, tables: Count? = none) -> App {
     board.add_table(number)
   }
 
-  App { roster: Frozen.of(roster), round, board, notice: about_unknown(history.unknown_names) }
+  App {
+    roster: Frozen.of(roster),
+    notice: about_unknown(history.unknown_names),
+    history: Frozen.of(history),
+    round,
+    saved_places: board.places,
+    board,
+  }
 }
 
 fn about_unknown(names: [Text]) -> Notice? {
@@ -142,8 +161,24 @@ pub fn App.undo(edit self) {
   @highlighted = snapshot.highlighted
 }
 
+pub fn App.has_unsaved_changes(self) -> Bool { @board.places != @saved_places }
+
+pub fn App.ask_to_save(edit self, save: Save) {
+  if @board.places.has(:unplaced) or not @board.clashes().is_empty() {
+    @question = :save_unfinished(save)
+  } else {
+    @pending_save = save
+  }
+}
+
+pub fn App.mark_saved(edit self, take now_saved: History) {
+  @history = Frozen.of(now_saved)
+  @saved_places = @board.places
+  @notice = :done("Saved round {@round}.")
+}
+
 fn App.remember(edit self) {
   @earlier.push(Frozen.of(Snapshot { board: @board, highlighted: @highlighted }))
 }
 
-fn App.refuse(edit self, reason: Str) { @notice = :refused(reason) }
+pub fn App.refuse(edit self, reason: Str) { @notice = :refused(reason) }

@@ -1,12 +1,18 @@
 // The files in a workshop's folder. No other module reads or writes any.
 import io
-import ./history { History }
+import ./history { History, Round, Seat }
 import ./pairs { Rules }
 import ./roster { Roster }
 import ./sheet { Mistake }
 
 // Why a file couldn't be used, in words for the leader.
 pub data Trouble { message: Text }
+
+// The file's rows for a round aren't those that were loaded.
+pub data ChangedElsewhere {}
+
+// How long a save waits for another copy of the program to finish its own.
+const wait_for_turn = 5s
 
 pub data Workshop { roster: Roster, rules: Rules, history: History }
 
@@ -17,7 +23,7 @@ pub fn load(folder: Path) -> Workshop {
 
 fn load_roster(folder: Path) -> Roster {
   text = read(folder, "roster.csv") else fail Trouble {
-    message: "that folder has no roster.csv, which needs the columns name and experience",
+    message: "that folder needs a roster.csv, with the columns name and experience",
   }
 
   Roster.parse(text) catch e { fail trouble_in("roster.csv", e) }
@@ -33,12 +39,49 @@ fn load_rules(folder: Path, roster: Roster) -> Rules {
   Rules.parse(text, roster) catch e { fail trouble_in("pairs.csv", e) }
 }
 
-// Returns none if there's no such file.
+// Saves a round, and returns all that the file then holds. Unless `expected` is none, the file has
+// to have those seats for the round, so that someone else's aren't overwritten.
+pub fn save_round(
+  folder: Path,
+  roster: Roster,
+  round: Round,
+  seats: [Seat],
+  expected: List<Seat>?,
+) -> History {
+  var saved = History.new()
+  io.update("{folder}/rounds.csv", wait: wait_for_turn, contents => {
+    before = rounds_text(contents)
+    found = History.parse(before, roster).seats(round)
+    if expected is some(loaded) and found != loaded and found != seats { fail ChangedElsewhere {} }
+    after = history.with_round(before, roster, round, seats)
+    saved = History.parse(after, roster)
+    after.into_bytes()
+  }) catch e {
+    match e {
+      io.Error(error) => fail Trouble { message: error.unquoted() }
+      Mistake(mistake) => fail trouble_in("rounds.csv", mistake)
+      Trouble(trouble) => fail trouble
+      ChangedElsewhere(changed) => fail changed
+    }
+  }
+
+  saved
+}
+
+fn rounds_text(contents: [u8]?) -> Str {
+  bytes = contents else return history.empty_file
+  text = bytes.utf8() else fail Trouble { message: "rounds.csv isn't UTF-8 text" }
+  if text.is_blank() { history.empty_file } else { text }
+}
+
+// Returns none if the file is missing or blank.
 fn read(folder: Path, file: Str) -> Text? {
-  io.read_text("{folder}/{file}") catch e {
+  text = io.read_text("{folder}/{file}") catch e {
     if e.reason is :missing { return none }
     fail Trouble { message: e.unquoted() }
   }
+
+  if text.is_blank() { none } else { text }
 }
 
 fn trouble_in(file: Str, mistake: Mistake) -> Trouble {

@@ -10,6 +10,7 @@ import extra/term_ui as ui
 import ./app { App }
 import ./folder
 import ./grid
+import ./saving
 import ./view
 
 // Divides the people in FOLDER/roster.csv into tables.
@@ -24,10 +25,11 @@ Options is cli.Cli { folder as "FOLDER" }
 const time_to_stop = 5s
 
 // Takes over the terminal, runs the view until it ends, and then puts the terminal back.
-fn run_on_screen(edit app: App) -> ui.Ending {
+fn run_on_screen(edit app: App, path: Path) -> ui.Ending {
   (ending, received) = terminal.full_screen(time_to_stop, screen => with ScreenIo = screen.io() {
     ui.run(edit app, (edit draft, edit provider) => with ui.View = edit provider {
       view.show(edit draft)
+      saving.carry_out(edit draft, path)
     })
   })
 
@@ -38,7 +40,8 @@ fn run_on_screen(edit app: App) -> ui.Ending {
 
 fn main() -> u8 {
   options = cli.read<Options>("fresh-groups") catch e { return cli.report(e) }
-  workshop = folder.load(options.folder.path()) catch trouble {
+  path = options.folder.path()
+  workshop = folder.load(path) catch trouble {
     return io.report(1, "fresh-groups: {system.unquoted_line(trouble.message)}")
   }
 
@@ -47,7 +50,7 @@ fn main() -> u8 {
   }
 
   var app = App.new(workshop, options.tables)
-  ending = run_on_screen(edit app) catch e {
+  ending = run_on_screen(edit app, path) catch e {
     return io.report(1, "fresh-groups: can't use the terminal: {e}")
   }
 

@@ -1,8 +1,12 @@
 // These tests run the real main on a simulated machine, and type into it.
 import extra/tui
-import server/scenarios { HostProcess, becomes_true, run_command, start_command, write_file }
+import server/scenarios {
+  HostProcess, becomes_true, read_file, run_command, set_disk_fault, start_command, wait,
+  write_file,
+}
 
 const four_people = "name,experience\nAnn,1\nBo,2\nCy,3\nDi,1\n"
+const first_round = "round,table,name\n1,1,Ann\n1,1,Bo\n1,2,Cy\n1,2,Di\n"
 
 fn screen(program: HostProcess) -> Text {
   var pane = tui.Pane.new(80, 24, 0)
@@ -14,7 +18,18 @@ fn shows(program: HostProcess, expected: Str) -> Bool {
   becomes_true(1s, () => screen(program).contains(expected))
 }
 
-fn start_board(options: Str = "") -> HostProcess {
+// Types the keys, and waits for the screen to show the text.
+fn press(program: HostProcess, keys: Str, expected: Str) {
+  program.type_text(keys)
+  expect shows(program, expected)
+}
+
+fn quit(program: HostProcess, keys: Str = "q") {
+  program.type_text(keys)
+  expect program.wait_for_exit(1s) == 0
+}
+
+fn start_board(options: Str = "--tables 2") -> HostProcess {
   program = start_command("club {options}", has_terminal: true)
   expect shows(program, "Ann")
   program
@@ -32,7 +47,7 @@ test "it shows the roster, and q or Ctrl-C ends it" with scenarios {
 
 test "it says why it can't start" with scenarios {
   scenarios.run(main, autostart: false, () => {
-    expect run_command("club").stderr.contains("no roster.csv")
+    expect run_command("club").stderr.contains("needs a roster.csv")
     write_file("club/roster.csv", "name\nAnn\nAnn\n")
     expect run_command("club") == scenarios.CommandResult {
       exit_code: 1,
@@ -42,5 +57,102 @@ test "it says why it can't start" with scenarios {
     write_file("club/roster.csv", four_people)
     expect run_command("club").stderr.contains("can't use the terminal")
     for tables in [0, 5] { expect run_command("club --tables {tables}").exit_code == 2 }
+  })
+}
+
+test "a saved round is remembered next week, and someone who was absent has met nobody"
+    with scenarios {
+  scenarios.run(main, autostart: false, () => {
+    write_file("club/roster.csv", four_people)
+    first_week = start_board()
+    press(first_week, "111as", "Round 1 (saved)")
+    quit(first_week)
+    expect read_file("club/rounds.csv") == "round,table,name\n1,1,Ann\n1,1,Bo\n1,1,Cy\n"
+
+    second_week = start_board()
+    press(second_week, "1111", "Round 2 (not saved)  4 here  3 repeats")
+    expect not screen(second_week).contains("has met")
+    quit(second_week, "qy")
+  })
+}
+
+test "someone who turns out to be absent is taken out of the saved round" with scenarios {
+  scenarios.run(main, autostart: false, () => {
+    write_file("club/roster.csv", four_people)
+    program = start_board()
+    press(program, "1122s", "(saved)")
+    expect read_file("club/rounds.csv") == first_round
+    press(program, "as", "(saved)  3 here")
+    expect read_file("club/rounds.csv") == first_round.replace("1,2,Di\n", "")
+    quit(program)
+  })
+}
+
+test "it asks before unsaved work is lost" with scenarios {
+  scenarios.run(main, autostart: false, () => {
+    write_file("club/roster.csv", four_people)
+    program = start_board()
+    press(program, "1q", "Quit without saving?")
+    press(program, "n1", "2 unplaced")
+    press(program, "\x03", "Quit without saving?")
+    program.type_text("\x03")
+    expect program.wait_for_exit(1s) == 130 and read_file("club/rounds.csv") is none
+  })
+}
+
+test "a save that fails says so, and can be tried again" with scenarios {
+  scenarios.run(main, autostart: false, () => {
+    write_file("club/roster.csv", four_people)
+    program = start_board()
+    set_disk_fault(:full)
+    press(program, "1122s", "Not saved: ")
+    set_disk_fault(:ok)
+
+    write_file("club/rounds.csv", "shopping list")
+    press(program, "s", "Not saved: rounds.csv, row 1")
+    expect read_file("club/rounds.csv") == "shopping list" and shows(program, "(not saved)")
+
+    write_file("club/rounds.csv", "")
+    press(program, "s", "Saved round 1")
+    expect read_file("club/rounds.csv") == first_round
+    quit(program)
+  })
+}
+
+test "when two copies save one round at once, the later has to ask" with scenarios {
+  scenarios.run(main, autostart: false, () => {
+    write_file("club/roster.csv", four_people)
+    copies = [start_board(), start_board()]
+    versions = [first_round, "round,table,name\n1,1,Ann\n1,1,Cy\n1,2,Bo\n1,2,Di\n"]
+    copies[0].type_text("1122s")
+    copies[1].type_text("1212s")
+    wait(1s)
+
+    later = if screen(copies[0]).contains("Saved round 1") { 1 } else { 0 }
+    expect shows(copies[1 - later], "Saved round 1") and shows(copies[later], "Replace round 1?")
+    expect read_file("club/rounds.csv") == versions[1 - later]
+    press(copies[later], "y", "Saved round 1")
+    expect read_file("club/rounds.csv") is some(text)
+      and text.lines().sorted() == versions[later].lines().sorted()
+    for program in copies { quit(program) }
+  })
+}
+
+test "whatever fails during a save, the earlier round is kept and the new one is whole or missing"
+    with scenarios {
+  scenarios.run(main, autostart: false, () => {
+    write_file("club/roster.csv", four_people)
+    write_file("club/rounds.csv", first_round)
+    program = start_board()
+    simulate(() => {
+      program.type_text("1212s")
+      wait(1s)
+    })
+
+    both = first_round + "2,1,Ann\n2,1,Cy\n2,2,Bo\n2,2,Di\n"
+    is_confirmed = screen(program).contains("Saved round 2")
+    scenarios.power_loss()
+    kept = read_file("club/rounds.csv")
+    expect kept == both or (kept == first_round and not is_confirmed)
   })
 }

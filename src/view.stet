@@ -1,7 +1,8 @@
 // What the screen shows, and what each key does.
 import extra/term_ui as ui
 import extra/tui { Key, Run, Style }
-import ./app { App }
+import ./app { App, Save }
+import ./dialogs
 import ./grid { Direction, Grid, narrow_lane }
 import ./lanes { Marks, alarm, good, muted, repeat_style, warning }
 import ./pairs { Pair }
@@ -32,6 +33,8 @@ pub fn show(edit app: App) {
     handle_keys(edit app, grid)
   })
 
+  dialogs.show(edit app)
+
   // A notice lasts until the next key.
   ui.intercept_keys(_ => {
     app.notice = none
@@ -60,7 +63,15 @@ fn handle_keys(edit app: App, grid: Grid) {
   if ui.is_pressed(:char('+')) { app.add_table() }
   if ui.is_pressed(:char('-')) { app.remove_table() }
   if ui.is_pressed(:char('u')) { app.undo() }
-  if ui.is_pressed(:char('q')) { ui.quit() }
+  if ui.is_pressed(:char('s')) { app.ask_to_save(Save {}) }
+  if ui.is_pressed(:char('q')) {
+    if app.has_unsaved_changes() { app.question = :quit_unsaved } else { ui.quit() }
+  }
+
+  // A second Ctrl-C, at the question, does end the program.
+  if app.has_unsaved_changes() and app.question is none and ui.is_pressed(:char('c'), mods: :ctrl) {
+    app.question = :quit_unsaved
+  }
 }
 
 fn header(app: App, marks: Marks, grid: Grid) {
@@ -68,6 +79,7 @@ fn header(app: App, marks: Marks, grid: Grid) {
   unplaced = board.head_count(:unplaced)
   var runs: List<Run> = [
     Run { text: "Round {app.round}", style: Style { bold: true } },
+    save_state(app),
     Run { text: "  {board.places.size - board.head_count(:absent)} here" },
   ]
 
@@ -92,6 +104,14 @@ fn header(app: App, marks: Marks, grid: Grid) {
   }
 
   ui.styled_text(runs, wraps: false)
+}
+
+fn save_state(app: App) -> Run {
+  if app.has_unsaved_changes() { return Run { text: " (not saved)", style: warning } }
+  Run {
+    text: if app.history.seats(app.round).is_empty() { " (new)" } else { " (saved)" },
+    style: muted,
+  }
 }
 
 fn about_highlighted(app: App, marks: Marks) {
@@ -151,6 +171,7 @@ fn status_line(app: App) {
     some(:done(text)) => ui.label(text, style: good)
     some(:caution(text)) => ui.label(text, style: warning)
     some(:refused(text)) => ui.label(text, style: alarm)
-    none => ui.label("1-9 < > move  a absent  f fill  n next swap  u undo  q quit", style: muted)
+    none =>
+      ui.label("1-9 < > move  a absent  f fill  n next swap  u undo  s save  q quit", style: muted)
   }
 }

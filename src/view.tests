@@ -102,7 +102,7 @@ test "a broken keep-apart rule is shown until it's mended" {
 
 test "a lane shows its repeated pairs, and how often they've met" {
   var app = small_app(rounds: two_rounds)
-  expect press(edit app, "").text().contains("Round 3  6 here  6 unplaced  0 repeats")
+  expect press(edit app, "").text().contains("Round 3 (new)  6 here  6 unplaced  0 repeats")
   screen = press(edit app, "111222h").text()
   for text in ["4 repeats", "Table 1 ↻4", "Ann+Bo ×2", "Ann+Cy", "Bo+Cy", "has met Ann, Bo"] {
     expect screen.contains(text)
@@ -140,4 +140,14 @@ test "f seats everyone that it can, and names the others" {
   expect press(edit app, "f").text().contains("would break a keep-apart rule for Cy")
   expect app.board.members(:unplaced) == [2]
   expect press(edit app, "+ff").text().contains("Nobody is unplaced")
+}
+
+test "it asks before saving a round with a clash, or with someone unplaced" {
+  var app = small_app(rules: "apart,Ann,Bo")
+  screen = press(edit app, "11122s").text()
+  expect screen.contains("Unplaced: Flo") and screen.contains("Ann and Bo should be kept apart")
+  _ = press(edit app, each("n", "\x1b"))
+  expect app.question is none and app.pending_save is none
+  _ = press(edit app, "sy")
+  expect app.pending_save == Save {}
 }

@@ -1,0 +1,20 @@
+// Carries out the saves that the leader asks for, so that the view needn't touch the disk.
+import ./app { App }
+import ./folder { ChangedElsewhere, Trouble }
+import ./history
+
+pub fn carry_out(edit app: App, path: Path) {
+  save = app.pending_save.take() else return
+  expected = if save.replaces { none } else { app.history.seats(app.round) }
+  seats = history.seats_of(app.board)
+  saved = folder.save_round(path, app.roster, app.round, seats, expected) catch e {
+    match e {
+      ChangedElsewhere(_) => app.question = :replace(save)
+      Trouble(trouble) => app.refuse("Not saved: {trouble.message}")
+    }
+
+    return
+  }
+
+  app.mark_saved(saved)
+}
