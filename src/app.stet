@@ -29,8 +29,12 @@ pub type App {
 
 pub type Notice = done(Text) | caution(Text) | refused(Text)
 
-// `replaces` says that the leader has agreed to overwrite someone else's version of the round.
-pub data Save { replaces: Bool = false }
+pub data Save {
+  // Printing is part of a save, so that what's on paper has been recorded too.
+  prints: Bool = false,
+  // The leader has agreed to overwrite someone else's version of the round.
+  replaces: Bool = false,
+}
 
 // Each of these is answered with yes or no.
 pub type Question = save_unfinished(Save) | replace(Save) | quit_unsaved

@@ -68,6 +68,13 @@ pub fn save_round(
   saved
 }
 
+// Returns the name of the file that it wrote.
+pub fn save_lists(folder: Path, round: Round, lists: Str) -> Text {
+  file = "round-{round}.txt"
+  io.save("{folder}/{file}", lists) catch e { fail Trouble { message: e.unquoted() } }
+  file
+}
+
 fn rounds_text(contents: [u8]?) -> Str {
   bytes = contents else return history.empty_file
   text = bytes.utf8() else fail Trouble { message: "rounds.csv isn't UTF-8 text" }

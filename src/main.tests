@@ -156,3 +156,25 @@ test "whatever fails during a save, the earlier round is kept and the new one is
     expect kept == both or (kept == first_round and not is_confirmed)
   })
 }
+
+test "p saves the round and writes its lists" with scenarios {
+  scenarios.run(main, autostart: false, () => {
+    write_file("club/roster.csv", four_people)
+    program = start_board()
+    press(program, "1122p", "Its lists are in round-1.txt")
+    expect read_file("club/rounds.csv") == first_round
+    expect read_file("club/round-1.txt") is some(text) and text.ends_with("=\n\nCy\nDi\n")
+    quit(program)
+  })
+}
+
+test "it says so if the round is saved and its lists can't be" with scenarios {
+  scenarios.run(main, autostart: false, () => {
+    write_file("club/roster.csv", four_people)
+    write_file("club/round-1.txt/in-the-way", "")
+    program = start_board()
+    press(program, "1122p", "Saved the round, but not its lists")
+    expect read_file("club/rounds.csv") == first_round
+    quit(program)
+  })
+}

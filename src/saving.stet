@@ -1,6 +1,7 @@
 // Carries out the saves that the leader asks for, so that the view needn't touch the disk.
 import ./app { App }
 import ./folder { ChangedElsewhere, Trouble }
+import ./handout
 import ./history
 
 pub fn carry_out(edit app: App, path: Path) {
@@ -17,4 +18,14 @@ pub fn carry_out(edit app: App, path: Path) {
   }
 
   app.mark_saved(saved)
+  if save.prints { print_lists(edit app, path) }
+}
+
+fn print_lists(edit app: App, path: Path) {
+  lists = handout.lists(app.roster, app.round, app.board)
+  file = folder.save_lists(path, app.round, lists) catch trouble {
+    return app.refuse("Saved the round, but not its lists: {trouble.message}")
+  }
+
+  app.notice = :done("Saved round {app.round}. Its lists are in {file}, ready to print.")
 }

@@ -64,6 +64,7 @@ fn handle_keys(edit app: App, grid: Grid) {
   if ui.is_pressed(:char('-')) { app.remove_table() }
   if ui.is_pressed(:char('u')) { app.undo() }
   if ui.is_pressed(:char('s')) { app.ask_to_save(Save {}) }
+  if ui.is_pressed(:char('p')) { app.ask_to_save(Save { prints: true }) }
   if ui.is_pressed(:char('q')) {
     if app.has_unsaved_changes() { app.question = :quit_unsaved } else { ui.quit() }
   }
@@ -171,7 +172,9 @@ fn status_line(app: App) {
     some(:done(text)) => ui.label(text, style: good)
     some(:caution(text)) => ui.label(text, style: warning)
     some(:refused(text)) => ui.label(text, style: alarm)
-    none =>
-      ui.label("1-9 < > move  a absent  f fill  n next swap  u undo  s save  q quit", style: muted)
+    none => ui.label(
+      "1-9 < > move  a absent  f fill  n next swap  u undo  s save  p print  q quit",
+      style: muted,
+    )
   }
 }
