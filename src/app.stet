@@ -4,15 +4,18 @@ import ./fill
 import ./folder { Workshop }
 import ./grid { Count, Direction, Grid, cycle }
 import ./history { History, Round }
+import ./opening
+import ./pairs { Rules }
 import ./roster { PersonId, Roster }
 import ./swaps { Suggestion }
-import ./ties { Ties }
 
 const usual_table_size = 5
 
 pub type App {
   pub readonly roster: Frozen<Roster>,
+  rules: Frozen<Rules>,
   pub readonly history: Frozen<History>,
+  usual_tables: Count,
   pub readonly round: Round,
   pub readonly board: Board,
   pub readonly highlighted: PersonId = 0,
@@ -37,22 +40,21 @@ pub data Save {
 }
 
 // Each of these is answered with yes or no.
-pub type Question = save_unfinished(Save) | replace(Save) | quit_unsaved
+pub type Question = save_unfinished(Save) | replace(Save) | quit_unsaved | leave_unsaved(Round)
 
 type Snapshot { board: Board, highlighted: PersonId }
 
 pub fn App.new(take workshop: Workshop, tables: Count? = none) -> App {
   Workshop { roster, rules, history } = take workshop
   round = history.round_numbers().last() else panic("there's always a round to work on")
-  var board = Board.new(Ties.new(roster.size(), rules, history.meetings_before(round)))
-  for number in 1..=(tables else roster.size().ceil_div(usual_table_size)) {
-    board.add_table(number)
-  }
-
+  usual_tables = tables else roster.size().ceil_div(usual_table_size)
+  board = opening.board_for(roster.size(), rules, history, round, usual_tables)
   App {
     roster: Frozen.of(roster),
+    rules: Frozen.of(rules),
     notice: about_unknown(history.unknown_names),
     history: Frozen.of(history),
+    usual_tables,
     round,
     saved_places: board.places,
     board,
@@ -133,7 +135,7 @@ pub fn App.accept_swap(edit self) {
 
 // Goes through the lanes in order, starting after the highlight.
 pub fn App.highlight_next_swap(edit self) {
-  everyone = @board.lanes().flat_map(lane => @board.members(lane))
+  everyone = @in_lane_order()
   for step in 1..=everyone.size {
     person = cycle(everyone, @highlighted, step)
     if swaps.best_swap(@board, person) is not none {
@@ -179,6 +181,39 @@ pub fn App.mark_saved(edit self, take now_saved: History) {
   @history = Frozen.of(now_saved)
   @saved_places = @board.places
   @notice = :done("Saved round {@round}.")
+}
+
+pub fn App.previous_round(edit self) {
+  round = @history.round_numbers().last_where(number => number < @round)
+    else return @refuse("This is the first round.")
+
+  @ask_to_open(round)
+}
+
+pub fn App.next_round(edit self) {
+  round = @history.round_numbers().first_where(number => number > @round)
+    else return @refuse("Save this round before starting another.")
+
+  @ask_to_open(round)
+}
+
+fn App.ask_to_open(edit self, round: Round) {
+  if @has_unsaved_changes() { @question = :leave_unsaved(round) } else { @open(round) }
+}
+
+pub fn App.open(edit self, round: Round) {
+  @round = round
+  @board = opening.board_for(@roster.size(), @rules, @history, round, @usual_tables)
+  @saved_places = @board.places
+  @earlier.clear()
+  @highlighted = @in_lane_order()[0]
+  if @board.ties.together.size < @rules.together.size {
+    @notice = :caution("Some linked people sat apart in this round, so here they move separately.")
+  }
+}
+
+fn App.in_lane_order(self) -> List<PersonId> {
+  @board.lanes().flat_map(lane => @board.members(lane))
 }
 
 fn App.remember(edit self) {

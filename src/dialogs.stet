@@ -22,6 +22,7 @@ fn go_ahead(edit app: App, question: Question) {
     :save_unfinished(save) => app.pending_save = save
     :replace(save) => app.pending_save = Save { ..save, replaces: true }
     :quit_unsaved => ui.quit()
+    :leave_unsaved(round) => app.open(round)
   }
 }
 
@@ -33,6 +34,8 @@ fn wording(app: App, question: Question) -> (Text, Text) {
       "Another version of this round has been saved in rounds.csv since you opened it.",
     )
     :quit_unsaved => ("Quit without saving?", "Your changes to round {app.round} will be lost.")
+    :leave_unsaved(round) =>
+      ("Go to round {round} without saving?", "Your changes to round {app.round} will be lost.")
   }
 }
 

@@ -178,3 +178,15 @@ test "it says so if the round is saved and its lists can't be" with scenarios {
     quit(program)
   })
 }
+
+test "several rounds can be made in one sitting, and an earlier one corrected" with scenarios {
+  scenarios.run(main, autostart: false, () => {
+    write_file("club/roster.csv", four_people)
+    program = start_board()
+    press(program, "1122s]1122s", "Round 2 (saved)  4 here  2 repeats")
+    press(program, "[as]", "Round 2 (saved)  4 here  1 repeat")
+    expect read_file("club/rounds.csv")
+      == "round,table,name\n1,1,Bo\n1,2,Cy\n1,2,Di\n2,1,Ann\n2,1,Bo\n2,2,Cy\n2,2,Di\n"
+    quit(program)
+  })
+}

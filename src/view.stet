@@ -63,6 +63,8 @@ fn handle_keys(edit app: App, grid: Grid) {
   if ui.is_pressed(:char('+')) { app.add_table() }
   if ui.is_pressed(:char('-')) { app.remove_table() }
   if ui.is_pressed(:char('u')) { app.undo() }
+  if ui.is_pressed(:char('[')) { app.previous_round() }
+  if ui.is_pressed(:char(']')) { app.next_round() }
   if ui.is_pressed(:char('s')) { app.ask_to_save(Save {}) }
   if ui.is_pressed(:char('p')) { app.ask_to_save(Save { prints: true }) }
   if ui.is_pressed(:char('q')) {

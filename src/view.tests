@@ -151,3 +151,14 @@ test "it asks before saving a round with a clash, or with someone unplaced" {
   _ = press(edit app, "sy")
   expect app.pending_save == Save {}
 }
+
+test "[ and ] go through the rounds, and ask before losing changes" {
+  var app = small_app(rules: "together,Ann,Cy", rounds: two_rounds)
+  expect press(edit app, "]").text().contains("Save this round before starting another")
+  expect press(edit app, "1[").text().contains("Go to round 2 without saving?")
+  screen = press(edit app, "y").text()
+  expect screen.contains("Round 2 (saved)  4 here  1 repeat") and screen.contains("sat apart")
+  expect press(edit app, "u").text().contains("nothing to undo")
+  expect press(edit app, "[[").text().contains("This is the first round")
+  expect press(edit app, "]]").text().contains("Round 3 (new)  6 here  6 unplaced")
+}
