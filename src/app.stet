@@ -22,6 +22,7 @@ pub type App {
   // Where everyone was when the round was opened, or last saved.
   saved_places: List<Place>,
   pub question: Question? = none,
+  pub is_showing_help: Bool = false,
   // The view asks for a save here, and src/saving.stet carries it out.
   pub pending_save: Save? = none,
   // What came of the last key.

@@ -1,10 +1,53 @@
-// The questions that appear over the board.
+// The help and the questions, which appear over the board.
 import extra/term_ui as ui
+import extra/tui { Key, Style }
 import ./app { App, Question, Save }
 import ./lanes { muted }
 
+const help_rows: List<(Text, Text)> = [
+  ("arrows, h j k l", "Highlight someone"),
+  ("1-9, 0", "Send them to that table, or with 0 to Unplaced"),
+  ("< >", "Carry them to the lane before or after"),
+  ("a", "Mark them absent, or here after all"),
+  ("Enter", "Make the swap that's offered"),
+  ("n", "Highlight the next person who has a swap"),
+  ("f", "Seat everyone who is unplaced"),
+  ("+ -", "Add a table, or remove the last"),
+  ("u", "Undo"),
+  ("s, p", "Save the round, or save it and print its lists"),
+  ("[ ]", "Go to the round before or after"),
+  ("q", "Quit"),
+  ("", ""),
+  ("○ ◐ ● ·", "Beginner, intermediate, advanced, not known"),
+  ("↻3", "Three repeat meetings at this table"),
+  ("Ann+Bo ×2 (+4)", "They've met twice, and four more pairs don't fit"),
+  ("⇄", "Moves in the swap that's offered"),
+  ("&", "Linked, and moves with someone else"),
+  ("!", "Sits with someone they must be kept apart from"),
+  ("a dim name", "Has met the highlighted person"),
+]
+
 pub fn show(edit app: App) {
-  question = copy app.question else return
+  if app.is_showing_help { help(edit app) }
+  if app.question is some(question) { ask(edit app, question) }
+}
+
+fn help(edit app: App) {
+  ui.dialog("help", "Keys and marks (Esc closes)", width: :fixed(70), () => {
+    for (symbol, meaning) in help_rows {
+      ui.row(() => {
+        ui.label(symbol, style: Style { bold: true }, width: :fixed(17))
+        ui.label(meaning)
+      })
+    }
+
+    for key in [Key.escape, Key.enter, Key.char('?'), Key.char('q')] {
+      if ui.is_pressed(key) { app.is_showing_help = false }
+    }
+  })
+}
+
+fn ask(edit app: App, question: Question) {
   (title, explanation) = wording(app, question)
   ui.dialog("question", title, gap: 1, () => {
     ui.text(explanation)

@@ -10,6 +10,8 @@ import ./pairs { Pair }
 // The rows above and below the lanes.
 const margin_rows = 4
 
+const key_summary = "1-9 move  a absent  f fill  n next swap  s save  p print  ? help  q quit"
+
 // Each direction has an arrow, and a letter as in vi.
 table direction_keys(direction: Direction) -> (Key, Key) {
   :up    => (:up, :char('k'))
@@ -67,6 +69,7 @@ fn handle_keys(edit app: App, grid: Grid) {
   if ui.is_pressed(:char(']')) { app.next_round() }
   if ui.is_pressed(:char('s')) { app.ask_to_save(Save {}) }
   if ui.is_pressed(:char('p')) { app.ask_to_save(Save { prints: true }) }
+  if ui.is_pressed(:char('?')) { app.is_showing_help = true }
   if ui.is_pressed(:char('q')) {
     if app.has_unsaved_changes() { app.question = :quit_unsaved } else { ui.quit() }
   }
@@ -174,9 +177,6 @@ fn status_line(app: App) {
     some(:done(text)) => ui.label(text, style: good)
     some(:caution(text)) => ui.label(text, style: warning)
     some(:refused(text)) => ui.label(text, style: alarm)
-    none => ui.label(
-      "1-9 < > move  a absent  f fill  n next swap  u undo  s save  p print  q quit",
-      style: muted,
-    )
+    none => ui.label(key_summary, style: muted)
   }
 }

@@ -162,3 +162,11 @@ test "[ and ] go through the rounds, and ask before losing changes" {
   expect press(edit app, "[[").text().contains("This is the first round")
   expect press(edit app, "]]").text().contains("Round 3 (new)  6 here  6 unplaced")
 }
+
+test "? explains the keys and marks, on one screen" {
+  var app = small_app()
+  screen = press(edit app, "?").text()
+  expect screen.contains("Highlight someone") and screen.contains("Has met the highlighted person")
+  expect not press(edit app, "1\x1b").text().contains("Highlight someone")
+  expect not app.has_unsaved_changes()
+}
