@@ -14,8 +14,7 @@ pub fn board_for(
   tables: Count,
 ) -> Board {
   seats = history.seats(round)
-  var board =
-    Board.new(Ties.new(people, rules_kept_by(seats, people, rules), history.meetings_before(round)))
+  var board = Board.new(ties_for(people, rules_kept_by(seats, people, rules), history, round))
   for number in table_numbers(seats, tables) { board.add_table(number) }
   if seats.is_empty() { return board }
 
@@ -29,6 +28,14 @@ pub fn board_for(
   }
 
   board
+}
+
+// Linked people are meant to meet every time, so that's no repeat.
+fn ties_for(people: Size, rules: Rules, history: History, round: Round) -> Ties {
+  party_of = pairs.parties(people, rules.together)
+  var met = history.meetings_before(round)
+  met.retain(meeting => party_of[meeting.pair.first] != party_of[meeting.pair.second])
+  Ties.new(people, rules, met)
 }
 
 // An empty table isn't saved, so a round that's unfinished gets the usual number back.

@@ -16,6 +16,12 @@ test "a saved round has its own tables, and only earlier rounds count as repeats
   expect open(rows, 3).tables == [1, 2, 3] and open(rows, 3).head_count(:unplaced) == 4
 }
 
+test "linked people don't count as a repeat with each other" {
+  rows = "1,1,Ann\n1,1,Bo\n1,1,Cy\n2,1,Ann\n2,1,Bo\n2,1,Cy\n"
+  expect open(rows, 2).repeat_count() == 3
+  expect open(rows, 2, Rules { together: [Pair { first: 0, second: 1 }] }).repeat_count() == 2
+}
+
 test "an unfinished round gets its empty tables back" {
   expect open("1,2,Ann\n1,,Bo", 1).tables == [1, 2, 3]
 }
