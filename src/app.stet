@@ -73,7 +73,6 @@ pub fn App.highlight_neighbor(edit self, grid: Grid, direction: Direction) {
   @highlighted = grid.neighbor(@board, @highlighted, direction)
 }
 
-// From Unplaced the highlight goes on to the next name, so that digits alone can deal everyone.
 pub fn App.send_to(edit self, lane: Place) {
   if lane is :at(number) and not @board.has_lane(lane) {
     return @refuse("There's no table {number}. Press + to add one.")
@@ -81,11 +80,14 @@ pub fn App.send_to(edit self, lane: Place) {
 
   was_unplaced = @current_lane() is :unplaced
   @move_highlighted(lane)
-  if was_unplaced {
-    waiting = @board.members(:unplaced)
-    next = waiting.first_where(person => person >= @highlighted) else waiting.first()
-    if next is some(person) { @highlighted = person }
-  }
+  if was_unplaced { @highlight_next_unplaced() }
+}
+
+// This lets the leader go down the list with one key for each name.
+fn App.highlight_next_unplaced(edit self) {
+  waiting = @board.members(:unplaced)
+  next = waiting.first_where(person => person >= @highlighted) else waiting.first()
+  if next is some(person) { @highlighted = person }
 }
 
 // Moves the highlighted person to the next lane, or with a step of -1 to the one before.
@@ -109,10 +111,13 @@ fn App.refuse_absent(edit self) {
 
 pub fn App.toggle_absence(edit self) {
   @remember()
-  if @board.is_here(@highlighted) {
-    @board.mark_absent(@highlighted)
-  } else {
-    @board.mark_present(@highlighted)
+  match @current_lane() {
+    :absent => @board.mark_present(@highlighted)
+    :at(_) => @board.mark_absent(@highlighted)
+    :unplaced => {
+      @board.mark_absent(@highlighted)
+      @highlight_next_unplaced()
+    }
   }
 }
 

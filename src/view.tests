@@ -67,10 +67,16 @@ test "< and > carry a person through the lanes, but never into Absent" {
 
 test "an absent person can't be seated until they've come" {
   var app = small_app()
-  expect press(edit app, "a" + each("1", ">")).text().contains("Ann is absent")
+  expect press(edit app, "ak" + each("1", ">")).text().contains("Ann is absent")
   expect app.current_lane() == :absent
   expect not press(edit app, "a1").text().contains("is absent")
   expect app.board.places[0] == :at(1)
+}
+
+test "a goes on to the next unplaced name, as a digit does" {
+  var app = small_app()
+  _ = press(edit app, "aa1")
+  expect app.board.places[..4] == [:absent, :absent, :at(1), :unplaced]
 }
 
 test "tables come and go, and u takes back each change" {
