@@ -102,6 +102,8 @@ fn App.move_highlighted(edit self, lane: Place) {
   if @current_lane() is :absent { return @refuse_absent() }
   if @current_lane() == lane { return }
   @remember()
+
+  // allow(slow-guard): a move goes through everyone anyway, and there are fewer tables.
   @board.move(@highlighted, lane)
 }
 

@@ -17,6 +17,7 @@ pub fn seat_unplaced(edit board: Board, roster: Roster) {
 
   for person in waiting {
     if board.places[person] is :unplaced and best_table(board, roster, person) is some(number) {
+      // allow(slow-guard): a move goes through everyone anyway, and there are fewer tables.
       board.move(person, :at(number))
     }
   }

@@ -24,6 +24,7 @@ pub fn board_for(
   }
 
   for seat in seats {
+    // allow(slow-guard): a move goes through everyone anyway, and there are fewer tables.
     if seat.table is some(number) { board.move(seat.person, :at(number)) }
   }
 

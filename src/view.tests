@@ -176,3 +176,45 @@ test "? explains the keys and marks, on one screen" {
   expect not press(edit app, "1\x1b").text().contains("Highlight someone")
   expect not app.has_unsaved_changes()
 }
+
+const every_key = "hjkl0123<>a\rnf+-u[]syn?"
+
+test "after any keys, everyone is on the screen once, and linked people are together" (
+  choices: List<u8>,
+) {
+  var app = small_app(rules: "together,Ed,Flo\napart,Ann,Di", rounds: two_rounds)
+  for choice in choices.first_items(30) {
+    before = copy app.board
+    key = Char(every_key[choice % every_key.size])
+    is_swap = key == '\r'
+      and app.question is none
+      and not app.is_showing_help
+      and app.suggestion() is not none
+    screen = press(edit app, "{key}", (200, 60)).text()
+    if is_swap {
+      expect app.board.repeat_count() < before.repeat_count()
+      expect app.board.clashes().all(pair => before.clashes().has(pair))
+    }
+
+    (ed, flo) = (app.board.places[4], app.board.places[5])
+    expect ed == flo or ed is :absent or flo is :absent
+    if app.question is not none or app.is_showing_help { continue }
+    for person in app.roster.people {
+      expect screen.count("│{person.experience.mark} {person.name}") == 1
+    }
+  }
+}
+
+test "it draws and takes keys on a screen of any size" {
+  size = (each(0, 1, 7, 30, 80), each(0, 1, 5, 8, 24))
+  var app = small_app(rules: "together,Ed,Flo\napart,Ann,Di", rounds: two_rounds)
+  for key in "1ja++fnl\rhk?\rqn".chars { _ = press(edit app, "{key}", size) }
+  expect not app.board.places.has(:unplaced)
+}
+
+test "tables that are out of sight are counted, and come into view with the highlight" {
+  var app = App.new(workshop("name\n" + List.filled_by(40, n => "Guest {n + 10}").join("\n")))
+  expect press(edit app, "f").text().contains("tables 1-6 of 8")
+  screen = press(edit app, "h").text()
+  expect screen.contains("tables 7-8 of 8") and screen.contains("Table 8")
+}
