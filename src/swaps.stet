@@ -60,7 +60,7 @@ pub fn best_swap(board: Board, person: PersonId) -> Suggestion? {
   :at(from) = board.places[person] else return none
   at_stake = board.ties.met.filter(meeting => is_at_stake(board, from, meeting.pair))
   var best: Suggestion? = none
-  for swap in candidates(board, person, from) {
+  for swap in candidates(board, person, from, at_stake) {
     invariant if best is some(leader) { is_fair(board, from, at_stake, leader) }
 
     gain = gain_of(board, at_stake, swap)
@@ -111,14 +111,17 @@ fn causes_clash(board: Board, swap: Swap) -> Bool {
 }
 
 // Returns the ways for this person's party to trade places with as many people from another table.
-fn candidates(board: Board, person: PersonId, from: Table) -> List<Swap> {
+fn candidates(board: Board, person: PersonId, from: Table, at_stake: [Meeting]) -> List<Swap> {
   claim every swap in result { swap.from == from and board.tables.has(swap.to) }
 
   going = board.ties.party_of[person]
   seats = board.party(person).size
+  repeats = at_stake.filter(meeting => board.share_a_table(meeting.pair))
+  has_repeats = Set.of(repeats.map(meeting => board.places[meeting.pair.first]))
   var swaps = List<Swap>()
   for to in board.tables {
-    if to == from { continue }
+    // There's nothing to gain between two tables of strangers.
+    if to == from or not (has_repeats.has(:at(from)) or has_repeats.has(:at(to))) { continue }
     var sizes = Map<Party, Int>()
     for member in board.members(:at(to)) { sizes.increment(board.ties.party_of[member]) }
     for coming in selections(sizes.entry_list(), seats, max_parties_coming) {
