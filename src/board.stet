@@ -26,6 +26,7 @@ pub type Board {
       }
     }
   }
+  claim every method { identical(@ties, old @ties) }
   // No two tables have the same number.
   claim every i in 0..@tables.size {
     every j in 0..i { @tables[j] != @tables[i] }
@@ -147,6 +148,11 @@ pub fn Board.swapped(self, swap: Swap) -> Board {
   require @tables.has(swap.from) and @tables.has(swap.to)
   claim identical(result.ties, @ties) and result.places.size == @places.size
   claim every person, place in result.places { place == @place_after(swap, person) }
+
+  // Nobody loses their seat, and nobody who is absent or unplaced is given one.
+  claim every person, was in @places {
+    if was is :at(_) { result.places[person] is :at(_) } else { result.places[person] == was }
+  }
 
   Board { ..copy self, places: List.filled_by(@places.size, person => @place_after(swap, person)) }
 }
