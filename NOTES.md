@@ -6,7 +6,8 @@
   months, when everyone has met. So that the other reading never gets worse, a suggested swap also
   never adds to the number of pairs who have met before.
 - **What is a single swap for someone who is linked?** They trade places, with everyone linked to
-  them, for the same number of people from one other table, so no table changes size.
+  them, for the same number of people from one other table, so no table changes size. At most three
+  people or linked sets come back in exchange.
 - **What does printing mean?** The program writes a text file with a page for each table. It doesn't
   talk to a printer.
 - **May the leader break a keep-apart rule by hand?** Yes. The board shows it in red, and asks
@@ -19,3 +20,26 @@
 4. A suggested swap never seats anyone with someone they must be kept apart from.
 5. Someone who was absent is never recorded as having met anyone.
 6. Saving a round never loses or changes another round.
+
+## Other rules
+- Links chain: if A stays with B and B with C, then A stays with C, even while B is away.
+- Linked people are absent one at a time. Someone who comes after all joins those they're linked to.
+- Linked people never count as a repeat with each other.
+- Of two swaps that save as many repeats, the one that leaves fewer pairs who have met is offered.
+  Experience plays no part in a swap.
+- `f` moves nobody who has a seat. It takes the emptiest table, then the fewest repeats, then the
+  best mix, and leaves someone unplaced rather than break a keep-apart rule.
+- Every new round starts with everyone here and unplaced. Only the rounds before it count as repeats.
+- A round may be saved with people unplaced, after a question. They get a blank table, and have met
+  nobody. Saving a round with everyone absent removes it.
+- A saved round reopens as it was. Anyone with no row in it is absent, and linked people who sat
+  apart in it move separately there.
+- If a round has changed in rounds.csv since it was loaded, saving asks before replacing it.
+- Quitting or changing rounds asks before losing changes. Closing the terminal or killing the
+  program doesn't. Undo goes back as far as the opening of the round.
+- Only `p` writes a round's lists, so press it again after a correction.
+- Names match whatever their case, and have to be unique. A mistake in a file stops the program at
+  the start, with its row. That includes pairs that contradict each other or aren't on the roster.
+- A name in rounds.csv that isn't on the roster is pointed out at the start, is kept in the file,
+  and counts for nothing.
+- `--tables` can't be more than the number of people on the roster.
