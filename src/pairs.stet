@@ -18,14 +18,37 @@ pub fn Pair.other(self, person: PersonId) -> PersonId {
 
 pub fn Pair.is_among(self, people: Size) -> Bool { @first < people and @second < people }
 
+// Whether a chain of links leads from one person to the other. It either does without the last
+// link, or crosses it once, in one direction or the other.
+pub spec fn are_chained(links: [Pair], one: PersonId, other: PersonId) -> Bool {
+  last = links.last() else return one == other
+  rest = links[..links.size - 1]
+  are_chained(rest, one, other)
+    or (are_chained(rest, one, last.first) and are_chained(rest, last.second, other))
+    or (are_chained(rest, one, last.second) and are_chained(rest, last.first, other))
+}
+
 // Returns each person's party.
 pub fn parties(people: Size, together: [Pair]) -> List<Party> {
   require every link in together { link.is_among(people) }
   claim result.size == people
   claim every link in together { result[link.first] == result[link.second] }
 
+  // Links chain, and nothing else puts two people in one party.
+  claim every one in 0..people {
+    every other in 0..people {
+      (result[one] == result[other]) == are_chained(together, one, other)
+    }
+  }
+
   var party_of: List<Party> = List.filled_by(people, person => person)
-  for link in together {
+  for done, link in together {
+    invariant every one in 0..people {
+      every other in 0..people {
+        (party_of[one] == party_of[other]) == are_chained(together[..done], one, other)
+      }
+    }
+
     (kept, merged) = (party_of[link.first], party_of[link.second])
     party_of = party_of.map(party => if party == merged { kept } else { party })
   }

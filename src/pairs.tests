@@ -23,3 +23,45 @@ test "a rule that can't be followed is refused" {
     message: "Ann and Cy can't be kept apart, because other rows keep them together",
   }
 }
+
+type Someone = Int where 0 <= it < 4
+type Keep = together | apart
+
+// A slow model, which spreads out from one person along the links.
+fn reached_from(start: PersonId, links: [Pair]) -> Set<PersonId> {
+  var reached = Set.of([start])
+  for _ in links {
+    for link in links {
+      if reached.has(link.first) or reached.has(link.second) {
+        reached.extend([link.first, link.second])
+      }
+    }
+  }
+
+  reached
+}
+
+test "every row becomes a rule, unless the rows contradict each other" (
+  rows: List<(Keep, Someone, Someone)>,
+) {
+  names = ["Ann", "Bo", "Cy", "Di"]
+  var text = "", expected = Rules {}
+  for (keep, one, other) in rows {
+    longer = "{text}{keep.name},{names[one]},{names[other]}\n"
+    pair = Pair { first: min(one, other), second: max(one, other) }
+    var rules = copy expected
+    match keep {
+      :together => rules.together.push_unique(pair)
+      :apart => rules.apart.push_unique(pair)
+    }
+
+    contradicts = rules.apart.any(rule => reached_from(rule.first, rules.together).has(rule.second))
+    if one == other or contradicts {
+      expect parse(longer) fails Mistake { .. }
+    } else {
+      expect parse(longer) == rules
+      text = longer
+      expected = rules
+    }
+  }
+}
