@@ -38,6 +38,9 @@ pub type Board {
 
 // Everyone starts unplaced, with no tables.
 pub fn Board.new(take ties: Ties) -> Board {
+  claim identical(result.ties, Frozen.of(old ties)) and result.tables.is_empty()
+  claim every place in result.places { place is :unplaced }
+
   places = List.filled(ties.party_of.size, Place.unplaced)
   Board { ties: Frozen.of(ties), tables: [], places }
 }
@@ -125,11 +128,28 @@ pub fn Board.move(edit self, person: PersonId, to: Place) {
   })
 }
 
-// Those who are linked to them stay where they are.
-pub fn Board.mark_absent(edit self, person: PersonId) { @places[person] = :absent }
+pub fn Board.mark_absent(edit self, person: PersonId) {
+  // Nobody else's place changes, even if they're linked to this person.
+  claim every other, was in old @places {
+    @places[other] == if other == person { :absent } else { was }
+  }
 
-// They join their party if any of it is here, and are otherwise unplaced.
+  @places[person] = :absent
+}
+
 pub fn Board.mark_present(edit self, person: PersonId) {
+  // They're here, and nobody else's place changes, so the rest of the absent stay absent.
+  claim @is_here(person)
+  claim every other, was in old @places { other == person or @places[other] == was }
+
+  // They join their party if any of it is here, and are otherwise unplaced.
+  claim every other, was in old @places {
+    if @are_linked(person, other) and was is not :absent { @places[person] == was }
+  }
+
+  claim @places[person] is :unplaced
+    or any other, was in old @places { @are_linked(person, other) and was is not :absent }
+
   @places[person] = if @party(person).first() is some(other) { @places[other] } else { :unplaced }
 }
 
@@ -172,6 +192,7 @@ pub fn Board.free_table_number(self) -> Table {
 
 pub fn Board.remove_last_table(edit self) {
   require not @tables.is_empty()
+  claim @tables == (old @tables)[..(old @tables).size - 1]
 
   // Its people become unplaced, and nobody else moves.
   claim @places.size == (old @places).size
