@@ -33,7 +33,8 @@
 - A round may be saved with people unplaced, after a question. They get a blank table, and have met
   nobody. Saving a round with everyone absent removes it.
 - A saved round reopens as it was. Anyone with no row in it is absent, and linked people who sat
-  apart in it move separately there.
+  apart in it move separately there. Those of them who sat together still move together, and any who
+  were absent come back unplaced and on their own.
 - If a round has changed in rounds.csv since it was loaded, saving asks before replacing it.
 - Quitting or changing rounds asks before losing changes. Closing the terminal or killing the
   program doesn't. Undo goes back as far as the opening of the round.

@@ -215,7 +215,7 @@ pub fn App.open(edit self, round: Round) {
   @saved_places = @board.places
   @earlier.clear()
   @highlighted = @in_lane_order()[0]
-  if @board.ties.together.size < @rules.together.size {
+  if @rules.together.any(link => not @board.are_linked(link.first, link.second)) {
     @notice = :caution("Some linked people sat apart in this round, so here they move separately.")
   }
 }

@@ -2,8 +2,9 @@
 import ./board { Board, Table }
 import ./grid { Count }
 import ./history { History, Round, Seat }
-import ./pairs { Party, Rules }
+import ./pairs { Pair, Party, Rules }
 import ./ties { Ties }
+import ./roster
 
 // A saved round comes back just as it was. A new one has `tables` tables, and everyone unplaced.
 pub fn board_for(
@@ -14,7 +15,8 @@ pub fn board_for(
   tables: Count,
 ) -> Board {
   seats = history.seats(round)
-  var board = Board.new(ties_for(people, rules_kept_by(seats, people, rules), history, round))
+  kept = Rules { together: links_kept_by(seats, people, rules.together), apart: rules.apart }
+  var board = Board.new(ties_for(people, kept, history, round))
   for number in table_numbers(seats, tables) { board.add_table(number) }
   if seats.is_empty() { return board }
 
@@ -52,17 +54,32 @@ fn table_numbers(seats: [Seat], usual: Count) -> List<Table> {
 }
 
 // People may have been linked since the round was saved. Drawing them together now would rewrite
-// who met whom, so a party that sat apart is unlinked for that round.
-fn rules_kept_by(seats: [Seat], people: Size, rules: Rules) -> Rules {
-  party_of = pairs.parties(people, rules.together)
+// who met whom, so in a party that sat apart, only those who sat together stay linked.
+fn links_kept_by(seats: [Seat], people: Size, links: [Pair]) -> List<Pair> {
+  party_of = pairs.parties(people, links)
+  split = split_parties(seats, party_of)
+  links.filter(link => not split.has(party_of[link.first]))
+    + links_within_lanes(seats.filter(seat => split.has(party_of[seat.person])), party_of)
+}
+
+fn split_parties(seats: [Seat], party_of: [Party]) -> Set<Party> {
   var table_of = Map<Party, Table?>(), split = Set<Party>()
   for seat in seats {
     party = party_of[seat.person]
     if table_of.get_or_insert(party, seat.table) != seat.table { _ = split.add(party) }
   }
 
-  Rules {
-    together: rules.together.filter(link => not split.has(party_of[link.first])),
-    apart: rules.apart,
+  split
+}
+
+// The party's own links won't do, since the chain between two people at one table may run through
+// someone at another.
+fn links_within_lanes(seats: [Seat], party_of: [Party]) -> List<Pair> {
+  var first_in = Map<(Party, Table?), roster.PersonId>(), links = List<Pair>()
+  for seat in seats {
+    first = first_in.get_or_insert((party_of[seat.person], seat.table), seat.person)
+    if first != seat.person { links.push(Pair { first, second: seat.person }) }
   }
+
+  links
 }

@@ -32,28 +32,58 @@ test "only the links that the round broke are set aside" {
   expect board.ties.together == [kept]
 }
 
-type Someone = Int where 0 <= it < 4
-type Spot = away | unplaced | table_one | table_two
+test "a new link to someone at another table doesn't part those who sat together" {
+  together: List<Pair> = [Pair { first: 0, second: 1 }, Pair { first: 1, second: 2 }]
+  var board = open("1,1,Ann\n1,1,Bo\n1,2,Cy", 1, Rules { together })
+  board.move(0, :unplaced)
+  expect board.places == [:unplaced, :unplaced, :at(2), :absent]
+}
 
-test "a saved round comes back as it was, whoever is linked now" (
+type Someone = Int where 0 <= it < 4
+
+table Spot  | cell: Str | place: Place {
+  away      | ""        | :absent
+  unplaced  | ""        | :unplaced
+  table_one | "1"       | :at(1)
+  table_two | "2"       | :at(2)
+}
+
+// A slow model. Returns those whom a chain of links leads to from this person.
+fn chained_to(person: Someone, links: [(Someone, Someone)]) -> List<Someone> {
+  var reached = Set.of([person])
+  for _ in names {
+    for (one, other) in links {
+      if reached.has(one) or reached.has(other) { reached.extend([one, other]) }
+    }
+  }
+
+  reached.keys()
+}
+
+test "a round comes back as it was, with its keep-apart rules and the links that it didn't break" (
   spots: [Spot; 4],
   links: List<(Someone, Someone)>,
+  feuds: List<(Someone, Someone)>,
 ) {
-  // With no rows at all, it would be a new round.
-  if spots.all(spot => spot is :away) { return }
-  var rows = "", expected = List<Place>()
+  var rows = ""
   for person, spot in spots {
-    (cell, place) = match spot {
-      :away => ("", Place.absent)
-      :unplaced => ("", :unplaced)
-      :table_one => ("1", :at(1))
-      :table_two => ("2", :at(2))
-    }
-
-    if spot is not :away { rows.add("1,{cell},{names[person]}\n") }
-    expected.push(place)
+    if spot is not :away { rows.add("1,{spot.cell},{names[person]}\n") }
   }
 
   together = links.map(((first, second)) => Pair { first, second })
-  expect open(rows, 1, Rules { together }).places == expected
+  apart = feuds.map(((first, second)) => Pair { first, second })
+  board = open(rows, 1, Rules { together, apart })
+
+  // With no rows at all, it's a new round.
+  expect board.places
+    == spots.map(spot => if rows.is_empty() { Place.unplaced } else { spot.place })
+  expect board.ties.apart == apart
+  for one in 0..4 {
+    party = chained_to(one, links)
+    sat_apart = Set.of(party.map(member => spots[member])).count(spot => spot is not :away) > 1
+    for other in 0..one {
+      sat_together = spots[one] == spots[other] and spots[one] is not :away
+      expect board.are_linked(one, other) == (party.has(other) and (sat_together or not sat_apart))
+    }
+  }
 }
