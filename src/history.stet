@@ -18,6 +18,11 @@ pub type History {
   // These people may have left the workshop, or their names may be misspelled.
   pub readonly unknown_names: List<Text> = [],
 }
+  claim every _, seats in @rounds { seats_nobody_twice(seats) }
+
+pub spec fn seats_nobody_twice(seats: [Seat]) -> Bool {
+  every seat in seats { seats.count(other => other.person == seat.person) == 1 }
+}
 
 type Columns { round: Size, table: Size, name: Size }
 
@@ -44,6 +49,14 @@ pub fn History.parse(text: Str, roster: Roster) -> History {
   columns = Columns.of(sheet)
   var rounds = Map<Round, List<Seat>>(), seen = Set<(Round, Text)>(), unknown = Set<Text>()
   for row in sheet.rows {
+    invariant every _, seats in rounds { seats_nobody_twice(seats) }
+    invariant every round, seats in rounds {
+      every seat in seats {
+        seat.person < roster.size()
+          and seen.has((round, unicode.name_key(roster.name(seat.person))))
+      }
+    }
+
     (round, table, name) = (columns.round_in(row), columns.table_in(row), row.name(columns.name))
     if not seen.add((round, unicode.name_key(name))) {
       fail row.mistake("{name} is in round {round} twice")
@@ -71,15 +84,43 @@ pub fn History.round_numbers(self) -> List<Round> {
 // Returns a round's seats in the roster's order, or none at all if it hasn't been saved.
 pub fn History.seats(self, round: Round) -> List<Seat> { @rounds.get(round) else [] }
 
+pub spec fn History.have_met_before(self, round: Round, pair: Pair) -> Bool {
+  any number, seats in @rounds { number < round and shared_a_table(seats, pair) }
+}
+
+spec fn shared_a_table(seats: [Seat], pair: Pair) -> Bool {
+  any one in seats {
+    any other in seats {
+      one.person == pair.first
+        and other.person == pair.second
+        and one.table is not none
+        and one.table == other.table
+    }
+  }
+}
+
 // Returns each pair who shared a table in the rounds before this one, and how often.
 pub fn History.meetings_before(self, round: Round) -> List<Meeting> {
+  // Someone with no row in a round, or no table, met nobody in it.
+  claim every meeting in result { @have_met_before(round, meeting.pair) }
+
   var counts = Map<Pair, Size>()
   for number, seats in @rounds {
+    invariant every pair, _ in counts { @have_met_before(round, pair) }
+
     if number >= round { continue }
     for table, group in seats.group_by(seat => seat.table) {
+      invariant every pair, _ in counts { @have_met_before(round, pair) }
+
       if table is none { continue }
+      prove every seat in group { seats.has(seat) and seat.table == table }
       for position, seat in group {
+        invariant every pair, _ in counts { @have_met_before(round, pair) }
+
         for earlier in group[..position] {
+          invariant every pair, _ in counts { @have_met_before(round, pair) }
+
+          prove shared_a_table(seats, Pair { first: earlier.person, second: seat.person })
           counts.get_or_insert(Pair { first: earlier.person, second: seat.person }, 0) += 1
         }
       }

@@ -15,6 +15,10 @@ pub table Experience | mark: Str {
 pub data Person { name: Text, experience: Experience }
 
 pub type Roster { pub readonly people: List<Person>, by_name: Map<Text, PersonId> }
+  // A name never finds someone else.
+  claim every key, person in @by_name {
+    person < @people.size and key == unicode.name_key(@people[person].name)
+  }
 
 pub fn Roster.parse(text: Str) -> Roster {
   sheet = Sheet.parse(text)
