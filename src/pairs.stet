@@ -28,6 +28,29 @@ pub spec fn are_chained(links: [Pair], one: PersonId, other: PersonId) -> Bool {
     or (are_chained(rest, one, last.second) and are_chained(rest, last.first, other))
 }
 
+// A link is a chain, and a chain can be empty, turned around or joined to another.
+pub proof fn chains_join_up(links: [Pair]) {
+  claim every one: PersonId { are_chained(links, one, one) }
+  claim every link in links { are_chained(links, link.first, link.second) }
+  claim every one: PersonId {
+    every other: PersonId {
+      are_chained(links, one, other) == are_chained(links, other, one)
+    }
+  }
+
+  claim every one: PersonId {
+    every middle: PersonId {
+      every other: PersonId {
+        if are_chained(links, one, middle) and are_chained(links, middle, other) {
+          are_chained(links, one, other)
+        }
+      }
+    }
+  }
+
+  if links.size > 0 { chains_join_up(links[..links.size - 1]) }
+}
+
 // Returns each person's party.
 pub fn parties(people: Size, together: [Pair]) -> List<Party> {
   require every link in together { link.is_among(people) }

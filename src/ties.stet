@@ -16,11 +16,18 @@ pub type Ties {
   claim every link in @together {
     link.is_among(@party_of.size) and @party_of[link.first] == @party_of[link.second]
   }
+  // Nothing but a chain of those links puts two people in one party.
+  claim every one, party in @party_of {
+    every other, other_party in @party_of {
+      (party == other_party) == pairs.are_chained(@together, one, other)
+    }
+  }
 
 pub fn Ties.new(people: Size, rules: Rules = Rules {}, take met: List<Meeting> = []) -> Ties {
   require every pair in rules.apart { pair.is_among(people) }
   require every meeting in met { meeting.pair.is_among(people) }
   claim result.together == rules.together and result.apart == rules.apart and result.met == met
+  claim result.party_of.size == people
 
   Ties {
     party_of: pairs.parties(people, rules.together),
