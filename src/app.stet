@@ -30,6 +30,15 @@ pub type App {
   // The states that undo goes back through, the latest last.
   earlier: List<Frozen<Snapshot>> = [],
 }
+  // Whatever the leader does, the board has all of pairs.csv's keep-apart rules.
+  claim @board.ties.apart == @rules.apart
+  claim every method { identical(@rules, old @rules) }
+  // Its links change only when a round is opened, and undo can't bring back another round's.
+  claim every method {
+    (@round == old @round and identical(@board.ties, old @board.ties))
+      or opening.has_links(@board, @rules.together, @history.seats(@round))
+  }
+  claim every snapshot in @earlier { identical(snapshot.board.ties, @board.ties) }
 
 pub type Notice = done(Text) | caution(Text) | refused(Text)
 
@@ -46,6 +55,9 @@ pub type Question = save_unfinished(Save) | replace(Save) | quit_unsaved | leave
 type Snapshot { board: Board, highlighted: PersonId }
 
 pub fn App.new(take workshop: Workshop, tables: Count? = none) -> App {
+  claim result.rules == Frozen.of(old workshop.rules)
+  claim opening.has_links(result.board, result.rules.together, result.history.seats(result.round))
+
   Workshop { roster, rules, history } = take workshop
   round = history.round_numbers().last() else panic("there's always a round to work on")
   usual_tables = tables else roster.size().ceil_div(usual_table_size)
@@ -112,6 +124,15 @@ fn App.refuse_absent(edit self) {
 }
 
 pub fn App.toggle_absence(edit self) {
+  // It's the highlighted person who comes or goes, and nobody else.
+  claim every person, was in old @board.places {
+    if person == old @highlighted {
+      @board.is_here(person) == (was is :absent)
+    } else {
+      @board.places[person] == was
+    }
+  }
+
   @remember()
   match @current_lane() {
     :absent => @board.mark_present(@highlighted)

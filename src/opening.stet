@@ -29,9 +29,17 @@ spec fn sat_together(seats: [Seat], one: PersonId, other: PersonId) -> Bool {
 
 // Whether two people move together, given pairs.csv's links and the seats that were saved for the
 // round. A new round has no seats, so there this is just `are_chained`.
-pub spec fn stay_linked(links: [Pair], seats: [Seat], one: PersonId, other: PersonId) -> Bool {
+spec fn stay_linked(links: [Pair], seats: [Seat], one: PersonId, other: PersonId) -> Bool {
   are_chained(links, one, other)
     and (one == other or not sat_apart(links, seats, one) or sat_together(seats, one, other))
+}
+
+pub spec fn has_links(board: Board, links: [Pair], seats: [Seat]) -> Bool {
+  every one in 0..board.places.size {
+    every other in 0..board.places.size {
+      board.are_linked(one, other) == stay_linked(links, seats, one, other)
+    }
+  }
 }
 
 spec fn place_of(seat: Seat) -> Place {
@@ -47,11 +55,7 @@ pub fn board_for(
   tables: Count,
 ) -> Board {
   claim result.places.size == people and result.ties.apart == rules.apart
-  claim every one in 0..people {
-    every other in 0..people {
-      result.are_linked(one, other) == stay_linked(rules.together, history.seats(round), one, other)
-    }
-  }
+  claim has_links(result, rules.together, history.seats(round))
 
   // Everyone who has a seat is back in it. The others are absent, unless the round is new.
   claim every seat in history.seats(round) {

@@ -5,6 +5,11 @@ import ./handout
 import ./history
 
 pub fn carry_out(edit app: App, path: Path) {
+  // What's saved is the board that's on the screen, under its own round's number.
+  claim before folder.save_round(_, _, round, recorded, _) {
+    round == old app.round and recorded == history.seats_of(old app.board)
+  }
+
   save = app.pending_save.take() else return
   expected = if save.replaces { none } else { app.history.seats(app.round) }
   seats = history.seats_of(app.board)
