@@ -31,6 +31,24 @@ spec fn repeated_pairs(met: [Meeting], places: [Place]) -> Int {
   met.sum(meeting => if sit_together(places, meeting.pair) { 1 } else { 0 })
 }
 
+spec fn is_improvement(board: Board, after: [Place]) -> Bool {
+  repeat_meetings(board.ties.met, after) < repeat_meetings(board.ties.met, board.places)
+    and repeated_pairs(board.ties.met, after) <= repeated_pairs(board.ties.met, board.places)
+    and every pair in board.ties.apart {
+      if sit_together(after, pair) {
+        after[pair.first] == board.places[pair.first]
+          and after[pair.second] == board.places[pair.second]
+      }
+    }
+}
+
+// Fewer repeats come first, and a tie goes to fewer pairs who have met.
+spec fn is_no_worse(met: [Meeting], one: [Place], other: [Place]) -> Bool {
+  repeat_meetings(met, one) < repeat_meetings(met, other)
+    or (repeat_meetings(met, one) == repeat_meetings(met, other)
+      and repeated_pairs(met, one) <= repeated_pairs(met, other))
+}
+
 pub fn best_swap(board: Board, person: PersonId) -> Suggestion? {
   // It reduces repeat meetings, by just as many as it says.
   claim if result is some(suggestion) {
@@ -57,16 +75,34 @@ pub fn best_swap(board: Board, person: PersonId) -> Suggestion? {
     }
   }
 
+  // It's offered whenever a candidate would do, and no such candidate is better.
+  claim if board.places[person] is :at(from) {
+    at_stake = board.ties.met.filter(meeting => is_at_stake(board, from, meeting.pair))
+    every swap in candidates(board, person, from, at_stake) {
+      other = board.swapped(swap).places
+      if is_improvement(board, other) {
+        result is some(suggestion)
+          and is_no_worse(board.ties.met, board.swapped(suggestion.swap).places, other)
+      }
+    }
+  }
+
   :at(from) = board.places[person] else return none
   at_stake = board.ties.met.filter(meeting => is_at_stake(board, from, meeting.pair))
+  swaps = candidates(board, person, from, at_stake)
   var best: Suggestion? = none
-  for swap in candidates(board, person, from, at_stake) {
+  for done, swap in swaps {
     invariant if best is some(leader) { is_fair(board, from, at_stake, leader) }
+    invariant every earlier in swaps[..done] { is_matched(board, at_stake, earlier, best) }
 
     gain = gain_of(board, at_stake, swap)
     if gain.repeats <= 0 or gain.pairs < 0 or causes_clash(board, swap) { continue }
     if best is some(leader) and gain <= leader.gain { continue }
     best = Suggestion { swap, gain }
+  }
+
+  prove every swap in swaps { is_exact(board, at_stake, swap, board.swapped(swap).places) } by {
+    gain_is_exact(board, swap, board.swapped(swap).places, board.ties.met)
   }
 
   chosen = try best
@@ -160,8 +196,28 @@ spec fn is_fair(board: Board, from: Table, at_stake: [Meeting], suggestion: Sugg
   suggestion.swap.from == from
     and board.tables.has(suggestion.swap.to)
     and 0 < suggestion.gain.repeats == repeats_saved(board, at_stake, suggestion.swap)
-    and 0 <= pairs_saved(board, at_stake, suggestion.swap)
+    and 0 <= suggestion.gain.pairs == pairs_saved(board, at_stake, suggestion.swap)
     and not causes_clash(board, suggestion.swap)
+}
+
+// Either the swap won't do, or `best` gains at least as much.
+spec fn is_matched(board: Board, at_stake: [Meeting], swap: Swap, best: Suggestion?) -> Bool {
+  (repeats, pairs_parted) =
+    (repeats_saved(board, at_stake, swap), pairs_saved(board, at_stake, swap))
+  repeats <= 0
+    or pairs_parted < 0
+    or causes_clash(board, swap)
+    or (best is some(leader)
+      and (repeats < leader.gain.repeats
+        or (repeats == leader.gain.repeats and pairs_parted <= leader.gain.pairs)))
+}
+
+spec fn is_exact(board: Board, at_stake: [Meeting], swap: Swap, after: [Place]) -> Bool {
+  met = board.ties.met
+  repeats_saved(board, at_stake, swap)
+      == repeat_meetings(met, board.places) - repeat_meetings(met, after)
+    and pairs_saved(board, at_stake, swap)
+      == repeated_pairs(met, board.places) - repeated_pairs(met, after)
 }
 
 // Looking only at the pairs that are at stake gives the change for the whole board.

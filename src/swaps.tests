@@ -46,16 +46,40 @@ test "a linked pair trades places with two people" {
   expect tables_after_swap(board, 1) == [2, 2, 1, 1, 1, 2]
 }
 
+test "of two swaps that save as many repeats, it picks the one that leaves fewer pairs who have met" {
+  // Whoever comes has met those who stay twice: one of them twice, or each of them once.
+  (better, worse) = each((3, 4), (4, 3))
+  board = seated(
+    [1, 1, 1, 2, 3],
+    [met(0, 1, 2), met(0, 2), met(1, better, 2), met(1, worse), met(2, worse)],
+  )
+  expect tables_after_swap(board, 0) is some(tables) and tables[better] == 1
+}
+
+test "fewer repeats matter more than fewer pairs who have met" {
+  board = seated([1, 1, 1, 2, 3], [met(0, 1, 3), met(0, 2), met(1, 3, 3), met(1, 4), met(2, 4)])
+  expect tables_after_swap(board, 0) == [3, 1, 1, 2, 1]
+}
+
+test "at most three people or linked sets come back in exchange" {
+  tables: List<Table> = [1, 1, 1, 1, 1, 2, 2, 2, 2]
+  four: List<Pair> = [pair(0, 1), pair(1, 2), pair(2, 3)]
+  expect best_swap(seated(tables, [met(0, 4)], Rules { together: four }), 0) is none
+  board = seated(tables, [met(0, 4)], Rules { together: four + [pair(5, 6)] })
+  expect tables_after_swap(board, 0) == [2, 2, 2, 2, 1, 1, 1, 1, 1]
+}
+
 // A slow model, which tries every set of people at every other table. Returns the fewest repeats
-// that a fair swap can leave, if that's an improvement.
-fn fewest_repeats(board: Board, person: PersonId) -> Int? {
+// that a fair swap can leave, if that's an improvement, and with those the fewest pairs who have
+// met.
+fn fewest_repeats(board: Board, person: PersonId) -> (Int, Int)? {
   before = board.places
   if before[person] is not :at(_) { return none }
   everyone = List.filled_by(before.size, each => each)
   party_of = board.ties.party_of
   going =
     everyone.filter(each => party_of[each] == party_of[person] and before[each] is not :absent)
-  var totals = List<Int>()
+  var totals = List<(Int, Int)>()
   for bits in 1..(1 << before.size) {
     coming = everyone.filter(each => ((bits >> each) & 1) == 1)
     there = before[coming[0]]
@@ -76,9 +100,7 @@ fn fewest_repeats(board: Board, person: PersonId) -> Int? {
     })
 
     (was, now) = (tally(board, before), tally(board, after))
-    if not splits_a_party and not clashes and now.0 < was.0 and now.1 <= was.1 {
-      totals.push(now.0)
-    }
+    if not splits_a_party and not clashes and now.0 < was.0 and now.1 <= was.1 { totals.push(now) }
   }
 
   totals.min()
@@ -100,9 +122,10 @@ test "it finds the best fair swap whenever there is one, and keeps each table's 
     for person in 0..board.places.size {
       suggestion = best_swap(board, person)
       after = suggestion.map(best => board.swapped(best.swap))
-      expect after.map(each => each.repeat_count()) == fewest_repeats(board, person)
+      expect after.map(each => tally(board, each.places)) == fewest_repeats(board, person)
       if after is some(swapped) {
         found += 1
+        expect swapped.repeat_count() == tally(board, swapped.places).0
         expect swapped.places[person] != board.places[person]
         for lane in board.lanes() { expect swapped.head_count(lane) == board.head_count(lane) }
       }
