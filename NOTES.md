@@ -28,7 +28,9 @@
 - Of two swaps that save as many repeats, the one that leaves fewer pairs who have met is offered.
   Experience plays no part in a swap.
 - `f` moves nobody who has a seat. It takes the emptiest table, then the fewest repeats, then the
-  best mix, and leaves someone unplaced rather than break a keep-apart rule.
+  best mix, and leaves someone unplaced rather than break a keep-apart rule. The best mix is the one
+  with the fewest pairs of the same experience, and a tie goes to the first table on the screen.
+- `f` seats the largest linked sets first, then those with the most keep-apart rules, then by name.
 - Every new round starts with everyone here and unplaced. Only the rounds before it count as repeats.
 - A round may be saved with people unplaced, after a question. They get a blank table, and have met
   nobody. Saving a round with everyone absent removes it.

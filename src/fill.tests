@@ -1,3 +1,4 @@
+import random
 import ./pairs { Rules }
 import ./ties { Meeting, Ties }
 
@@ -52,5 +53,88 @@ test "it moves only the unplaced, and leaves someone out only to avoid a clash" 
       forced.move(person, :at(each(1, 2)))
       expect not forced.clashes().is_empty()
     }
+  }
+}
+
+// A slow model. It tries the party at each table, and looks at the board that would result.
+fn filled_slowly(take board: Board, roster: Roster) -> Board {
+  everyone = List.filled_by(roster.size(), person => person)
+  in_turn = everyone.sorted_by(person => {
+    linked = everyone.count(other => board.are_linked(person, other) and board.is_here(other))
+    feuds = board.ties.apart.count(pair => pair.first == person or pair.second == person)
+    (-linked, -feuds, person)
+  })
+
+  for person in in_turn {
+    if board.places[person] is not :unplaced { continue }
+    var outcomes = List<(Int, Int, Int, Int)>()
+    for position, number in board.tables {
+      var tried = copy board
+      tried.move(person, :at(number))
+      if tried.clashes() != board.clashes() { continue }
+      outcomes.push(
+        (tried.head_count(:at(number)), tried.repeat_count(), pairs_alike(tried, roster), position)
+      )
+    }
+
+    if outcomes.min() is some((_, _, _, position)) {
+      board.move(person, :at(board.tables[position]))
+    }
+  }
+
+  board
+}
+
+// Counts the pairs who share a table and a level of experience.
+fn pairs_alike(board: Board, roster: Roster) -> Int {
+  var count = 0
+  for second, person in roster.people {
+    for first, other in roster.people[..second] {
+      if board.share_a_table(Pair { first, second }) and person.experience == other.experience {
+        count += 1
+      }
+    }
+  }
+
+  count
+}
+
+// Ten people and up to four tables, with a few links and feuds, and some seated or away already.
+fn half_made_board(edit rng: random.Rng) -> Board {
+  var rules = Rules {}, met = List<Meeting>(), feuds = List<Pair>()
+  for second in 0..10 {
+    for first in 0..second {
+      pair = Pair { first, second }
+      if rng.below(3) == 0 { met.push(Meeting { pair, times: 1 + rng.below(3) }) }
+      if rng.below(20) == 0 { rules.together.push(pair) }
+      if rng.below(12) == 0 { feuds.push(pair) }
+    }
+  }
+
+  // Rules.parse refuses to keep members of one party apart.
+  party_of = pairs.parties(10, rules.together)
+  rules.apart = feuds.filter(pair => party_of[pair.first] != party_of[pair.second])
+  var board = Board.new(Ties.new(10, rules, met))
+  for _ in 0..4 { board.add_table(1 + rng.below(5)) }
+  for person in 0..10 {
+    match rng.below(8) {
+      0 => board.mark_absent(person)
+      1 | 2 => board.move(person, :at(board.tables[rng.below(board.tables.size)]))
+      else => {}
+    }
+  }
+
+  board
+}
+
+test "it takes the emptiest table, then the fewest repeats, then the best mix" (seed: Int) {
+  var rng = random.new(seed)
+  for _ in 0..10 {
+    rows = List.filled_by(10, person => "Guest {person},{["", "1", "2", "3"][rng.below(4)]}")
+    roster = Roster.parse("name,experience\n" + rows.join("\n"))
+    var board = half_made_board(edit rng)
+    expected = filled_slowly(board, roster)
+    seat_unplaced(edit board, roster)
+    expect board.places == expected.places
   }
 }
