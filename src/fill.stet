@@ -2,20 +2,74 @@
 import ./board { Board, Place, Table }
 import ./pairs { Pair }
 import ./roster { PersonId, Roster }
+import ./swaps { sit_together }
+import ./ties { Meeting, Ties }
 
 // What it would cost to seat a party at a table, with the most important thing first.
 data Cost { head_count: Size, repeats: Size = 0, same_experience: Size = 0 }
 
 Cost is Ordered
 
-// Nobody who has a seat is moved. A party that would clash at every table is left unplaced.
+// These say what the claims mean. This one is whether seating the person's party at the table would
+// bring the pair together.
+spec fn would_join(board: Board, person: PersonId, number: Table, pair: Pair) -> Bool {
+  (comes_along(board, person, pair.first) and board.places.get(pair.second) == Place.at(number))
+    or (comes_along(board, person, pair.second)
+      and board.places.get(pair.first) == Place.at(number))
+}
+
+spec fn comes_along(board: Board, person: PersonId, other: PersonId) -> Bool {
+  board.places.get(other) == Place.unplaced
+    and board.ties.party_of.get(other) == board.ties.party_of.get(person)
+}
+
+spec fn would_clash(board: Board, person: PersonId, number: Table) -> Bool {
+  any pair in board.ties.apart { would_join(board, person, number, pair) }
+}
+
+spec fn repeats_at(board: Board, met: [Meeting], person: PersonId, number: Table) -> Int {
+  met.sum(meeting => if would_join(board, person, number, meeting.pair) {
+    meeting.times
+  } else {
+    0
+  })
+}
+
+spec fn heads_at(places: [Place], number: Table) -> Int {
+  places.count(place => place == :at(number))
+}
+
+spec fn only_seats_the_unplaced(before: [Place], after: [Place]) -> Bool {
+  before.size == after.size and every person, was in before {
+    after[person] == was or (was is :unplaced and after[person] is :at(_))
+  }
+}
+
+// Two members of one party can't be kept apart, and `Rules.parse` refuses a file that asks for it.
+spec fn adds_no_clash(ties: Ties, before: [Place], after: [Place]) -> Bool {
+  every pair in ties.apart {
+    if sit_together(after, pair) and ties.party_of[pair.first] != ties.party_of[pair.second] {
+      sit_together(before, pair)
+    }
+  }
+}
+
+// A party that would clash at every table is left unplaced.
 pub fn seat_unplaced(edit board: Board, roster: Roster) {
+  claim identical(board.ties, old board.ties)
+  claim only_seats_the_unplaced(old board.places, board.places)
+  claim adds_no_clash(board.ties, old board.places, board.places)
+
   // Those who are hardest to seat go first, while there's the most choice.
   waiting = board.members(:unplaced).sorted_by(person => {
     (-board.party(person).size, -board.ties.apart.count(pair => pair.has(person)))
   })
 
   for person in waiting {
+    invariant identical(board.ties, old board.ties)
+    invariant only_seats_the_unplaced(old board.places, board.places)
+    invariant adds_no_clash(board.ties, old board.places, board.places)
+
     if board.places[person] is :unplaced and best_table(board, roster, person) is some(number) {
       // allow(slow-guard): a move goes through everyone anyway, and there are fewer tables.
       board.move(person, :at(number))
@@ -24,22 +78,62 @@ pub fn seat_unplaced(edit board: Board, roster: Roster) {
 }
 
 fn best_table(board: Board, roster: Roster, person: PersonId) -> Table? {
+  proved require board.places.get(person) == Place.unplaced
+  claim if result is some(chosen) {
+    board.tables.has(chosen) and not would_clash(board, person, chosen)
+  }
+
+  // Of the tables with no clash, it takes the emptiest, and of those, one with the fewest repeats.
+  claim every other in board.tables {
+    if not would_clash(board, person, other) {
+      result is some(chosen)
+        and heads_at(board.places, chosen) <= heads_at(board.places, other)
+        and (heads_at(board.places, chosen) < heads_at(board.places, other)
+          or repeats_at(board, board.ties.met, person, chosen)
+            <= repeats_at(board, board.ties.met, person, other))
+    }
+  }
+
   party = board.party(person)
+  prove every pair: Pair {
+    every number: Table {
+      if pair.is_among(board.places.size) {
+        (place_of_outsider(board, party, pair) == Place.at(number))
+          == would_join(board, person, number, pair)
+      }
+    }
+  }
+
   var costs = Map<Place, Cost>()
   for other, place in board.places {
+    invariant every number: Table {
+      so_far = costs.get(:at(number)) else Cost { head_count: 0 }
+      so_far.head_count == heads_at(board.places[..other], number) and so_far.repeats == 0
+    }
+
     edit cost = costs.get_or_insert(place, Cost { head_count: 0 })
     cost.head_count += 1
     experience = roster.people[other].experience
     cost.same_experience += party.count(member => roster.people[member].experience == experience)
   }
 
-  for meeting in board.ties.met {
+  for done, meeting in board.ties.met {
+    invariant every number: Table {
+      so_far = costs.get(:at(number)) else Cost { head_count: 0 }
+      so_far.head_count == heads_at(board.places, number)
+        and so_far.repeats == repeats_at(board, board.ties.met[..done], person, number)
+    }
+
     if place_of_outsider(board, party, meeting.pair) is some(place) {
       costs[place].repeats += meeting.times
     }
   }
 
   barred = board.ties.apart.filter_map(pair => place_of_outsider(board, party, pair))
+  prove every number: Table {
+    barred.has(:at(number)) == would_clash(board, person, number)
+  }
+
   allowed = board.tables.filter(number => not barred.has(:at(number)))
   allowed.min_by(number => costs.get(:at(number)) else Cost { head_count: 0 })
 }

@@ -81,6 +81,10 @@ pub fn parties(people: Size, together: [Pair]) -> List<Party> {
 
 // A name that isn't on the roster is refused, since a misspelling would otherwise drop a rule.
 pub fn Rules.parse(text: Str, roster: Roster) -> Rules {
+  claim if succeeds {
+    every pair in result.apart { not are_chained(result.together, pair.first, pair.second) }
+  }
+
   sheet = Sheet.parse(text)
   (keep, first, second) = (sheet.column("keep"), sheet.column("first"), sheet.column("second"))
   var together = Set<Pair>(), apart = Map<Pair, Row>()

@@ -16,7 +16,7 @@ Gain is Ordered
 pub data Suggestion { swap: Swap, gain: Gain }
 
 // These say what the claims mean, and share no code with the search.
-spec fn sit_together(places: [Place], pair: Pair) -> Bool {
+pub spec fn sit_together(places: [Place], pair: Pair) -> Bool {
   pair.first < places.size
     and pair.second < places.size
     and places[pair.first] is :at(_)
