@@ -1,0 +1,385 @@
+// Whole sittings, from the keys to the disk and back. After every step, the board, the repeats on
+// the screen and rounds.csv are compared with a plain model's.
+import io
+import random
+import system { FakeDisk }
+import extra/term_ui as ui
+import ./board { Place, Table }
+import ./view
+
+with Fs, Disk, FileInfo, FileControl = FakeDisk.new()
+
+// Ann, Bo and Cy are a chain, and Zed has left the workshop.
+const names: List<Text> = ["Ann", "Bo", "Cy", "Di", "Ed", "Flo"]
+const everyone: List<Size> = [0, 1, 2, 3, 4, 5]
+const chain: List<Size> = [0, 1, 2]
+const feuds: List<(Size, Size)> = [(2, 3), (4, 5)]
+const pairs_file = "keep,first,second\ntogether,Ann,Bo\ntogether,Cy,Bo\napart,Cy,Di\napart,Ed,Flo\n"
+
+data Row { round: Int, place: Place, name: Text }
+
+fn Row.line(self) -> Text {
+  if @place is :at(number) { "{@round},{number},{@name}" } else { "{@round},,{@name}" }
+}
+
+data Layout { places: List<Place> = [], tables: List<Table> = [] }
+
+type Model {
+  rows: List<Row>,
+  round: Int = 0,
+  now: Layout = Layout {},
+  earlier: List<Layout> = [],
+  // Where everyone was when the round was opened, and when it was last saved.
+  opened: List<Place> = [],
+  saved: List<Place> = [],
+}
+
+fn are_at_one_table(places: [Place], one: Size, other: Size) -> Bool {
+  places[one] is :at(_) and places[one] == places[other]
+}
+
+fn clashes(places: [Place]) -> List<(Size, Size)> {
+  feuds.filter(((one, other)) => are_at_one_table(places, one, other))
+}
+
+fn Model.next_round(self) -> Int { (@rows.map(row => row.round).max() else 0) + 1 }
+
+fn Model.recorded(self, round: Int) -> List<Place> {
+  names.map(
+    name => @rows.first_where(row => row.round == round and row.name == name)?.place
+      else Place.absent
+  )
+}
+
+fn Model.are_linked(self, one: Size, other: Size) -> Bool {
+  if one == other { return true }
+  if not chain.has(one) or not chain.has(other) { return false }
+  lanes = Set.of(chain.map(member => @opened[member])).count(lane => lane is not :absent)
+  lanes <= 1 or (@opened[one] == @opened[other] and @opened[one] is not :absent)
+}
+
+// Returns each pair who met before this round and aren't linked, and how often.
+fn Model.meetings(self) -> List<(Size, Size, Size)> {
+  past = List.filled_by(@round - 1, index => @recorded(index + 1))
+  var meetings = List<(Size, Size, Size)>()
+  for one in everyone {
+    for other in everyone[one + 1..] {
+      times = past.count(places => are_at_one_table(places, one, other))
+      if times > 0 and not @are_linked(one, other) { meetings.push((one, other, times)) }
+    }
+  }
+
+  meetings
+}
+
+fn Model.repeats(self, places: [Place]) -> Int {
+  @meetings()
+    .sum(((one, other, times)) => if are_at_one_table(places, one, other) { times } else { 0 })
+}
+
+fn Model.open(edit self, round: Int) {
+  var places = @recorded(round)
+  if places.all(place => place is :absent) { places = List.filled(names.size, Place.unplaced) }
+  var tables = List<Table>()
+  for place in places {
+    if place is :at(number) { tables.push_unique(number) }
+  }
+
+  for number in 1..=2 {
+    if places.has(:unplaced) and tables.size < 2 { tables.push_unique(number) }
+  }
+
+  self = Model {
+    rows: @rows,
+    round,
+    now: Layout { places, tables: tables.sorted() },
+    opened: places,
+    saved: places,
+  }
+}
+
+fn Model.rearrange(edit self, take places: List<Place>) {
+  @earlier.push(@now)
+  @now.places = places
+}
+
+fn Model.party(self, person: Size) -> List<Size> {
+  everyone.filter(other => @are_linked(person, other) and @now.places[other] is not :absent)
+}
+
+fn Model.send(edit self, person: Size, to: Place) {
+  if @now.places[person] is :absent or @now.places[person] == to { return }
+  if to is :at(number) and not @now.tables.has(number) { return }
+  @rearrange(everyone.map(other => if @party(person).has(other) { to } else { @now.places[other] }))
+}
+
+fn Model.toggle_absence(edit self, person: Size) {
+  var places = copy @now.places
+  places[person] = if places[person] is :absent {
+    @party(person).last().map(other => @now.places[other]) else :unplaced
+  } else {
+    :absent
+  }
+
+  @rearrange(places)
+}
+
+fn Model.add_table(edit self) {
+  @earlier.push(@now)
+  var number: Table = 1
+  while @now.tables.has(number) { number += 1 }
+  @now.tables.push(number)
+}
+
+fn Model.remove_table(edit self) {
+  if @now.tables.size == 1 { return }
+  last = Place.at(@now.tables[@now.tables.size - 1])
+  @rearrange(@now.places.map(place => if place == last { Place.unplaced } else { place }))
+  _ = @now.tables.pop()
+}
+
+fn Model.save(edit self) {
+  @rows = @rows.filter(row => row.round != @round or not names.has(row.name))
+  for person, place in @now.places {
+    if place is not :absent {
+      @rows.push(Row { round: @round, place, name: names[person] })
+    }
+  }
+
+  @saved = @now.places
+}
+
+// f and Enter have their own models, in fill.tests and swaps.tests. This one takes what they chose,
+// if that keeps the rules.
+fn Model.accept(edit self, places: [Place]) {
+  for person, was in @now.places {
+    expect (places[person] is :absent) == (was is :absent)
+    expect was is :absent or @party(person).all(other => places[other] == places[person])
+  }
+
+  expect clashes(places).all(feud => clashes(@now.places).has(feud))
+  @rearrange(places)
+}
+
+type Someone = Int where 0 <= it < 6
+type Digit = Int where 0 <= it <= 3
+
+// A Bool is the answer, if there's a question.
+type Step =
+  | send(Someone, Digit)
+  | toggle_absence(Someone)
+  | nobody_came
+  | fill
+  | swap
+  | add_table
+  | remove_table
+  | undo
+  | save(Bool)
+  | print
+  | previous_round(Bool)
+  | next_round(Bool)
+  | restart
+
+type Sitting { app: App, model: Model, screen: Text = "" }
+
+fn place_for(digit: Digit) -> Place {
+  if digit == 0 { :unplaced } else { :at(digit) }
+}
+
+fn start_app() -> App { App.new(folder.load("club"), 2) }
+
+// The earlier rounds were typed in by hand, so they may break any rule in pairs.csv.
+fn Sitting.new(past: [[Digit?; 6]]) -> Sitting {
+  var model = Model { rows: [Row { round: 1, place: :at(1), name: "Zed" }] }
+  for index, round in past {
+    for person, spot in round {
+      if spot is some(digit) {
+        model.rows.push(Row { round: index + 1, place: place_for(digit), name: names[person] })
+      }
+    }
+  }
+
+  io.make_folders("club")
+  io.save("club/roster.csv", "name\n" + names.join("\n"))
+  io.save("club/pairs.csv", pairs_file)
+  io.save("club/rounds.csv", "round,table,name\n" + model.rows.map(row => row.line()).join("\n"))
+  model.open(model.next_round())
+  Sitting { app: start_app(), model }
+}
+
+fn Sitting.press(edit self, keys: Str) {
+  var session = ui.Session.new((80, 8))
+  session.send_keys(keys)
+  @screen = session
+    .render((edit provider) => with ui.View = edit provider {
+      view.show(edit @app)
+      carry_out(edit @app, "club")
+    })
+    .text()
+}
+
+// Goes across to this person's lane, and then down it.
+fn Sitting.highlight(edit self, person: Someone) {
+  for _ in 0..2 * names.size {
+    if @app.highlighted == person { break }
+    @press(if @app.current_lane() == @model.now.places[person] { "j" } else { "l" })
+  }
+
+  expect @app.highlighted == person
+}
+
+// Presses a key that may bring a question, and returns whether its work goes ahead.
+fn Sitting.goes_ahead(edit self, key: Str, asks: Bool, agrees: Bool) -> Bool {
+  @press(key)
+  expect (@app.question is not none) == asks
+  if asks {
+    @press(if agrees { "y" } else { "n" })
+  }
+
+  agrees or not asks
+}
+
+fn Sitting.save(edit self, key: Str, agrees: Bool) {
+  is_unfinished = @model.now.places.has(:unplaced) or not clashes(@model.now.places).is_empty()
+  if not @goes_ahead(key, is_unfinished, agrees) { return }
+  @model.save()
+
+  // This is what she'll find next week.
+  var next_week = Sitting { app: start_app(), model: @model }
+  next_week.model.open(@model.next_round())
+  next_week.compare()
+}
+
+fn Sitting.go_to(edit self, key: Str, round: Int?, agrees: Bool) {
+  asks = round is not none and @model.now.places != @model.saved
+  if @goes_ahead(key, asks, agrees) and round is some(number) { @model.open(number) }
+}
+
+fn Sitting.perform(edit self, step: Step) {
+  rounds = @model.rows.map(row => row.round) + [@model.next_round()]
+  match step {
+    :send(person, digit) => {
+      @highlight(person)
+      @press("{digit}")
+      @model.send(person, place_for(digit))
+    }
+    :toggle_absence(person) => {
+      @highlight(person)
+      @press("a")
+      @model.toggle_absence(person)
+    }
+    :nobody_came => for person in 0..6 {
+      if @model.now.places[person] is not :absent { @perform(:toggle_absence(person)) }
+    }
+    :fill => {
+      @press("f")
+      if @model.now.places.has(:unplaced) { @model.accept(@app.board.places) }
+    }
+    :swap => {
+      @press("n")
+      is_offered = @screen.contains("Enter: ")
+      @press("\r")
+      if is_offered {
+        expect @model.repeats(@app.board.places) < @model.repeats(@model.now.places)
+        @model.accept(@app.board.places)
+      }
+    }
+    :add_table => {
+      @press("+")
+      @model.add_table()
+    }
+    :remove_table => {
+      @press("-")
+      @model.remove_table()
+    }
+    :undo => {
+      @press("u")
+      if @model.earlier.pop() is some(layout) { @model.now = layout }
+    }
+    :save(agrees) => @save("s", agrees)
+    :print => {
+      @save("p", true)
+      @compare_lists()
+    }
+    :previous_round(agrees) =>
+      @go_to("[", rounds.filter(round => round < @model.round).max(), agrees)
+    :next_round(agrees) => @go_to("]", rounds.filter(round => round > @model.round).min(), agrees)
+    :restart => {
+      @app = start_app()
+      @model.open(@model.next_round())
+    }
+  }
+
+  @compare()
+}
+
+fn Sitting.compare(edit self) {
+  @press("")
+  expect @app.round == @model.round
+  expect Layout { places: @app.board.places, tables: @app.board.tables } == @model.now
+  met = @app.board.ties.met.map(meeting => (meeting.pair.first, meeting.pair.second, meeting.times))
+  expect met.sorted() == @model.meetings()
+
+  header = @screen.cut('\n').0
+  expect header.contains("  {@model.repeats(@model.now.places)} repeat")
+  expect header.contains("clash") == (clashes(@model.now.places).size > 0)
+  expect header.contains("(not saved)") == (@model.now.places != @model.saved)
+
+  file = io.read_text("club/rounds.csv")
+  expect file.lines()[1..].sorted().join("\n")
+    == @model.rows.map(row => row.line()).sorted().join("\n")
+}
+
+fn Sitting.compare_lists(self) {
+  lists = io.read_text("club/round-{@model.round}.txt")
+  for person, place in @model.now.places {
+    pages = lists.split('\x0c').filter(page => page.lines().has(names[person]))
+    expect pages.map(page => page.cut_text(" - ").0).join(", ") == match place {
+      :at(number) => "Table {number}"
+      :unplaced => "Not yet at a table"
+      :absent => ""
+    }
+  }
+}
+
+type Past = List<[Digit?; 6]> where it.size <= 3
+type Steps = List<Step> where it.size <= 30
+
+test "a sitting agrees with the model" (past: Past, steps: Steps) {
+  var sitting = Sitting.new(past)
+  for step in steps { sitting.perform(step) }
+}
+
+fn random_change(edit rng: random.Rng) -> Step {
+  match rng.below(24) {
+    0..=5 => :send(rng.below(6), rng.below(4))
+    6..=10 => :toggle_absence(rng.below(6))
+    11..=13 => :fill
+    14..=16 => :swap
+    17..=19 => :undo
+    20 => :add_table
+    21 => :remove_table
+    22 => :save(true)
+    else => :nobody_came
+  }
+}
+
+// Drawn steps seldom save a round, come back to it and save it again, so these sittings keep doing
+// so.
+test "a long sitting of corrections agrees with the model" {
+  var rng = random.new(each(0..12))
+  var sitting = Sitting.new([[1, 2, 1, 2, 1, none], [1, none, 2, 1, 2, 2]])
+  for _ in 0..15 {
+    for _ in 0..4 { sitting.perform(random_change(edit rng)) }
+    agrees = rng.below(4) > 0
+    sitting.perform([Step.save(agrees), :print][rng.below(2)])
+    leaves = rng.below(2) == 0
+    ways: List<Step> = [
+      :previous_round(leaves),
+      :previous_round(leaves),
+      :next_round(leaves),
+      :restart,
+    ]
+    sitting.perform(ways[rng.below(ways.size)])
+  }
+}
