@@ -7,6 +7,7 @@ import server/scenarios {
 
 const four_people = "name,experience\nAnn,1\nBo,2\nCy,3\nDi,1\n"
 const first_round = "round,table,name\n1,1,Ann\n1,1,Bo\n1,2,Cy\n1,2,Di\n"
+const in_latin_1: List<u8> = concat(["round,table,name\n7,1,Ren", [u8(0xe9)]])
 
 fn screen(program: HostProcess) -> Text {
   var pane = tui.Pane.new(80, 24, 0)
@@ -57,6 +58,18 @@ test "it says why it can't start" with scenarios {
     write_file("club/roster.csv", four_people)
     expect run_command("club").stderr.contains("can't use the terminal")
     for tables in [0, 5] { expect run_command("club --tables {tables}").exit_code == 2 }
+  })
+}
+
+test "it won't start without the rules or the rounds, if their file can't be read" with scenarios {
+  file = each("pairs.csv", "rounds.csv")
+  scenarios.run(main, autostart: false, () => {
+    write_file("club/roster.csv", four_people)
+    write_file("club/{file}", "shopping list")
+    expect run_command("club").stderr.contains("{file}, row 1: there's no column headed")
+    write_file("club/{file}", in_latin_1)
+    refusal = run_command("club")
+    expect refusal.exit_code == 1 and refusal.stderr.contains(file)
   })
 }
 
@@ -112,6 +125,10 @@ test "a save that fails says so, and can be tried again" with scenarios {
     press(program, "s", "Not saved: rounds.csv, row 1")
     expect read_file("club/rounds.csv") == "shopping list" and shows(program, "(not saved)")
 
+    write_file("club/rounds.csv", in_latin_1)
+    press(program, "s", "Not saved: rounds.csv isn't UTF-8")
+    expect scenarios.read_file_bytes("club/rounds.csv") == in_latin_1
+
     write_file("club/rounds.csv", "")
     press(program, "s", "Saved round 1")
     expect read_file("club/rounds.csv") == first_round
@@ -134,6 +151,25 @@ test "when two copies save one round at once, the later has to ask" with scenari
     press(copies[later], "y", "Saved round 1")
     expect read_file("club/rounds.csv") is some(text)
       and text.lines().sorted() == versions[later].lines().sorted()
+    expect read_file("club/round-1.txt") is none
+    for program in copies { quit(program) }
+  })
+}
+
+test "copies that save at once needn't ask, if their rounds differ or their seats agree"
+    with scenarios {
+  scenarios.run(main, autostart: false, () => {
+    write_file("club/roster.csv", four_people)
+    write_file("club/rounds.csv", first_round)
+    copies = [start_board(), start_board(), start_board()]
+    simulate(only: [], () => {
+      for position, keys in ["[as", "1212s", "1212s"] { copies[position].type_text(keys) }
+      wait(1s)
+    })
+
+    for program in copies { expect shows(program, "Saved round") }
+    expect read_file("club/rounds.csv")
+      == first_round.replace("1,1,Ann\n", "") + "2,1,Ann\n2,1,Cy\n2,2,Bo\n2,2,Di\n"
     for program in copies { quit(program) }
   })
 }

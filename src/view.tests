@@ -85,9 +85,10 @@ test "tables come and go, and u takes back each change" {
   _ = press(edit app, "+3-")
   expect app.board.tables == [1, 2] and app.board.places[0] == :unplaced
   _ = press(edit app, "u")
-  expect app.board.places[0] == :at(3)
+  expect app.board.places[0] == :at(3) and app.highlighted == 1
   expect press(edit app, "uuu").text().contains("nothing to undo")
   expect app.board.tables == [1, 2] and app.board.head_count(:unplaced) == 6
+  expect app.highlighted == 0
   expect press(edit app, "--").text().contains("That's the only table")
 }
 
@@ -167,6 +168,7 @@ test "[ and ] go through the rounds, and ask before losing changes" {
   expect press(edit app, "u").text().contains("nothing to undo")
   expect press(edit app, "[[").text().contains("This is the first round")
   expect press(edit app, "]]").text().contains("Round 3 (new)  6 here  6 unplaced")
+  expect app.notice is none
 }
 
 test "? explains the keys and marks, on one screen" {
