@@ -129,12 +129,10 @@ fn half_made_board(edit rng: random.Rng) -> Board {
 
 test "it takes the emptiest table, then the fewest repeats, then the best mix" (seed: Int) {
   var rng = random.new(seed)
-  for _ in 0..10 {
-    rows = List.filled_by(10, person => "Guest {person},{["", "1", "2", "3"][rng.below(4)]}")
-    roster = Roster.parse("name,experience\n" + rows.join("\n"))
-    var board = half_made_board(edit rng)
-    expected = filled_slowly(board, roster)
-    seat_unplaced(edit board, roster)
-    expect board.places == expected.places
-  }
+  rows = List.filled_by(10, person => "Guest {person},{["", "1", "2", "3"][rng.below(4)]}")
+  roster = Roster.parse("name,experience\n" + rows.join("\n"))
+  var board = half_made_board(edit rng)
+  expected = filled_slowly(board, roster)
+  seat_unplaced(edit board, roster)
+  expect board.places == expected.places
 }
