@@ -66,10 +66,6 @@ pub fn seat_unplaced(edit board: Board, roster: Roster) {
   })
 
   for person in waiting {
-    invariant identical(board.ties, old board.ties)
-    invariant only_seats_the_unplaced(old board.places, board.places)
-    invariant adds_no_clash(board.ties, old board.places, board.places)
-
     if board.places[person] is :unplaced and best_table(board, roster, person) is some(number) {
       // allow(slow-guard): a move goes through everyone anyway, and there are fewer tables.
       board.move(person, :at(number))

@@ -110,13 +110,9 @@ pub fn History.meetings_before(self, round: Round) -> List<Meeting> {
 
     if number >= round { continue }
     for table, group in seats.group_by(seat => seat.table) {
-      invariant every pair, _ in counts { @have_met_before(round, pair) }
-
       if table is none { continue }
       prove every seat in group { seats.has(seat) and seat.table == table }
       for position, seat in group {
-        invariant every pair, _ in counts { @have_met_before(round, pair) }
-
         for earlier in group[..position] {
           invariant every pair, _ in counts { @have_met_before(round, pair) }
 

@@ -93,7 +93,6 @@ fn restore(edit board: Board, seats: [Seat]) {
 
   came = Set.of(seats.map(seat => seat.person))
   for person in 0..board.places.size {
-    invariant identical(board.ties, old board.ties)
     invariant every other, place in board.places {
       place == if other < person and not came.has(other) { :absent } else { :unplaced }
     }
@@ -102,8 +101,6 @@ fn restore(edit board: Board, seats: [Seat]) {
   }
 
   for done, seat in seats {
-    invariant identical(board.ties, old board.ties)
-    invariant every person, place in board.places { (place is not :absent) == came.has(person) }
     invariant every position, other in seats {
       if position < done or other.table is none { board.places[other.person] == place_of(other) }
     }

@@ -79,8 +79,6 @@ proof fn kept_links_are_exact(
   } by {
     pairs.chains_join_up(kept)
   }
-
-  prove every one: PersonId { are_chained(kept, one, one) } by { pairs.chains_join_up(kept) }
 }
 
 spec fn keeps_whole_parties(kept: [Pair], links: [Pair], seats: [Seat], party_of: [Party]) -> Bool {
