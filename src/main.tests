@@ -137,12 +137,13 @@ test "a save that fails says so, and can be tried again" with scenarios {
 }
 
 test "when two copies save one round at once, the later has to ask" with scenarios {
+  key = each("s", "p")
   scenarios.run(main, autostart: false, () => {
     write_file("club/roster.csv", four_people)
     copies = [start_board(), start_board()]
     versions = [first_round, "round,table,name\n1,1,Ann\n1,1,Cy\n1,2,Bo\n1,2,Di\n"]
-    copies[0].type_text("1122s")
-    copies[1].type_text("1212s")
+    copies[0].type_text("1122{key}")
+    copies[1].type_text("1212{key}")
     wait(1s)
 
     later = if screen(copies[0]).contains("Saved round 1") { 1 } else { 0 }
@@ -151,7 +152,14 @@ test "when two copies save one round at once, the later has to ask" with scenari
     press(copies[later], "y", "Saved round 1")
     expect read_file("club/rounds.csv") is some(text)
       and text.lines().sorted() == versions[later].lines().sorted()
-    expect read_file("club/round-1.txt") is none
+    lists = read_file("club/round-1.txt")
+    first_table = ["Ann\nBo\n", "Ann\nCy\n"][later]
+    expect if key == "p" {
+      lists is some(pages) and pages.contains(first_table)
+    } else {
+      lists is none
+    }
+
     for program in copies { quit(program) }
   })
 }
