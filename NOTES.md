@@ -12,6 +12,8 @@
   talk to a printer.
 - **May the leader break a keep-apart rule by hand?** Yes. The board shows it in red, and asks
   before saving.
+- **Do linked people move together in a saved round where they sat apart?** No, because that would
+  rewrite who met whom. Those of them who sat together still do.
 
 ## Rules that must always hold
 1. Everyone who is here is at exactly one table, or is shown as unplaced.
@@ -34,9 +36,8 @@
 - Every new round starts with everyone here and unplaced. Only the rounds before it count as repeats.
 - A round may be saved with people unplaced, after a question. They get a blank table, and have met
   nobody. Saving a round with everyone absent removes it.
-- A saved round reopens as it was. Anyone with no row in it is absent, and linked people who sat
-  apart in it move separately there. Those of them who sat together still move together, and any who
-  were absent come back unplaced and on their own.
+- A saved round reopens as it was. Anyone with no row in it is absent. If they're then marked
+  present, and those they're linked to sat apart, they come back unplaced and move on their own.
 - If a round has changed in rounds.csv since it was loaded, saving asks before replacing it.
 - Quitting or changing rounds asks before losing changes. Closing the terminal or killing the
   program doesn't. Undo goes back as far as the opening of the round.

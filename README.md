@@ -28,21 +28,40 @@ add columns of your own. The program reads them when it starts.
 | rounds.csv | `round`, `table`, `name` | Someone who came to a round. Saving writes these, and you can type in earlier rounds. |
 
 ## What's proved
+The proofs start from the people, pairs and rounds that were read from the files, and stop at the
+seats that are handed over for saving. They don't rule out a panic.
+
 - Everyone is at exactly one of the board's tables, or unplaced, or absent.
-- Two people who are linked on the board, and are both here, are always in the same lane.
+- Two people are linked if, and only if, a chain of `together` pairs joins them. The one exception
+  is a linked set that sat apart in a saved round: there, just those who sat together are linked.
+  Linked people who are here are always in the same lane, and a move takes nobody else along.
+- Every round has all of the keep-apart rules, whether it's new or reopened. Nothing that's done in
+  a round, including undo, changes those or its links.
+- A saved round reopens with everyone in the lane that they had, and the others absent.
+- Marking someone absent or present changes their place, and nobody else's.
 - A suggested swap lowers the repeat meetings by just as many as it says, and never adds to the
   pairs who have met before. It seats nobody with someone they must be kept apart from, and leaves
   nobody without a seat.
-- The list of seats that's taken from the board for saving has everyone who is here, once, with
-  their own table, and nobody who is absent.
+- Of the swaps like that among those it tries, it's one with the fewest repeats, and then the fewest
+  pairs who have met. Listing the swaps to try is only tested.
+- Filling moves only the unplaced, and breaks no keep-apart rule, since pairs that contradict each
+  other are refused. Among the tables with no clash, it picks the emptiest, and then the one that
+  adds the fewest repeats. The mix, and that everyone gets a turn and in what order, are only tested.
+- Every save is given the board's own round and seats: everyone who is here, once, with their own
+  table, and nobody who is absent.
+- Two people count as having met only if an earlier round has them both at one table.
 
 ## What's only tested
-- That the swap is the best one, that one is found whenever there is one, and that tables keep their
-  sizes. A slow model that tries every set of people checks these.
-- Reading the files, and counting from them who has met whom.
+- That every possible swap is tried, and that tables keep their sizes. A slow model that tries every
+  set of people checks these, and another checks each choice that filling makes.
+- Reading the files, so that each row becomes its rule or its seat, and counting how often each pair
+  has met.
 - Writing the seats into rounds.csv without touching other rounds. The tests include a crash, a
-  power cut, a full disk and two copies saving at once.
-- Filling the tables, reopening a round, the printed lists, and all that's on the screen.
+  power cut, a full disk and several copies saving at once.
+- That each key does its job. src/saving.tests plays random sittings of moves, absences, swaps, undo,
+  saving, reopening and restarting. It compares the board, rounds.csv, the printed lists and the next
+  round's repeats with a model's.
+- Which tables a round opens with, and all that's on the screen.
 
 ## The code
 | In src/ | What it has |
@@ -51,4 +70,5 @@ add columns of your own. The program reads them when it starts.
 | sheet, roster, pairs, history, handout | The files' formats |
 | folder, saving | Reading and writing the files |
 | app, opening | What the leader can do |
+| proofs/opening | The lemmas for which links a round opens with |
 | view, lanes, grid, dialogs | The screen and its keys |
