@@ -57,6 +57,9 @@ type Snapshot { board: Board, highlighted: PersonId }
 pub fn App.new(take workshop: Workshop, tables: Count? = none) -> App {
   claim result.rules == Frozen.of(old workshop.rules)
   claim opening.has_links(result.board, result.rules.together, result.history.seats(result.round))
+  claim every meeting in result.board.ties.met {
+    result.history.have_met_before(result.round, meeting.pair)
+  }
 
   Workshop { roster, rules, history } = take workshop
   round = history.round_numbers().last() else panic("there's always a round to work on")
@@ -231,6 +234,9 @@ fn App.ask_to_open(edit self, round: Round) {
 }
 
 pub fn App.open(edit self, round: Round) {
+  claim @round == round and opening.has_seats(@board.places, @history.seats(round))
+  claim every meeting in @board.ties.met { @history.have_met_before(round, meeting.pair) }
+
   @round = round
   @board = opening.board_for(@roster.size(), @rules, @history, round, @usual_tables)
   @saved_places = @board.places

@@ -46,6 +46,16 @@ spec fn place_of(seat: Seat) -> Place {
   if seat.table is some(number) { :at(number) } else { :unplaced }
 }
 
+// Everyone who has a seat is in it. The others are absent, unless the round is new.
+pub spec fn has_seats(places: [Place], seats: [Seat]) -> Bool {
+  (every seat in seats { places.get(seat.person) == place_of(seat) })
+    and every person, place in places {
+      if every seat in seats { seat.person != person } {
+        place == if seats.is_empty() { :unplaced } else { :absent }
+      }
+    }
+}
+
 // A saved round comes back just as it was. A new one has `tables` tables, and everyone unplaced.
 pub fn board_for(
   people: Size,
@@ -56,17 +66,8 @@ pub fn board_for(
 ) -> Board {
   claim result.places.size == people and result.ties.apart == rules.apart
   claim has_links(result, rules.together, history.seats(round))
-
-  // Everyone who has a seat is back in it. The others are absent, unless the round is new.
-  claim every seat in history.seats(round) {
-    seat.person < people and result.places[seat.person] == place_of(seat)
-  }
-
-  claim every person, place in result.places {
-    if every seat in history.seats(round) { seat.person != person } {
-      place == if history.seats(round).is_empty() { :unplaced } else { :absent }
-    }
-  }
+  claim has_seats(result.places, history.seats(round))
+  claim every meeting in result.ties.met { history.have_met_before(round, meeting.pair) }
 
   seats = history.seats(round)
   kept = Rules { together: links_kept_by(seats, people, rules.together), apart: rules.apart }

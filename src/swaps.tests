@@ -46,7 +46,7 @@ test "a linked pair trades places with two people" {
   expect tables_after_swap(board, 1) == [2, 2, 1, 1, 1, 2]
 }
 
-test "of two swaps that save as many repeats, it picks the one that leaves fewer pairs who have met" {
+test "a tie goes to the swap that leaves fewer pairs who have met" {
   // Whoever comes has met those who stay twice: one of them twice, or each of them once.
   (better, worse) = each((3, 4), (4, 3))
   board = seated(
