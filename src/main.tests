@@ -1,4 +1,5 @@
 // These tests run the real main on a simulated machine, and type into it.
+import sim
 import extra/tui
 import server/scenarios {
   HostProcess, becomes_true, read_file, run_command, set_disk_fault, start_command, wait,
@@ -170,6 +171,9 @@ test "copies that save at once needn't ask, if their rounds differ or their seat
     write_file("club/roster.csv", four_people)
     write_file("club/rounds.csv", first_round)
     copies = [start_board(), start_board(), start_board()]
+
+    // The simulator's own delays could otherwise add up to more than this test waits.
+    sim.set_max_delay(5ms)
     simulate(only: [], () => {
       for position, keys in ["[as", "1212s", "1212s"] { copies[position].type_text(keys) }
       wait(1s)
