@@ -114,6 +114,26 @@ test "it asks before unsaved work is lost" with scenarios {
   })
 }
 
+test "Ctrl-C asks before unsaved work is lost, even over another question or the help"
+    with scenarios {
+  (keys, title) = each(
+    ("1s", "Save it as it is?"),
+    ("1[", "Go to round 1 without saving?"),
+    ("1212s", "Replace round 2?"),
+    ("1?", "Keys and marks"),
+  )
+  scenarios.run(main, autostart: false, () => {
+    write_file("club/roster.csv", four_people)
+    write_file("club/rounds.csv", first_round)
+    program = start_board()
+    write_file("club/rounds.csv", first_round + "2,1,Ann\n")
+    press(program, keys, title)
+    press(program, "\x03", "Quit without saving?")
+    program.type_text("\x03")
+    expect program.wait_for_exit(1s) == 130
+  })
+}
+
 test "a save that fails says so, and can be tried again" with scenarios {
   scenarios.run(main, autostart: false, () => {
     write_file("club/roster.csv", four_people)
