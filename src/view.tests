@@ -1,4 +1,5 @@
 // A Session runs the view with no terminal.
+import random
 import ./board { Place }
 import ./folder { Workshop }
 import ./history { History }
@@ -204,6 +205,34 @@ test "after any keys, everyone is on the screen once, and linked people are toge
     for person in app.roster.people {
       expect screen.count("│{person.experience.mark} {person.name}") == 1
     }
+  }
+}
+
+test "no key loses changes unless the screen has said so, and Ctrl-C always quits or asks" {
+  keys = "1fu[]spq?yn\x03"
+  var app = small_app(rounds: two_rounds), session = ui.Session.new((80, 24)), screen = ""
+  var rng = random.new(each(0..60))
+  for _ in 0..20 {
+    key = Char(keys[rng.below(keys.size)])
+    (before, screen_before) = (copy app, copy screen)
+    session.send_keys("{key}")
+    screen = session
+      .render((edit provider) => with ui.View = edit provider {
+        show(edit app)
+
+        // Every save meets someone else's version, so that its question comes up too.
+        if app.pending_save.take() is some(save) { app.question = :replace(save) }
+      })
+      .text()
+
+    if before.has_unsaved_changes() {
+      expect not session.has_quit() or screen_before.contains("Quit without saving?")
+      expect app.round == before.round
+        or screen_before.contains("Go to round {app.round} without saving?")
+    }
+
+    if session.has_quit() { break }
+    expect key != '\x03' or screen.contains("Quit without saving?")
   }
 }
 
