@@ -42,6 +42,15 @@ pub fn show(edit app: App) {
     app.notice = none
     false
   })
+
+  // A shortcut wouldn't get this key while a dialog is open. A second Ctrl-C, at the question about
+  // quitting, does end the program.
+  ui.intercept_keys(event => {
+    if event is not :key(:char('c'), :ctrl) { return false }
+    if not app.has_unsaved_changes() or app.question is some(:quit_unsaved) { return false }
+    app.question = :quit_unsaved
+    true
+  })
 }
 
 fn handle_keys(edit app: App, grid: Grid) {
@@ -72,11 +81,6 @@ fn handle_keys(edit app: App, grid: Grid) {
   if ui.is_pressed(:char('?')) { app.is_showing_help = true }
   if ui.is_pressed(:char('q')) {
     if app.has_unsaved_changes() { app.question = :quit_unsaved } else { ui.quit() }
-  }
-
-  // A second Ctrl-C, at the question, does end the program.
-  if app.has_unsaved_changes() and app.question is none and ui.is_pressed(:char('c'), mods: :ctrl) {
-    app.question = :quit_unsaved
   }
 }
 
