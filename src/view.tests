@@ -172,6 +172,14 @@ test "[ and ] go through the rounds, and ask before losing changes" {
   expect app.notice is none
 }
 
+test "linked people who sat apart are no repeat once they're brought together" {
+  rounds = "1,1,Ann\n1,1,Bo\n2,1,Ann\n2,1,Cy\n2,2,Bo\n2,2,Di\n"
+  var app = small_app(rules: "together,Ann,Bo", rounds: rounds)
+  screen = press(edit app, "[2").text()
+  expect app.board.members(:at(2)) == [0, 1, 3]
+  expect screen.contains("0 repeats") and not screen.contains("Enter: ")
+}
+
 test "? explains the keys and marks, on one screen" {
   var app = small_app()
   screen = press(edit app, "?").text()
