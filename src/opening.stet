@@ -69,6 +69,12 @@ pub fn board_for(
   claim has_seats(result.places, history.seats(round))
   claim every meeting in result.ties.met { history.have_met_before(round, meeting.pair) }
 
+  // People whom pairs.csv links are never a repeat, wherever they sat. Every other meeting counts.
+  claim every meeting in result.ties.met { not are_chained(rules.together, meeting.pair.first, meeting.pair.second) }
+  claim every meeting in history.meetings_before(round) {
+    are_chained(rules.together, meeting.pair.first, meeting.pair.second) or result.ties.met.has(meeting)
+  }
+
   seats = history.seats(round)
   kept = Rules { together: links_kept_by(seats, people, rules.together), apart: rules.apart }
   var board = Board.new(ties_for(people, kept, history, round))

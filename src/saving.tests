@@ -58,14 +58,16 @@ fn Model.are_linked(self, one: Size, other: Size) -> Bool {
   lanes <= 1 or (@opened[one] == @opened[other] and @opened[one] is not :absent)
 }
 
-// Returns each pair who met before this round and aren't linked, and how often.
+// Returns each pair who met before this round and aren't linked in pairs.csv, and how often.
 fn Model.meetings(self) -> List<(Size, Size, Size)> {
   past = List.filled_by(@round - 1, index => @recorded(index + 1))
   var meetings = List<(Size, Size, Size)>()
   for one in everyone {
     for other in everyone[one + 1..] {
       times = past.count(places => are_at_one_table(places, one, other))
-      if times > 0 and not @are_linked(one, other) { meetings.push((one, other, times)) }
+      if times > 0 and not (chain.has(one) and chain.has(other)) {
+        meetings.push((one, other, times))
+      }
     }
   }
 
