@@ -6,7 +6,7 @@ import ./grid { Count }
 import ./history { History, Round, Seat }
 import ./pairs { Pair, Party, Rules, are_chained }
 import ./roster { PersonId }
-import ./ties { Ties }
+import ./ties { Meeting, Ties }
 
 // Whether two of this person's party were in different lanes.
 spec fn sat_apart(links: [Pair], seats: [Seat], person: PersonId) -> Bool {
@@ -70,14 +70,19 @@ pub fn board_for(
   claim every meeting in result.ties.met { history.have_met_before(round, meeting.pair) }
 
   // People whom pairs.csv links are never a repeat, wherever they sat. Every other meeting counts.
-  claim every meeting in result.ties.met { not are_chained(rules.together, meeting.pair.first, meeting.pair.second) }
+  claim every meeting in result.ties.met {
+    not are_chained(rules.together, meeting.pair.first, meeting.pair.second)
+  }
+
   claim every meeting in history.meetings_before(round) {
-    are_chained(rules.together, meeting.pair.first, meeting.pair.second) or result.ties.met.has(meeting)
+    are_chained(rules.together, meeting.pair.first, meeting.pair.second)
+      or result.ties.met.has(meeting)
   }
 
   seats = history.seats(round)
   kept = Rules { together: links_kept_by(seats, people, rules.together), apart: rules.apart }
-  var board = Board.new(ties_for(people, kept, history, round))
+  met = meetings_for(people, rules.together, history, round)
+  var board = Board.new(Ties.new(people, kept, met))
   for number in table_numbers(seats, tables) { board.add_table(number) }
   if not seats.is_empty() { restore(edit board, seats) }
   board
@@ -117,12 +122,13 @@ fn restore(edit board: Board, seats: [Seat]) {
   }
 }
 
-// Linked people are meant to meet every time, so that's no repeat.
-fn ties_for(people: Size, rules: Rules, history: History, round: Round) -> Ties {
-  party_of = pairs.parties(people, rules.together)
+// Returns the meetings that it would be a repeat to have again. Linked people are meant to meet
+// every time, so theirs are left out.
+fn meetings_for(people: Size, links: [Pair], history: History, round: Round) -> List<Meeting> {
+  party_of = pairs.parties(people, links)
   var met = history.meetings_before(round)
   met.retain(meeting => party_of[meeting.pair.first] != party_of[meeting.pair.second])
-  Ties.new(people, rules, met)
+  met
 }
 
 // An empty table isn't saved, so a round that's unfinished gets the usual number back.
