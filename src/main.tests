@@ -185,6 +185,21 @@ test "when two copies save one round at once, the later has to ask" with scenari
   })
 }
 
+test "a save brings in corrections to earlier rounds, and undo keeps them" with scenarios {
+  scenarios.run(main, autostart: false, () => {
+    write_file("club/roster.csv", four_people)
+    write_file("club/rounds.csv", first_round)
+    program = start_board()
+    press(program, "1122", "4 here  2 repeats")
+
+    // Bo turns out to have been absent.
+    write_file("club/rounds.csv", first_round.replace("1,1,Bo\n", ""))
+    press(program, "s", "(saved)  4 here  1 repeat")
+    press(program, "u", "1 unplaced  0 repeats")
+    quit(program, "qy")
+  })
+}
+
 test "copies that save at once needn't ask, if their rounds differ or their seats agree"
     with scenarios {
   scenarios.run(main, autostart: false, () => {
