@@ -39,6 +39,10 @@ pub type App {
       or opening.has_links(@board, @rules.together, @history.seats(@round))
   }
   claim every snapshot in @earlier { identical(snapshot.board.ties, @board.ties) }
+  // The repeats always go by the saved rounds as they were last read, so nobody counts as having
+  // met in a round that they've been taken out of.
+  claim @board.ties.met == opening.meetings_for(@roster.size(), @rules.together, @history, @round)
+  claim every meeting in @board.ties.met { @history.have_met_before(@round, meeting.pair) }
 
 pub type Notice = done(Text) | caution(Text) | refused(Text)
 
@@ -57,9 +61,6 @@ type Snapshot { board: Board, highlighted: PersonId }
 pub fn App.new(take workshop: Workshop, tables: Count? = none) -> App {
   claim result.rules == Frozen.of(old workshop.rules)
   claim opening.has_links(result.board, result.rules.together, result.history.seats(result.round))
-  claim every meeting in result.board.ties.met {
-    result.history.have_met_before(result.round, meeting.pair)
-  }
 
   Workshop { roster, rules, history } = take workshop
   round = history.round_numbers().last() else panic("there's always a round to work on")
@@ -235,7 +236,6 @@ fn App.ask_to_open(edit self, round: Round) {
 
 pub fn App.open(edit self, round: Round) {
   claim @round == round and opening.has_seats(@board.places, @history.seats(round))
-  claim every meeting in @board.ties.met { @history.have_met_before(round, meeting.pair) }
 
   @round = round
   @board = opening.board_for(@roster.size(), @rules, @history, round, @usual_tables)

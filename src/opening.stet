@@ -67,17 +67,7 @@ pub fn board_for(
   claim result.places.size == people and result.ties.apart == rules.apart
   claim has_links(result, rules.together, history.seats(round))
   claim has_seats(result.places, history.seats(round))
-  claim every meeting in result.ties.met { history.have_met_before(round, meeting.pair) }
-
-  // People whom pairs.csv links are never a repeat, wherever they sat. Every other meeting counts.
-  claim every meeting in result.ties.met {
-    not are_chained(rules.together, meeting.pair.first, meeting.pair.second)
-  }
-
-  claim every meeting in history.meetings_before(round) {
-    are_chained(rules.together, meeting.pair.first, meeting.pair.second)
-      or result.ties.met.has(meeting)
-  }
+  claim result.ties.met == meetings_for(people, rules.together, history, round)
 
   seats = history.seats(round)
   kept = Rules { together: links_kept_by(seats, people, rules.together), apart: rules.apart }
@@ -124,7 +114,18 @@ fn restore(edit board: Board, seats: [Seat]) {
 
 // Returns the meetings that it would be a repeat to have again. Linked people are meant to meet
 // every time, so theirs are left out.
-fn meetings_for(people: Size, links: [Pair], history: History, round: Round) -> List<Meeting> {
+pub fn meetings_for(people: Size, links: [Pair], history: History, round: Round) -> List<Meeting> {
+  claim every meeting in result { history.have_met_before(round, meeting.pair) }
+
+  // People whom pairs.csv links are never a repeat, wherever they sat. Every other meeting counts.
+  claim every meeting in result {
+    not are_chained(links, meeting.pair.first, meeting.pair.second)
+  }
+
+  claim every meeting in history.meetings_before(round) {
+    are_chained(links, meeting.pair.first, meeting.pair.second) or result.has(meeting)
+  }
+
   party_of = pairs.parties(people, links)
   var met = history.meetings_before(round)
   met.retain(meeting => party_of[meeting.pair.first] != party_of[meeting.pair.second])
