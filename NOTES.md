@@ -39,6 +39,7 @@
 - A saved round reopens as it was. Anyone with no row in it is absent. If they're then marked
   present, and those they're linked to sat apart, they come back unplaced and move on their own.
 - If a round has changed in rounds.csv since it was loaded, saving asks before replacing it.
+- Saving reads rounds.csv again, so from then on the repeats go by any corrections to earlier rounds.
 - Quitting or changing rounds asks before losing changes. Closing the terminal or killing the
   program doesn't. Undo goes back as far as the opening of the round.
 - Only `p` writes a round's lists, so press it again after a correction.

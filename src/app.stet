@@ -35,10 +35,10 @@ pub type App {
   claim every method { identical(@rules, old @rules) }
   // Its links change only when a round is opened, and undo can't bring back another round's.
   claim every method {
-    (@round == old @round and identical(@board.ties, old @board.ties))
+    (@round == old @round and @board.ties.party_of == old @board.ties.party_of)
       or opening.has_links(@board, @rules.together, @history.seats(@round))
   }
-  claim every snapshot in @earlier { identical(snapshot.board.ties, @board.ties) }
+  claim every snapshot in @earlier { snapshot.board.ties.party_of == @board.ties.party_of }
   // The repeats always go by the saved rounds as they were last read, so nobody counts as having
   // met in a round that they've been taken out of.
   claim @board.ties.met == opening.meetings_for(@roster.size(), @rules.together, @history, @round)
@@ -196,7 +196,7 @@ pub fn App.remove_table(edit self) {
 
 pub fn App.undo(edit self) {
   snapshot = @earlier.pop() else return @refuse("There's nothing to undo.")
-  @board = snapshot.board
+  @board = snapshot.board.with_ties(@board.ties)
   @highlighted = snapshot.highlighted
 }
 
@@ -210,7 +210,12 @@ pub fn App.ask_to_save(edit self, save: Save) {
   }
 }
 
+// The file may have corrections to earlier rounds, from a spreadsheet or another copy.
 pub fn App.mark_saved(edit self, take now_saved: History) {
+  claim @board.places == old @board.places
+
+  met = opening.meetings_for(@roster.size(), @rules.together, now_saved, @round)
+  @board = @board.with_ties(Frozen.of(@board.ties.with_meetings(met)))
   @history = Frozen.of(now_saved)
   @saved_places = @board.places
   @notice = :done("Saved round {@round}.")

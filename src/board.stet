@@ -45,6 +45,13 @@ pub fn Board.new(take ties: Ties) -> Board {
   Board { ties: Frozen.of(ties), tables: [], places }
 }
 
+// Returns the same seating under other ties, which have to link the same people.
+pub fn Board.with_ties(take self, take ties: Frozen<Ties>) -> Board {
+  proved require ties.party_of == @ties.party_of
+
+  Board { ties, tables: @tables, places: @places }
+}
+
 pub fn Board.has_lane(self, lane: Place) -> Bool {
   if lane is :at(number) { @tables.has(number) } else { true }
 }

@@ -1,4 +1,4 @@
-// What bears on who should sit with whom. It stays the same throughout a round.
+// What bears on who should sit with whom. Only the meetings can change during a round.
 import ./pairs { Pair, Party, Rules }
 
 // Two people who have shared a table, and in how many rounds.
@@ -35,4 +35,10 @@ pub fn Ties.new(people: Size, rules: Rules = Rules {}, take met: List<Meeting> =
     apart: rules.apart,
     met,
   }
+}
+
+pub fn Ties.with_meetings(self, take met: List<Meeting>) -> Ties {
+  require every meeting in met { meeting.pair.is_among(@party_of.size) }
+
+  Ties { ..copy self, met }
 }
