@@ -33,10 +33,13 @@ pub type App {
   // Whatever the leader does, the board has all of pairs.csv's keep-apart rules.
   claim @board.ties.apart == @rules.apart
   claim every method { identical(@rules, old @rules) }
-  // Its links change only when a round is opened, and undo can't bring back another round's.
+  // Its links change only when another round is opened, and undo can't bring back another round's.
   claim every method {
-    (@round == old @round and @board.ties.party_of == old @board.ties.party_of)
-      or opening.has_links(@board, @rules.together, @history.seats(@round))
+    if @round == old @round {
+      @board.ties.party_of == old @board.ties.party_of
+    } else {
+      opening.has_links(@board, @rules.together, @history.seats(@round))
+    }
   }
   claim every snapshot in @earlier { snapshot.board.ties.party_of == @board.ties.party_of }
   // The repeats always go by the saved rounds as they were last read, so nobody counts as having
@@ -161,6 +164,14 @@ pub fn App.fill_tables(edit self) {
 pub fn App.suggestion(self) -> Suggestion? { swaps.best_swap(@board, @highlighted) }
 
 pub fn App.accept_swap(edit self) {
+  // Enter makes the very swap that's offered, and with no offer it moves nobody.
+  claim @board.places
+    == if (old self).suggestion() is some(offer) {
+      (old @board).swapped(offer.swap).places
+    } else {
+      old @board.places
+    }
+
   suggestion = @suggestion() else return @refuse("There's no swap to make for this person.")
   @remember()
   @board = @board.swapped(suggestion.swap)
@@ -240,6 +251,7 @@ fn App.ask_to_open(edit self, round: Round) {
 }
 
 pub fn App.open(edit self, round: Round) {
+  require round != @round
   claim @round == round and opening.has_seats(@board.places, @history.seats(round))
 
   @round = round
