@@ -125,6 +125,12 @@ test "a name that's only in earlier rounds is pointed out" {
   expect press(edit app, "").text().contains("not on the roster: Anne")
 }
 
+test "a misspelled name is pointed out, even after several people who have left" {
+  var app =
+    small_app(rounds: "1,1,Margaret Olsen\n1,1,Jonathan Pryce\n1,2,Felicity Adams\n2,1,Anne")
+  expect press(edit app, "").text().contains("Anne")
+}
+
 test "Enter makes the swap that's offered" {
   var app = small_app(rounds: two_rounds)
   screen = press(edit app, "111222hkk").text()
