@@ -1,5 +1,6 @@
 // A Session runs the view with no terminal.
 import random
+import ./app { Notice }
 import ./board { Place }
 import ./folder { Workshop }
 import ./history { History }
@@ -129,6 +130,16 @@ test "a misspelled name is pointed out, even after several people who have left"
   var app =
     small_app(rounds: "1,1,Margaret Olsen\n1,1,Jonathan Pryce\n1,2,Felicity Adams\n2,1,Anne")
   expect press(edit app, "").text().contains("Anne")
+}
+
+test "a notice is shown in full until the next key, however many rows it takes" {
+  size = (each(40, 80, 132), 24)
+  words = List.filled_by(each(1, 9, 10, 11, 60), n => "Guest{n}").join(each(" ", "/"))
+  var app = small_app(rounds: two_rounds)
+  without_notice = press(edit app, "", size).text()
+  app.notice = each(Notice.done(words), :caution(words), :refused(words))
+  expect press(edit app, "", size).text().words().list().join("").ends_with(words.replace(" ", ""))
+  expect press(edit app, "x", size).text() == without_notice
 }
 
 test "Enter makes the swap that's offered" {
