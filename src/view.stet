@@ -176,11 +176,15 @@ fn without_swap(app: App) -> Str {
   }
 }
 
+// A long notice covers the rows above it, so that the lanes needn't move.
 fn status_line(app: App) {
-  match app.notice {
-    some(:done(text)) => ui.label(text, style: good)
-    some(:caution(text)) => ui.label(text, style: warning)
-    some(:refused(text)) => ui.label(text, style: alarm)
-    none => ui.label(key_summary, style: muted)
+  (text, style) = match app.notice {
+    some(:done(text)) => (text, good)
+    some(:caution(text)) => (text, warning)
+    some(:refused(text)) => (text, alarm)
+    none => return ui.label(key_summary, style: muted)
   }
+
+  ui.label("")
+  ui.overlay(:bottom_left, width: :fill, () => ui.text(text, style: style))
 }
