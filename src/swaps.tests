@@ -61,6 +61,12 @@ test "fewer repeats matter more than fewer pairs who have met" {
   expect tables_after_swap(board, 0) == [3, 1, 1, 2, 1]
 }
 
+test "a family of four trades places with four people" {
+  four: List<Pair> = [pair(0, 1), pair(1, 2), pair(2, 3)]
+  board = seated([1, 1, 1, 1, 1, 2, 2, 2, 2], [met(0, 4)], Rules { together: four })
+  expect tables_after_swap(board, 0) == [2, 2, 2, 2, 1, 1, 1, 1, 1]
+}
+
 test "at most three people or linked sets come back in exchange" {
   tables: List<Table> = [1, 1, 1, 1, 1, 2, 2, 2, 2]
   four: List<Pair> = [pair(0, 1), pair(1, 2), pair(2, 3)]
