@@ -91,7 +91,6 @@ fn fewest_repeats(board: Board, person: PersonId) -> (Int, Int)? {
     there = before[coming[0]]
     if coming.size != going.size or there is not :at(_) or there == before[person] { continue }
     if coming.any(each => before[each] != there) { continue }
-    if Set.of(coming.map(each => party_of[each])).size > 3 { continue }
     var after = copy before
     for each in going { after[each] = there }
     for each in coming { after[each] = before[person] }
@@ -139,6 +138,25 @@ test "it finds the best fair swap whenever there is one, and keeps each table's 
   }
 
   expect found > 300
+}
+
+test "it finds the best fair swap for a linked set of any size" {
+  linked = each(2..=5)
+  var rng = random.new(each(0..10)), meetings = List<Meeting>()
+  for second in linked..11 {
+    for first in 0..second {
+      if rng.below(3) == 0 { meetings.push(met(first, second, 1 + rng.below(3))) }
+    }
+  }
+
+  // They share a table with one other person, and the rest are at another, two of them linked or
+  // not.
+  var together = List.filled_by(linked - 1, person => pair(person, person + 1))
+  if rng.below(2) == 0 { together.push(pair(9, 10)) }
+  tables: List<Table> = List.filled_by(11, person => if person <= linked { 1 } else { 2 })
+  board = seated(tables, meetings, Rules { together })
+  after = best_swap(board, 0).map(best => tally(board, board.swapped(best.swap).places))
+  expect after == fewest_repeats(board, 0)
 }
 
 // Nine people at up to three tables, with a few links and clashes, and someone away or unplaced.
