@@ -6,8 +6,8 @@
   months, when everyone has met. So that the other reading never gets worse, a suggested swap also
   never adds to the number of pairs who have met before.
 - **What is a single swap for someone who is linked?** They trade places, with everyone linked to
-  them, for the same number of people from one other table, so no table changes size. At most three
-  people or linked sets come back in exchange.
+  them, for the same number of people from one other table, so no table changes size. From a table of
+  more than ten people or linked sets, at most three of those come back in exchange.
 - **What does printing mean?** The program writes a text file with a page for each table. It doesn't
   talk to a printer.
 - **May the leader break a keep-apart rule by hand?** Yes. The board shows it in red, and asks

@@ -188,7 +188,7 @@ pub fn App.highlight_next_swap(edit self) {
     }
   }
 
-  @notice = :done("No single swap would lower the repeats any further.")
+  @notice = :done("There's no swap to offer for anyone.")
 }
 
 pub fn App.add_table(edit self) {

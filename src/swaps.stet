@@ -4,8 +4,9 @@ import ./pairs { Pair, Party }
 import ./roster { PersonId }
 import ./ties { Meeting }
 
-// A linked party can swap with several smaller ones. The search would be exponential without a
-// limit on how many.
+// A linked party can swap with several smaller ones. The search for those is exponential, so at a
+// table of more than ten parties there's a limit on how many come.
+const max_parties_searched_fully = 10
 const max_parties_coming = 3
 
 // How much a swap lowers the number of repeat meetings, and of pairs who have met before.
@@ -160,7 +161,8 @@ fn candidates(board: Board, person: PersonId, from: Table, at_stake: [Meeting]) 
     if to == from or not (has_repeats.has(:at(from)) or has_repeats.has(:at(to))) { continue }
     var sizes = Map<Party, Int>()
     for member in board.members(:at(to)) { sizes.increment(board.ties.party_of[member]) }
-    for coming in selections(sizes.entry_list(), seats, max_parties_coming) {
+    limit = if sizes.size <= max_parties_searched_fully { sizes.size } else { max_parties_coming }
+    for coming in selections(sizes.entry_list(), seats, limit) {
       swaps.push(Swap { from, to, going, coming })
     }
   }

@@ -67,12 +67,14 @@ test "a family of four trades places with four people" {
   expect tables_after_swap(board, 0) == [2, 2, 2, 2, 1, 1, 1, 1, 1]
 }
 
-test "at most three people or linked sets come back in exchange" {
-  tables: List<Table> = [1, 1, 1, 1, 1, 2, 2, 2, 2]
+test "from a table of more than ten people or linked sets, at most three come back" {
+  (others, has_swap) = each((10, true), (11, false))
+  tables: List<Table> = List.filled_by(5 + others, person => if person < 5 { 1 } else { 2 })
   four: List<Pair> = [pair(0, 1), pair(1, 2), pair(2, 3)]
-  expect best_swap(seated(tables, [met(0, 4)], Rules { together: four }), 0) is none
-  board = seated(tables, [met(0, 4)], Rules { together: four + [pair(5, 6)] })
-  expect tables_after_swap(board, 0) == [2, 2, 2, 2, 1, 1, 1, 1, 1]
+  expect (best_swap(seated(tables, [met(0, 4)], Rules { together: four }), 0) is not none)
+    == has_swap
+  board = seated(tables + [2], [met(0, 4)], Rules { together: four + [pair(5, 6)] })
+  expect tables_after_swap(board, 0) is some(after) and after[..9] == [2, 2, 2, 2, 1, 1, 1, 1, 1]
 }
 
 // A slow model, which tries every set of people at every other table. Returns the fewest repeats

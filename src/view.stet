@@ -171,7 +171,7 @@ fn advice(app: App, marks: Marks) {
 fn without_swap(app: App) -> Str {
   match app.current_lane() {
     :unplaced => "Type a table's number to seat them, or f to seat everyone."
-    :at(_) => "No swap for them would lower the repeats."
+    :at(_) => "There's no swap to offer for them."
     :absent => "Absent, so they meet nobody in this round."
   }
 }

@@ -157,7 +157,14 @@ test "n finds the next person with a swap, until nobody has one" {
   var app = small_app(rounds: "1,1,Bo\n1,1,Cy")
   _ = press(edit app, "111222hkkn")
   expect app.highlighted == 1
-  expect press(edit app, "\rn").text().contains("No single swap would lower")
+  expect press(edit app, "\rn").text().contains("no swap to offer for anyone")
+}
+
+test "a swap that's withheld isn't said not to exist" {
+  // Ann could leave Bo, and lower the repeats, but only by joining someone she's kept apart from.
+  var app = small_app(rules: "apart,Ann,Di\napart,Ann,Ed", rounds: "1,1,Ann\n1,1,Bo")
+  screen = press(edit app, "111222hkk").text()
+  expect app.highlighted == 0 and screen.contains("There's no swap to offer for them.")
 }
 
 test "f seats everyone that it can, and names the others" {
