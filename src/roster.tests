@@ -38,3 +38,9 @@ test "a short name is never ambiguous" {
   roster = Roster.parse("name\nAnn Lee\nAnn Roy\nBo Chen")
   expect roster.short_name(0) == "Ann Lee" and roster.short_name(2) == "Bo"
 }
+
+test "first names that differ only in how they were typed are the same first name" {
+  (one, other) = each(("ann lee", "Ann Roy"), ("Zoé Lee", "Zoe\u{301} Roy"))
+  roster = Roster.parse("name\n{one}\n{other}")
+  expect roster.short_name(0) == one and roster.short_name(1) == other
+}
