@@ -69,7 +69,8 @@ pub fn Roster.names(self, people: [PersonId]) -> Text {
 // Returns the first word of the name, unless someone else's begins with that too.
 pub fn Roster.short_name(self, person: PersonId) -> Str {
   word = @name(person).cut(' ').0
-  is_shared = @people.count(other => other.name.cut(' ').0 == word) > 1
+  key = unicode.name_key(word)
+  is_shared = @people.count(other => unicode.name_key(other.name.cut(' ').0) == key) > 1
   if is_shared { @name(person) } else { word }
 }
 
