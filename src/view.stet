@@ -37,15 +37,11 @@ pub fn show(edit app: App) {
 
   dialogs.show(edit app)
 
-  // A notice lasts until the next key.
-  ui.intercept_keys(_ => {
-    app.notice = none
-    false
-  })
-
-  // A shortcut wouldn't get this key while a dialog is open. A second Ctrl-C, at the question about
-  // quitting, does end the program.
+  // This sees every key first, even while a dialog is open.
   ui.intercept_keys(event => {
+    app.notice = none  // A notice lasts until the next key.
+
+    // A second Ctrl-C, at the question about quitting, does end the program.
     if event is not :key(:char('c'), :ctrl) { return false }
     if not app.has_unsaved_changes() or app.question is some(:quit_unsaved) { return false }
     app.question = :quit_unsaved
