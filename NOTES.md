@@ -13,7 +13,17 @@
 - **May the leader break a keep-apart rule by hand?** Yes. The board shows it in red, and asks
   before saving.
 - **Do linked people move together in a saved round where they sat apart?** No, because that would
-  rewrite who met whom. Those of them who sat together still do.
+  rewrite who met whom. Those of them who sat together still do. But if the leader brings the others
+  together, a move or a suggested swap can still part them, until the round is saved and opened
+  again. The alternative is to link them as soon as they share a table.
+- **Do later rounds count when an earlier one is changed?** No. So if several rounds are planned
+  ahead, a swap in one of them can add repeats to the next. The alternative is to count every other
+  saved round.
+- **Which tables does an unfinished round reopen with?** Empty tables aren't saved, so if anyone is
+  unplaced it's topped up to the usual number. That brings back tables that the leader had removed,
+  and `f` then seats latecomers there alone. The alternative is to reopen only the tables in use.
+- **Should a correction update the printed lists?** Only `p` writes a round's lists, so after a
+  correction and `s`, the file still has the old seats. The alternative is to rewrite it at each save.
 
 ## Rules that must always hold
 1. Everyone who is here is at exactly one table, or is shown as unplaced.
@@ -26,7 +36,7 @@
 ## Other rules
 - Links chain: if A stays with B and B with C, then A stays with C, even while B is away.
 - Linked people are absent one at a time. Someone who comes after all joins those they're linked to.
-- Linked people never count as a repeat with each other.
+- Linked people never count as a repeat with each other, even in a round where they sat apart.
 - Of two swaps that save as many repeats, the one that leaves fewer pairs who have met is offered.
   Experience plays no part in a swap.
 - `f` moves nobody who has a seat. It takes the emptiest table, then the fewest repeats, then the
@@ -35,14 +45,16 @@
 - `f` seats the largest linked sets first, then those with the most keep-apart rules, then by name.
 - Every new round starts with everyone here and unplaced. Only the rounds before it count as repeats.
 - A round may be saved with people unplaced, after a question. They get a blank table, and have met
-  nobody. Saving a round with everyone absent removes it.
-- A saved round reopens as it was. Anyone with no row in it is absent. If they're then marked
+  nobody. Saving a round with everyone absent removes it, and if there's a later round, `[` and `]`
+  then skip its number.
+- A saved round reopens with its seats as they were. Anyone with no row in it is absent. If they're then marked
   present, and those they're linked to sat apart, they come back unplaced and move on their own.
 - If a round has changed in rounds.csv since it was loaded, saving asks before replacing it.
 - Saving reads rounds.csv again, so from then on the repeats go by any corrections to earlier rounds.
 - Quitting or changing rounds asks before losing changes. Closing the terminal or killing the
   program doesn't. Undo goes back as far as the opening of the round.
-- Only `p` writes a round's lists, so press it again after a correction.
+- Saving someone as absent removes their row from rounds.csv, with anything in the leader's own
+  columns. Undo doesn't bring those cells back.
 - Names match whatever their case, and have to be unique. A mistake in a file stops the program at
   the start, with its row. That includes pairs that contradict each other or aren't on the roster.
 - A name in rounds.csv that isn't on the roster is pointed out at the start, is kept in the file,

@@ -19,7 +19,7 @@ In a usual week:
 
 ## The workshop's folder
 Keep these in a spreadsheet, and save them as UTF-8 CSV. Only the roster is required, and you can
-add columns of your own. The program reads them when it starts.
+add columns of your own. The program reads them when it starts, and rounds.csv again at each save.
 
 | File | Columns | A row is |
 |-|-|-|
@@ -41,7 +41,7 @@ seats that are handed over for saving. They don't rule out a panic.
 - Marking someone absent or present changes their place, and nobody else's.
 - A suggested swap lowers the repeat meetings by just as many as it says, and never adds to the
   pairs who have met before. It seats nobody with someone they must be kept apart from, and leaves
-  nobody without a seat.
+  nobody without a seat. Accepting it makes just that swap.
 - Of the swaps like that among those it tries, it's one with the fewest repeats, and then the fewest
   pairs who have met. Listing the swaps to try is only tested.
 - Filling moves only the unplaced, and breaks no keep-apart rule, since pairs that contradict each
@@ -49,11 +49,13 @@ seats that are handed over for saving. They don't rule out a panic.
   adds the fewest repeats. The mix, and that everyone gets a turn and in what order, are only tested.
 - Every save is given the board's own round and seats: everyone who is here, once, with their own
   table, and nobody who is absent.
-- Two people count as having met only if an earlier round has them both at one table.
+- Two people count as having met only if an earlier round has them both at one table, in rounds.csv
+  as it was last read. People whom pairs.csv links never count. That no meeting is missed is only
+  tested.
 
 ## What's only tested
-- That every possible swap is tried, and that tables keep their sizes. A slow model that tries every
-  set of people checks these, and another checks each choice that filling makes.
+- That every swap that NOTES.md allows is tried, and that tables keep their sizes. A slow model that
+  tries every set of people checks these, and another checks each choice that filling makes.
 - Reading the files, so that each row becomes its rule or its seat, and counting how often each pair
   has met.
 - Writing the seats into rounds.csv without touching other rounds. The tests include a crash, a
@@ -61,6 +63,7 @@ seats that are handed over for saving. They don't rule out a panic.
 - That each key does its job. src/saving.tests plays random sittings of moves, absences, swaps, undo,
   saving, reopening and restarting. It compares the board, rounds.csv, the printed lists and the next
   round's repeats with a model's.
+- That no key loses unsaved changes without a question.
 - Which tables a round opens with, and all that's on the screen.
 
 ## The code
