@@ -218,6 +218,9 @@ test "after any keys, everyone is on the screen once, and linked people are toge
   choices: List<u8>,
 ) {
   var app = small_app(rules: "together,Ed,Flo\napart,Ann,Di", rounds: two_rounds)
+
+  // Drawn keys seldom seat enough people for a swap, so it also starts with one on offer.
+  _ = press(edit app, each("", "11122n"))
   for choice in choices.first_items(30) {
     before = copy app.board
     key = Char(every_key[choice % every_key.size])
