@@ -6,8 +6,8 @@
   months, when everyone has met. So that the other reading never gets worse, a suggested swap also
   never adds to the number of pairs who have met before.
 - **What is a single swap for someone who is linked?** They trade places, with everyone linked to
-  them, for the same number of people from one other table, so no table changes size. From a table of
-  more than ten people or linked sets, at most three of those come back in exchange.
+  them, for the same number of people from one other table, so no table changes size. From a table
+  of more than ten people or linked sets, at most three of those come back in exchange.
 - **What does printing mean?** The program writes a text file with a page for each table. It doesn't
   talk to a printer.
 - **May the leader break a keep-apart rule by hand?** Yes. The board shows it in red, and asks
@@ -23,7 +23,8 @@
   unplaced it's topped up to the usual number. That brings back tables that the leader had removed,
   and `f` then seats latecomers there alone. The alternative is to reopen only the tables in use.
 - **Should a correction update the printed lists?** Only `p` writes a round's lists, so after a
-  correction and `s`, the file still has the old seats. The alternative is to rewrite it at each save.
+  correction and `s`, the file still has the old seats. The alternative is to rewrite it at each
+  save.
 
 ## Rules that must always hold
 1. Everyone who is here is at exactly one table, or is shown as unplaced.
@@ -43,14 +44,17 @@
   best mix, and leaves someone unplaced rather than break a keep-apart rule. The best mix is the one
   with the fewest pairs of the same experience, and a tie goes to the first table on the screen.
 - `f` seats the largest linked sets first, then those with the most keep-apart rules, then by name.
-- Every new round starts with everyone here and unplaced. Only the rounds before it count as repeats.
+- Every new round starts with everyone here and unplaced. Only the rounds before it count as
+  repeats.
 - A round may be saved with people unplaced, after a question. They get a blank table, and have met
   nobody. Saving a round with everyone absent removes it, and if there's a later round, `[` and `]`
   then skip its number.
-- A saved round reopens with its seats as they were. Anyone with no row in it is absent. If they're then marked
-  present, and those they're linked to sat apart, they come back unplaced and move on their own.
+- A saved round reopens with its seats as they were. Anyone with no row in it is absent. If they're
+  then marked present, and those they're linked to sat apart, they come back unplaced and move on
+  their own.
 - If a round has changed in rounds.csv since it was loaded, saving asks before replacing it.
-- Saving reads rounds.csv again, so from then on the repeats go by any corrections to earlier rounds.
+- Saving reads rounds.csv again, so from then on the repeats go by any corrections to earlier
+  rounds.
 - Quitting or changing rounds asks before losing changes. Closing the terminal or killing the
   program doesn't. Undo goes back as far as the opening of the round.
 - Saving someone as absent removes their row from rounds.csv, with anything in the leader's own
