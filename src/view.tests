@@ -204,6 +204,61 @@ test "linked people who sat apart are no repeat once they're brought together" {
   expect screen.contains("0 repeats") and not screen.contains("Enter: ")
 }
 
+// Returns the app after `[` has reopened the last of these rounds.
+fn reopened(people: Str, rules: Str, rounds: Str) -> App {
+  var app = App.new(workshop("name\n" + people.replace(",", "\n"), rules, rounds))
+  _ = press(edit app, "[")
+  app
+}
+
+test "linked people who sat apart move together once they share a table, until that's undone" {
+  var app = reopened("Ann,Bo,Cy,Di", "together,Ann,Bo", "1,1,Ann\n1,1,Cy\n1,2,Bo\n1,2,Di")
+  saved: List<Place> = [:at(1), :at(2), :at(1), :at(2)]
+  expect app.board.places == saved and app.highlighted == 0
+  screen = press(edit app, "").text()
+  expect screen.contains("sat apart") and not screen.contains("&")
+  expect not screen.contains("stays with")
+
+  together = press(edit app, "2").text()
+  expect app.board.places == [:at(2), :at(2), :at(1), :at(2)]
+  _ = press(edit app, "1")
+  expect app.board.places == [:at(1), :at(1), :at(1), :at(2)]
+  expect together.count("&") == 2 and together.contains("stays with Bo")
+
+  _ = press(edit app, "uu")
+  expect app.board.places == saved
+  _ = press(edit app, "+3")
+  expect app.board.places == [:at(3), :at(2), :at(1), :at(2)]
+}
+
+test "linked people who sat apart swap together once they share a table" {
+  rounds = "1,1,Ann\n1,1,Cy\n2,1,Ann\n2,1,Di\n2,1,Ed\n2,2,Bo\n2,2,Cy"
+  var app = reopened("Ann,Bo,Cy,Di,Ed", "together,Ann,Bo", rounds)
+  expect press(edit app, "2").text().contains("repeats 1 → 0, swapping with Di, Ed at table 1")
+  _ = press(edit app, "\r")
+  expect app.board.places == [:at(1), :at(1), :at(2), :at(2), :at(2)]
+}
+
+const bo_unplaced = "1,1,Ann\n1,1,Ed\n1,1,Flo\n1,2,Cy\n1,2,Di\n1,,Bo"
+
+test "someone who was saved unplaced is still linked to those who have seats" {
+  (key, lane) = each(("f", Place.at(1)), ("2", Place.at(2)))
+  var app = reopened("Ann,Bo,Cy,Di,Ed,Flo", "together,Ann,Bo", bo_unplaced)
+  expect app.highlighted == 1 and app.current_lane() == :unplaced
+  warning_at_opening = copy app.notice
+  _ = press(edit app, key)
+  expect app.board.places == [lane, lane, :at(2), :at(2), :at(1), :at(1)]
+  expect warning_at_opening is none
+}
+
+test "f names someone who can't join their linked set, and seats them nowhere else" {
+  var app = reopened("Ann,Bo,Cy,Di,Ed,Flo", "together,Ann,Bo\napart,Bo,Ed", bo_unplaced)
+  screen = press(edit app, "f").text()
+  expect app.board.members(:unplaced) == [1] and not app.has_unsaved_changes()
+  expect screen.contains("Joining their linked set would break a keep-apart rule for Bo.")
+  expect not screen.contains("Every table")
+}
+
 test "? explains the keys and marks, on one screen" {
   var app = small_app()
   screen = press(edit app, "?").text()
