@@ -1,5 +1,5 @@
 // The state of the interface, and what the leader can do to it.
-import ./board { Board, Place }
+import ./board { Board, Place, keeps_links }
 import ./fill
 import ./folder { Workshop }
 import ./grid { Count, Direction, Grid, cycle }
@@ -42,6 +42,11 @@ pub type App {
     }
   }
   claim every snapshot in @earlier { snapshot.board.ties.party_of == @board.ties.party_of }
+  // Only undo can part linked people who share a lane, or spread a linked set over two tables.
+  claim @board.ties.together == @rules.together
+  claim every method except [undo] {
+    if @round == old @round { keeps_links(@board.ties.party_of, old @board.places, @board.places) }
+  }
   // The repeats always go by the saved rounds as they were last read, so nobody counts as having
   // met in a round that they've been taken out of.
   claim @board.ties.met == opening.meetings_for(@roster.size(), @rules.together, @history, @round)

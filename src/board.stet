@@ -36,6 +36,35 @@ pub type Board {
     if place is :at(number) { @tables.has(number) }
   }
 
+// Whether this party is at two or more tables. Unplaced isn't a table.
+pub spec fn sits_apart(party_of: [Party], places: [Place], party: Party) -> Bool {
+  any one, place in places {
+    any other, other_place in places {
+      party_of.get(one) == party
+        and party_of.get(other) == party
+        and place is :at(_)
+        and other_place is :at(_)
+        and place != other_place
+    }
+  }
+}
+
+// Linked people who shared a lane still do, unless one has left or come. And a party is at two
+// tables only if it was before.
+pub spec fn keeps_links(party_of: [Party], before: [Place], after: [Place]) -> Bool {
+  before.size == after.size
+    and (every one, was in before {
+      every other, other_was in before {
+        if party_of.get(one) == party_of.get(other) and was == other_was and was is not :absent {
+          after[one] == after[other] or after[one] is :absent or after[other] is :absent
+        }
+      }
+    })
+    and every party: Party {
+      if sits_apart(party_of, after, party) { sits_apart(party_of, before, party) }
+    }
+}
+
 // Everyone starts unplaced, with no tables.
 pub fn Board.new(take ties: Ties) -> Board {
   claim identical(result.ties, Frozen.of(old ties)) and result.tables.is_empty()

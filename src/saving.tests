@@ -29,8 +29,7 @@ type Model {
   round: Int = 0,
   now: Layout = Layout {},
   earlier: List<Layout> = [],
-  // Where everyone was when the round was opened, and when it was last saved.
-  opened: List<Place> = [],
+  // Where everyone was when the round was opened, or last saved.
   saved: List<Place> = [],
 }
 
@@ -42,6 +41,10 @@ fn clashes(places: [Place]) -> List<(Size, Size)> {
   feuds.filter(((one, other)) => are_at_one_table(places, one, other))
 }
 
+fn chain_tables(places: [Place]) -> List<Place> {
+  Set.of(chain.map(member => places[member]).filter(place => place is :at(_))).keys()
+}
+
 fn Model.next_round(self) -> Int { (@rows.map(row => row.round).max() else 0) + 1 }
 
 fn Model.recorded(self, round: Int) -> List<Place> {
@@ -49,13 +52,6 @@ fn Model.recorded(self, round: Int) -> List<Place> {
     name => @rows.first_where(row => row.round == round and row.name == name)?.place
       else Place.absent
   )
-}
-
-fn Model.are_linked(self, one: Size, other: Size) -> Bool {
-  if one == other { return true }
-  if not chain.has(one) or not chain.has(other) { return false }
-  lanes = Set.of(chain.map(member => @opened[member])).count(lane => lane is not :absent)
-  lanes <= 1 or (@opened[one] == @opened[other] and @opened[one] is not :absent)
 }
 
 // Returns each pair who met before this round and aren't linked in pairs.csv, and how often.
@@ -95,7 +91,6 @@ fn Model.open(edit self, round: Int) {
     rows: @rows,
     round,
     now: Layout { places, tables: tables.sorted() },
-    opened: places,
     saved: places,
   }
 }
@@ -105,8 +100,14 @@ fn Model.rearrange(edit self, take places: List<Place>) {
   @now.places = places
 }
 
+// Returns those whom a move by hand takes.
 fn Model.party(self, person: Size) -> List<Size> {
-  everyone.filter(other => @are_linked(person, other) and @now.places[other] is not :absent)
+  if not chain.has(person) { return [person] }
+  if chain_tables(@now.places).size < 2 {
+    chain.filter(other => @now.places[other] is not :absent)
+  } else {
+    chain.filter(other => @now.places[other] == @now.places[person])
+  }
 }
 
 fn Model.send(edit self, person: Size, to: Place) {
@@ -118,7 +119,7 @@ fn Model.send(edit self, person: Size, to: Place) {
 fn Model.toggle_absence(edit self, person: Size) {
   var places = copy @now.places
   places[person] = if places[person] is :absent {
-    @party(person).last().map(other => @now.places[other]) else :unplaced
+    if chain.has(person) and chain_tables(places) is [only] { only } else { :unplaced }
   } else {
     :absent
   }
@@ -156,11 +157,35 @@ fn Model.save(edit self) {
 fn Model.accept(edit self, places: [Place]) {
   for person, was in @now.places {
     expect (places[person] is :absent) == (was is :absent)
-    expect was is :absent or @party(person).all(other => places[other] == places[person])
+    for other in @party(person) {
+      if @now.places[other] == was { expect places[other] == places[person] }
+    }
   }
 
+  expect chain_tables(places).size < 2 or chain_tables(@now.places).size >= 2
   expect clashes(places).all(feud => clashes(@now.places).has(feud))
   @rearrange(places)
+}
+
+fn Model.accept_fill(edit self, places: [Place]) {
+  if chain_tables(@now.places) is [only] {
+    waiting = chain.filter(member => @now.places[member] is :unplaced)
+    joined = everyone.map(person => if waiting.has(person) { only } else { @now.places[person] })
+    lane = if clashes(joined) == clashes(@now.places) { only } else { :unplaced }
+    expect waiting.all(member => places[member] == lane)
+  }
+
+  @accept(places)
+}
+
+fn Model.accept_swap(edit self, places: [Place]) {
+  expect @repeats(places) < @repeats(@now.places)
+  for person, was in @now.places {
+    expect (places[person] is :unplaced) == (was is :unplaced)
+    expect places.count(place => place == was) == @now.places.count(place => place == was)
+  }
+
+  @accept(places)
 }
 
 type Someone = Int where 0 <= it < 6
@@ -254,7 +279,10 @@ fn Sitting.save(edit self, key: Str, agrees: Bool) {
 
 fn Sitting.go_to(edit self, key: Str, round: Int?, agrees: Bool) {
   asks = round is not none and @model.now.places != @model.saved
-  if @goes_ahead(key, asks, agrees) and round is some(number) { @model.open(number) }
+  if @goes_ahead(key, asks, agrees) and round is some(number) {
+    @model.open(number)
+    expect @screen.contains("sat apart") == (chain_tables(@model.now.places).size >= 2)
+  }
 }
 
 fn Sitting.perform(edit self, step: Step) {
@@ -275,16 +303,13 @@ fn Sitting.perform(edit self, step: Step) {
     }
     :fill => {
       @press("f")
-      if @model.now.places.has(:unplaced) { @model.accept(@app.board.places) }
+      if @model.now.places.has(:unplaced) { @model.accept_fill(@app.board.places) }
     }
     :swap => {
       @press("n")
       is_offered = @screen.contains("Enter: ")
       @press("\r")
-      if is_offered {
-        expect @model.repeats(@app.board.places) < @model.repeats(@model.now.places)
-        @model.accept(@app.board.places)
-      }
+      if is_offered { @model.accept_swap(@app.board.places) }
     }
     :add_table => {
       @press("+")
@@ -383,5 +408,17 @@ test "a long sitting of corrections agrees with the model" {
       :restart,
     ]
     sitting.perform(ways[rng.below(ways.size)])
+  }
+}
+
+test "a correction agrees with the model, wherever the linked people were saved" {
+  spots: List<Digit?> = [none, 0, 1, 2]
+  (ann, bo, cy) = (each(0..4), each(0..4), each(0..4))
+  var sitting = Sitting.new([[1, 2, 2, 2, 1, 2], [spots[ann], spots[bo], spots[cy], 1, 1, 2]])
+  sitting.perform(:previous_round(true))
+  corrections: List<Step> = [:fill, :swap, :toggle_absence(0), :send(0, 2), :send(1, 0)]
+  for correction in corrections {
+    var tried = copy sitting
+    for step in [correction, :swap, :send(2, 1), :undo, :undo, :fill] { tried.perform(step) }
   }
 }
