@@ -12,10 +12,6 @@
   talk to a printer.
 - **May the leader break a keep-apart rule by hand?** Yes. The board shows it in red, and asks
   before saving.
-- **Do linked people move together in a saved round where they sat apart?** No, because that would
-  rewrite who met whom. Those of them who sat together still do. But if the leader brings the others
-  together, a move or a suggested swap can still part them, until the round is saved and opened
-  again. The alternative is to link them as soon as they share a table.
 - **Do later rounds count when an earlier one is changed?** No. So if several rounds are planned
   ahead, a swap in one of them can add repeats to the next. The alternative is to count every other
   saved round.
@@ -28,30 +24,40 @@
 
 ## Rules that must always hold
 1. Everyone who is here is at exactly one table, or is shown as unplaced.
-2. People who must stay together move together.
-3. A suggested swap always reduces repeat meetings.
+2. No move, swap or fill parts linked people who share a lane, or spreads a linked set over two
+   tables when it was at one or none.
+3. A suggested swap always reduces repeat meetings, by as many as it says.
 4. A suggested swap never seats anyone with someone they must be kept apart from.
 5. Someone who was absent is never recorded as having met anyone.
 6. Saving a round never loses or changes another round.
 
 ## Other rules
 - Links chain: if A stays with B and B with C, then A stays with C, even while B is away.
-- Linked people are absent one at a time. Someone who comes after all joins those they're linked to.
+- Linked people are absent one at a time. How they move goes by the board as it stands, also after
+  an undo, and being unplaced isn't sitting apart.
+- While a linked set is at two or more tables, each lane's part of it moves on its own, and someone
+  of that set who is marked present comes back unplaced. `&`, the underline and "stays with" then
+  cover just that part.
+- Otherwise a move by hand takes all of the set who are here, even the unplaced, and someone marked
+  present joins its table, if it has one. `f` seats its unplaced members at that table, however
+  full, or leaves them unplaced and names them if that would break a keep-apart rule.
+- Sending someone to the lane that they're in moves nobody.
+- A swap trades only people who have seats.
 - Linked people never count as a repeat with each other, even in a round where they sat apart.
 - Of two swaps that save as many repeats, the one that leaves fewer pairs who have met is offered.
   Experience plays no part in a swap.
 - `f` moves nobody who has a seat. It takes the emptiest table, then the fewest repeats, then the
   best mix, and leaves someone unplaced rather than break a keep-apart rule. The best mix is the one
   with the fewest pairs of the same experience, and a tie goes to the first table on the screen.
-- `f` seats the largest linked sets first, then those with the most keep-apart rules, then by name.
+- `f` first seats those who have their linked set's table to join. Then it goes by the most linked
+  people to seat, then the most keep-apart rules, then by name.
 - Every new round starts with everyone here and unplaced. Only the rounds before it count as
   repeats.
 - A round may be saved with people unplaced, after a question. They get a blank table, and have met
   nobody. Saving a round with everyone absent removes it, and if there's a later round, `[` and `]`
   then skip its number.
-- A saved round reopens with its seats as they were. Anyone with no row in it is absent. If they're
-  then marked present, and those they're linked to sat apart, they come back unplaced and move on
-  their own.
+- A saved round reopens with its seats as they were. Anyone with no row in it is absent. There's a
+  warning only if a linked set is at two or more tables.
 - If a round has changed in rounds.csv since it was loaded, saving asks before replacing it.
 - Saving reads rounds.csv again, so from then on the repeats go by any corrections to earlier
   rounds.

@@ -32,21 +32,24 @@ The proofs start from the people, pairs and rounds that were read from the files
 seats that are handed over for saving. They don't rule out a panic.
 
 - Everyone is at exactly one of the board's tables, or unplaced, or absent.
-- Two people are linked if, and only if, a chain of `together` pairs joins them. The one exception
-  is a linked set that sat apart in a saved round: there, just those who sat together are linked.
-  Linked people who are here are always in the same lane, and a move takes nobody else along.
-- Every round has all of the keep-apart rules, whether it's new or reopened. Nothing that's done in
-  a round, including undo, changes those or its links.
+- Every round has all of the links and keep-apart rules, whatever is done in it. Two people are
+  linked if, and only if, a chain of `together` pairs joins them.
+- No move, swap or fill parts linked people who share a lane, or spreads a linked set over two
+  tables when it was at one or none. Only reopening a round, or undo, can bring back such seats.
+- A move takes all of a linked set who are here, and nobody else. While the set is at two or more
+  tables, it takes just those in the same lane.
 - A saved round reopens with everyone in the lane that they had, and the others absent.
-- Marking someone absent or present changes their place, and nobody else's.
+- Marking someone absent or present changes their place, and nobody else's. Someone who comes joins
+  their linked set if it's at just one table, and is otherwise unplaced.
 - A suggested swap lowers the repeat meetings by just as many as it says, and never adds to the
   pairs who have met before. It seats nobody with someone they must be kept apart from, and leaves
   nobody without a seat. Accepting it makes just that swap.
 - Of the swaps like that among those it tries, it's one with the fewest repeats, and then the fewest
   pairs who have met. Listing the swaps to try is only tested.
 - Filling moves only the unplaced, and breaks no keep-apart rule, since pairs that contradict each
-  other are refused. Among the tables with no clash, it picks the emptiest, and then the one that
-  adds the fewest repeats. The mix, and that everyone gets a turn and in what order, are only tested.
+  other are refused. Among the tables that would neither clash nor spread a linked set, it picks the
+  emptiest, and then the one that adds the fewest repeats. The mix, and that everyone gets a turn
+  and in what order, are only tested.
 - Every save is given the board's own round and seats: everyone who is here, once, with their own
   table, and nobody who is absent.
 - Two people count as having met only if an earlier round has them both at one table, in rounds.csv
@@ -73,5 +76,4 @@ seats that are handed over for saving. They don't rule out a panic.
 | sheet, roster, pairs, history, handout | The files' formats |
 | folder, saving | Reading and writing the files |
 | app, opening | What the leader can do |
-| proofs/opening | The lemmas for which links a round opens with |
 | view, lanes, grid, dialogs | The screen and its keys |

@@ -30,22 +30,15 @@ pub type App {
   // The states that undo goes back through, the latest last.
   earlier: List<Frozen<Snapshot>> = [],
 }
-  // Whatever the leader does, the board has all of pairs.csv's keep-apart rules.
-  claim @board.ties.apart == @rules.apart
+  // Whatever the leader does, the board has all of pairs.csv's links and keep-apart rules.
+  claim @board.ties.together == @rules.together and @board.ties.apart == @rules.apart
   claim every method { identical(@rules, old @rules) }
-  // Its links change only when another round is opened, and undo can't bring back another round's.
-  claim every method {
-    if @round == old @round {
-      @board.ties.party_of == old @board.ties.party_of
-    } else {
-      opening.has_links(@board, @rules.together, @history.seats(@round))
-    }
-  }
   claim every snapshot in @earlier { snapshot.board.ties.party_of == @board.ties.party_of }
   // Only undo can part linked people who share a lane, or spread a linked set over two tables.
-  claim @board.ties.together == @rules.together
   claim every method except [undo] {
-    if @round == old @round { keeps_links(@board.ties.party_of, old @board.places, @board.places) }
+    if @round == old @round {
+      keeps_links(@board.ties.party_of, old @board.places, @board.places)
+    }
   }
   // The repeats always go by the saved rounds as they were last read, so nobody counts as having
   // met in a round that they've been taken out of.
@@ -68,7 +61,6 @@ type Snapshot { board: Board, highlighted: PersonId }
 
 pub fn App.new(take workshop: Workshop, tables: Count? = none) -> App {
   claim result.rules == Frozen.of(old workshop.rules)
-  claim opening.has_links(result.board, result.rules.together, result.history.seats(result.round))
 
   Workshop { roster, rules, history } = take workshop
   round = history.round_numbers().last() else panic("there's always a round to work on")
@@ -161,9 +153,15 @@ pub fn App.fill_tables(edit self) {
   @remember()
   fill.seat_unplaced(edit @board, @roster)
   left = @board.members(:unplaced)
-  if not left.is_empty() {
-    @notice = :caution("Every table would break a keep-apart rule for {@roster.names(left)}.")
-  }
+  if left.is_empty() { return }
+  reasons = left
+    .group_by(person => @board.home_table(person) is not none)
+    .map((has_home, people) => {
+      seating = if has_home { "Joining their linked set" } else { "Every table" }
+      "{seating} would break a keep-apart rule for {@roster.names(people)}."
+    })
+
+  @notice = :caution(reasons.join(" "))
 }
 
 pub fn App.suggestion(self) -> Suggestion? { swaps.best_swap(@board, @highlighted) }
@@ -264,7 +262,7 @@ pub fn App.open(edit self, round: Round) {
   @saved_places = @board.places
   @earlier.clear()
   @highlighted = @in_lane_order()[0]
-  if @rules.together.any(link => not @board.are_linked(link.first, link.second)) {
+  if @rules.together.any(link => @board.is_split(link.first)) {
     @notice = :caution("Some linked people sat apart in this round, so here they move separately.")
   }
 }

@@ -17,15 +17,9 @@ pub type Board {
   pub readonly tables: List<Table>,
   pub readonly places: List<Place>,
 }
-  // Everyone has a place, and the members of a party who are here all have the same one.
+  // Everyone has a place.
   claim @places.size == @ties.party_of.size
-  claim every one, place in @places {
-    every other, other_place in @places {
-      if @ties.party_of[one] == @ties.party_of[other] {
-        place == other_place or place is :absent or other_place is :absent
-      }
-    }
-  }
+  claim every method { keeps_links(@ties.party_of, old @places, @places) }
   claim every method { identical(@ties, old @ties) }
   // No two tables have the same number.
   claim every i in 0..@tables.size {
@@ -35,6 +29,10 @@ pub type Board {
   claim every place in @places {
     if place is :at(number) { @tables.has(number) }
   }
+
+pub spec fn sits_at(party_of: [Party], places: [Place], party: Party, number: Table) -> Bool {
+  any person, place in places { party_of.get(person) == party and place == :at(number) }
+}
 
 // Whether this party is at two or more tables. Unplaced isn't a table.
 pub spec fn sits_apart(party_of: [Party], places: [Place], party: Party) -> Bool {
@@ -81,6 +79,13 @@ pub fn Board.with_ties(take self, take ties: Frozen<Ties>) -> Board {
   Board { ties, tables: @tables, places: @places }
 }
 
+// Returns the board with everyone in these places, even if that leaves a party at several tables.
+pub fn Board.with_places(take self, take places: List<Place>) -> Board {
+  require places.size == @places.size and places.all(place => @has_lane(place))
+
+  Board { ties: @ties, tables: @tables, places }
+}
+
 pub fn Board.has_lane(self, lane: Place) -> Bool {
   if lane is :at(number) { @tables.has(number) } else { true }
 }
@@ -120,19 +125,67 @@ pub fn Board.are_linked(self, one: PersonId, other: PersonId) -> Bool {
   @ties.party_of[one] == @ties.party_of[other]
 }
 
-// Returns the members of this person's party who are here.
-pub fn Board.party(self, person: PersonId) -> List<PersonId> {
+// Returns the tables that this person's party is at. Only a saved round can bring more than one.
+pub fn Board.party_tables(self, person: PersonId) -> List<Table> {
+  require person < @places.size
+  claim every number: Table {
+    result.has(number) == sits_at(@ties.party_of, @places, @ties.party_of[person], number)
+  }
+
+  claim (result.size > 1) == sits_apart(@ties.party_of, @places, @ties.party_of[person])
+
+  var numbers = List<Table>()
+  for other, place in @places {
+    if @are_linked(person, other) and place is :at(number) { numbers.push_unique(number) }
+  }
+
+  numbers
+}
+
+pub fn Board.is_split(self, person: PersonId) -> Bool { @party_tables(person).size > 1 }
+
+// Returns the table of this person's party, if it's at just one.
+pub fn Board.home_table(self, person: PersonId) -> Table? {
+  if @party_tables(person) is [number] { number } else { none }
+}
+
+// Returns the members of this person's party who are in their lane.
+pub fn Board.part(self, person: PersonId) -> List<PersonId> {
   claim every other in result { other < @places.size }
   claim every other in 0..@places.size {
-    result.has(other) == (@are_linked(person, other) and @is_here(other))
+    result.has(other) == (@are_linked(person, other) and @places[other] == @places[person])
   }
 
   var members = List<PersonId>()
-  for other in 0..@places.size {
-    if @are_linked(person, other) and @is_here(other) { members.push(other) }
+  for other, place in @places {
+    if @are_linked(person, other) and place == @places[person] { members.push(other) }
   }
 
   members
+}
+
+// Returns those who go when this person is moved: all of their party who are here, or just their
+// own part of it while it's split.
+pub fn Board.movers(self, person: PersonId) -> List<PersonId> {
+  require person < @places.size
+  claim every other in result { other < @places.size }
+  claim every other, place in @places {
+    result.has(other)
+      == (@are_linked(person, other)
+        and place is not :absent
+        and (place == @places[person]
+          or not sits_apart(@ties.party_of, @places, @ties.party_of[person])))
+  }
+
+  is_split = @is_split(person)
+  var movers = List<PersonId>()
+  for other, place in @places {
+    if @are_linked(person, other) and place is not :absent {
+      if not is_split or place == @places[person] { movers.push(other) }
+    }
+  }
+
+  movers
 }
 
 pub fn Board.share_a_table(self, pair: Pair) -> Bool {
@@ -150,18 +203,22 @@ pub fn Board.repeats(self) -> List<Meeting> {
 // A pair counts once for each time that they've met.
 pub fn Board.repeat_count(self) -> Int { @repeats().sum(meeting => meeting.times) }
 
-// Moves a person, and those who are linked to them.
 pub fn Board.move(edit self, person: PersonId, to: Place) {
   require person < @places.size and @is_here(person)
   require @has_lane(to) and to is not :absent
   claim @places.size == (old @places).size
+
+  // It takes all of their party who are here, or from a party that sits apart, those in their lane.
+  spec party_of = (old @ties).party_of
+  spec was_apart = sits_apart(party_of, old @places, party_of[person])
   claim every other, was in old @places {
-    @places[other] == if @are_linked(person, other) and was is not :absent { to } else { was }
+    goes = if was_apart { was == (old @places)[person] } else { was is not :absent }
+    @places[other] == if @are_linked(person, other) and goes { to } else { was }
   }
 
-  @places = List.filled_by(@places.size, other => {
-    if @are_linked(person, other) and @is_here(other) { to } else { @places[other] }
-  })
+  movers = Set.of(@movers(person))
+  @places =
+    List.filled_by(@places.size, other => if movers.has(other) { to } else { @places[other] })
 }
 
 pub fn Board.mark_absent(edit self, person: PersonId) {
@@ -174,19 +231,21 @@ pub fn Board.mark_absent(edit self, person: PersonId) {
 }
 
 pub fn Board.mark_present(edit self, person: PersonId) {
+  require person < @places.size and not @is_here(person)
+
   // They're here, and nobody else's place changes, so the rest of the absent stay absent.
   claim @is_here(person)
   claim every other, was in old @places { other == person or @places[other] == was }
 
-  // They join their party if any of it is here, and are otherwise unplaced.
-  claim every other, was in old @places {
-    if @are_linked(person, other) and was is not :absent { @places[person] == was }
+  // They join their party's table if it's at just one, and are otherwise unplaced.
+  spec party = (old @ties).party_of[person]
+  claim every number: Table {
+    (@places[person] == :at(number))
+      == (sits_at(@ties.party_of, old @places, party, number)
+        and not sits_apart(@ties.party_of, old @places, party))
   }
 
-  claim @places[person] is :unplaced
-    or any other, was in old @places { @are_linked(person, other) and was is not :absent }
-
-  @places[person] = if @party(person).first() is some(other) { @places[other] } else { :unplaced }
+  @places[person] = if @home_table(person) is some(number) { :at(number) } else { :unplaced }
 }
 
 pub fn Board.place_after(self, swap: Swap, person: PersonId) -> Place {
@@ -204,6 +263,7 @@ pub fn Board.swapped(self, swap: Swap) -> Board {
   require @tables.has(swap.from) and @tables.has(swap.to)
   claim identical(result.ties, @ties) and result.places.size == @places.size
   claim every person, place in result.places { place == @place_after(swap, person) }
+  claim keeps_links(@ties.party_of, @places, result.places)
 
   // Nobody loses their seat, and nobody who is absent or unplaced is given one.
   claim every person, was in @places {
@@ -238,13 +298,4 @@ pub fn Board.remove_last_table(edit self) {
 
   removed = Place.at(@tables.remove(@tables.size - 1))
   @places = @places.map(place => if place == removed { Place.unplaced } else { place })
-}
-
-// Two people who must stay together, and are both here, are never in different lanes.
-pub proof fn links_hold(board: Board) {
-  claim every link in board.ties.together {
-    if board.is_here(link.first) and board.is_here(link.second) {
-      board.places[link.first] == board.places[link.second]
-    }
-  }
 }

@@ -1,5 +1,5 @@
 // Seats the unplaced people, to give the leader a start.
-import ./board { Board, Place, Table }
+import ./board { Board, Place, Table, keeps_links, sits_apart, sits_at }
 import ./pairs { Pair }
 import ./roster { PersonId, Roster }
 import ./swaps { sit_together }
@@ -25,6 +25,20 @@ spec fn comes_along(board: Board, person: PersonId, other: PersonId) -> Bool {
 
 spec fn would_clash(board: Board, person: PersonId, number: Table) -> Bool {
   any pair in board.ties.apart { would_join(board, person, number, pair) }
+}
+
+// Whether the person's party is at just one table, and this is another.
+spec fn would_split(board: Board, person: PersonId, number: Table) -> Bool {
+  party_of = board.ties.party_of
+  party_of.get(person) is some(party)
+    and not sits_apart(party_of, board.places, party)
+    and any home: Table {
+      home != number and sits_at(party_of, board.places, party, home)
+    }
+}
+
+spec fn is_allowed(board: Board, person: PersonId, number: Table) -> Bool {
+  not would_clash(board, person, number) and not would_split(board, person, number)
 }
 
 spec fn repeats_at(board: Board, met: [Meeting], person: PersonId, number: Table) -> Int {
@@ -54,18 +68,23 @@ spec fn adds_no_clash(ties: Ties, before: [Place], after: [Place]) -> Bool {
   }
 }
 
-// A party that would clash at every table is left unplaced.
+// People who would clash at every table, or at the one that their party has, are left unplaced.
 pub fn seat_unplaced(edit board: Board, roster: Roster) {
   claim identical(board.ties, old board.ties)
   claim only_seats_the_unplaced(old board.places, board.places)
   claim adds_no_clash(board.ties, old board.places, board.places)
+  claim keeps_links(board.ties.party_of, old board.places, board.places)
 
   // Those who are hardest to seat go first, while there's the most choice.
   waiting = board.members(:unplaced).sorted_by(person => {
-    (-board.party(person).size, -board.ties.apart.count(pair => pair.has(person)))
+    has_choice = board.home_table(person) is none
+    (has_choice, -board.part(person).size, -board.ties.apart.count(pair => pair.has(person)))
   })
 
   for person in waiting {
+    invariant only_seats_the_unplaced(old board.places, board.places)
+    invariant adds_no_clash(board.ties, old board.places, board.places)
+
     if board.places[person] is :unplaced and best_table(board, roster, person) is some(number) {
       // allow(slow-guard): a move goes through everyone anyway, and there are fewer tables.
       board.move(person, :at(number))
@@ -76,12 +95,12 @@ pub fn seat_unplaced(edit board: Board, roster: Roster) {
 fn best_table(board: Board, roster: Roster, person: PersonId) -> Table? {
   proved require board.places.get(person) == Place.unplaced
   claim if result is some(chosen) {
-    board.tables.has(chosen) and not would_clash(board, person, chosen)
+    board.tables.has(chosen) and is_allowed(board, person, chosen)
   }
 
-  // Of the tables with no clash, it takes the emptiest, and of those, one with the fewest repeats.
+  // Of the tables allowed, it takes the emptiest, and of those, one with the fewest repeats.
   claim every other in board.tables {
-    if not would_clash(board, person, other) {
+    if is_allowed(board, person, other) {
       result is some(chosen)
         and heads_at(board.places, chosen) <= heads_at(board.places, other)
         and (heads_at(board.places, chosen) < heads_at(board.places, other)
@@ -90,7 +109,7 @@ fn best_table(board: Board, roster: Roster, person: PersonId) -> Table? {
     }
   }
 
-  party = board.party(person)
+  party = board.part(person)
   prove every pair: Pair {
     every number: Table {
       if pair.is_among(board.places.size) {
@@ -130,7 +149,9 @@ fn best_table(board: Board, roster: Roster, person: PersonId) -> Table? {
     barred.has(:at(number)) == would_clash(board, person, number)
   }
 
-  allowed = board.tables.filter(number => not barred.has(:at(number)))
+  home = board.home_table(person)
+  allowed =
+    board.tables.filter(number => not barred.has(:at(number)) and (home is none or home == number))
   allowed.min_by(number => costs.get(:at(number)) else Cost { head_count: 0 })
 }
 

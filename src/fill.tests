@@ -25,6 +25,13 @@ test "strangers matter more than the mix" {
   expect board.repeat_count() == 0 and board.head_count(:at(1)) == 3
 }
 
+test "people who have a table to join are seated before anyone can get in their way" {
+  together = [(0, 1), (3, 4), (4, 5)].map(((first, second)) => Pair { first, second })
+  board = two_tables(Rules { together, apart: [Pair { first: 1, second: 3 }] })
+    .with_places([:at(1), :unplaced, :at(2), :unplaced, :unplaced, :unplaced])
+  expect filled(board).places == [:at(1), :at(1), :at(2), :at(2), :at(2), :at(2)]
+}
+
 type Someone = Int where 0 <= it < 6
 
 test "it moves only the unplaced, and leaves someone out only to avoid a clash" (
@@ -60,15 +67,17 @@ test "it moves only the unplaced, and leaves someone out only to avoid a clash" 
 fn filled_slowly(take board: Board, roster: Roster) -> Board {
   everyone = List.filled_by(roster.size(), person => person)
   in_turn = everyone.sorted_by(person => {
-    linked = everyone.count(other => board.are_linked(person, other) and board.is_here(other))
+    linked =
+      everyone.count(other => board.are_linked(person, other) and board.places[other] is :unplaced)
     feuds = board.ties.apart.count(pair => pair.first == person or pair.second == person)
-    (-linked, -feuds, person)
+    (tables_of_set(board, person).size != 1, -linked, -feuds, person)
   })
 
   for person in in_turn {
     if board.places[person] is not :unplaced { continue }
     var outcomes = List<(Int, Int, Int, Int)>()
     for position, number in board.tables {
+      if tables_of_set(board, person) is [only] and only != number { continue }
       var tried = copy board
       tried.move(person, :at(number))
       if tried.clashes() != board.clashes() { continue }
@@ -83,6 +92,12 @@ fn filled_slowly(take board: Board, roster: Roster) -> Board {
   }
 
   board
+}
+
+fn tables_of_set(board: Board, person: PersonId) -> List<Table> {
+  board.tables.filter(number => {
+    board.members(:at(number)).any(other => board.are_linked(person, other))
+  })
 }
 
 // Counts the pairs who share a table and a level of experience.
@@ -124,7 +139,10 @@ fn half_made_board(edit rng: random.Rng) -> Board {
     }
   }
 
-  board
+  // A saved round may have linked people in different lanes.
+  var places = copy board.places
+  for _ in 0..rng.below(6) { places.swap(rng.below(10), rng.below(10)) }
+  board.with_places(places)
 }
 
 test "it takes the emptiest table, then the fewest repeats, then the best mix" (seed: Int) {

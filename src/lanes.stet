@@ -2,7 +2,7 @@
 import extra/term_ui as ui
 import extra/tui { Run, Style }
 import ./app { App }
-import ./board { Place, Table }
+import ./board { Board, Place, Table }
 import ./grid { Grid }
 import ./pairs { Pair }
 import ./roster { Experience, PersonId }
@@ -124,11 +124,23 @@ fn name_row(app: App, marks: Marks, person: PersonId) {
   ui.row(() => {
     ui.label("{experience.mark} ", style: experience_style(experience), width: :fixed(2))
     ui.label(app.roster.name(person), style: name_style(app, marks, person), width: :fill)
-    if app.board.ties.together.any(link => link.has(person)) { flag("&", Style {}) }
+    if not stays_with(app.board, person).is_empty() { flag("&", Style {}) }
     if marks.clashes.any(pair => pair.has(person)) { flag("!", alarm) }
     if is_in_swap(app, marks, person) { flag("⇄", good) }
     if repeats > 0 { flag("↻{repeats}", repeat_style) }
   })
+}
+
+// Returns those whom pairs.csv names with this person. While their party is split, a link to
+// another lane holds nobody, so it returns those who move with them.
+pub fn stays_with(board: Board, person: PersonId) -> List<PersonId> {
+  named = pairs.partners(board.ties.together, person)
+  if named.is_empty() or not board.is_split(person) { return named }
+  board.movers(person).filter(other => other != person)
+}
+
+fn are_held_together(board: Board, one: PersonId, other: PersonId) -> Bool {
+  board.are_linked(one, other) and (not board.is_split(one) or board.movers(one).has(other))
 }
 
 fn is_in_swap(app: App, marks: Marks, person: PersonId) -> Bool {
@@ -144,7 +156,7 @@ fn name_style(app: App, marks: Marks, person: PersonId) -> Style {
   if person == app.highlighted { return Style { reverse: true } }
   if marks.clashes.any(pair => pair.has(person)) { return alarm }
   if is_in_swap(app, marks, person) { return good }
-  if app.board.are_linked(person, app.highlighted) { return Style { underline: true } }
+  if are_held_together(app.board, person, app.highlighted) { return Style { underline: true } }
   if marks.acquainted.has(person) { muted } else { Style {} }
 }
 

@@ -26,10 +26,10 @@ test "an unfinished round gets its empty tables back" {
   expect open("1,2,Ann\n1,,Bo", 1).tables == [1, 2, 3]
 }
 
-test "only the links that the round broke are set aside" {
+test "a link holds across lanes unless its people are at different tables" {
   (kept, broken) = (Pair { first: 0, second: 1 }, Pair { first: 2, second: 3 })
-  board = open("1,1,Ann\n1,1,Bo\n1,1,Cy\n1,2,Di", 1, Rules { together: [kept, broken] })
-  expect board.ties.together == [kept]
+  board = open("1,1,Ann\n1,,Bo\n1,1,Cy\n1,2,Di", 1, Rules { together: [kept, broken] })
+  expect board.movers(0) == [0, 1] and board.movers(2) == [2]
 }
 
 test "a new link to someone at another table doesn't part those who sat together" {
@@ -60,7 +60,7 @@ fn chained_to(person: Someone, links: [(Someone, Someone)]) -> List<Someone> {
   reached.keys()
 }
 
-test "a round comes back as it was, with its keep-apart rules and the links that it didn't break" (
+test "a round comes back as it was, with all of its links and keep-apart rules" (
   spots: [Spot; 4],
   links: List<(Someone, Someone)>,
   feuds: List<(Someone, Someone)>,
@@ -80,10 +80,8 @@ test "a round comes back as it was, with its keep-apart rules and the links that
   expect board.ties.apart == apart
   for one in 0..4 {
     party = chained_to(one, links)
-    sat_apart = Set.of(party.map(member => spots[member])).count(spot => spot is not :away) > 1
-    for other in 0..one {
-      sat_together = spots[one] == spots[other] and spots[one] is not :away
-      expect board.are_linked(one, other) == (party.has(other) and (sat_together or not sat_apart))
-    }
+    tables = Set.of(party.map(member => spots[member])).count(spot => spot.place is :at(_))
+    expect board.is_split(one) == (tables > 1)
+    for other in 0..one { expect board.are_linked(one, other) == party.has(other) }
   }
 }

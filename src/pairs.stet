@@ -18,6 +18,11 @@ pub fn Pair.other(self, person: PersonId) -> PersonId {
 
 pub fn Pair.is_among(self, people: Size) -> Bool { @first < people and @second < people }
 
+// Returns those whom these rules name with this person.
+pub fn partners(rules: [Pair], person: PersonId) -> List<PersonId> {
+  rules.filter(pair => pair.has(person)).map(pair => pair.other(person))
+}
+
 // Whether a chain of links leads from one person to the other. It either does without the last
 // link, or crosses it once, in one direction or the other.
 pub spec fn are_chained(links: [Pair], one: PersonId, other: PersonId) -> Bool {

@@ -147,12 +147,13 @@ fn causes_clash(board: Board, swap: Swap) -> Bool {
   })
 }
 
-// Returns the ways for this person's party to trade places with as many people from another table.
+// Returns the ways for this person, and those linked to them at their table, to trade places with
+// as many people from another.
 fn candidates(board: Board, person: PersonId, from: Table, at_stake: [Meeting]) -> List<Swap> {
   claim every swap in result { swap.from == from and board.tables.has(swap.to) }
 
   going = board.ties.party_of[person]
-  seats = board.party(person).size
+  seats = board.part(person).size
   repeats = at_stake.filter(meeting => board.share_a_table(meeting.pair))
   has_repeats = Set.of(repeats.map(meeting => board.places[meeting.pair.first]))
   var swaps = List<Swap>()

@@ -86,7 +86,7 @@ fn fewest_repeats(board: Board, person: PersonId) -> (Int, Int)? {
   everyone = List.filled_by(before.size, each => each)
   party_of = board.ties.party_of
   going =
-    everyone.filter(each => party_of[each] == party_of[person] and before[each] is not :absent)
+    everyone.filter(each => party_of[each] == party_of[person] and before[each] == before[person])
   var totals = List<(Int, Int)>()
   for bits in 1..(1 << before.size) {
     coming = everyone.filter(each => ((bits >> each) & 1) == 1)
@@ -178,5 +178,9 @@ fn random_board(seed: Int) -> Board {
   var board = seated(List.filled_by(9, _ => 1 + rng.below(3)), meetings, rules)
   if rng.below(3) == 0 { board.move(rng.below(9), :unplaced) }
   if rng.below(3) == 0 { board.mark_absent(rng.below(9)) }
-  board
+
+  // A saved round may have linked people in different lanes.
+  var places = copy board.places
+  for _ in 0..rng.below(3) { places.swap(rng.below(9), rng.below(9)) }
+  board.with_places(places)
 }

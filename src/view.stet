@@ -5,7 +5,8 @@ import ./app { App, Save }
 import ./dialogs
 import ./grid { Direction, Grid, narrow_lane }
 import ./lanes { Marks, alarm, good, muted, repeat_style, warning }
-import ./pairs { Pair }
+import ./pairs
+import ./roster { PersonId }
 
 // The rows above and below the lanes.
 const margin_rows = 4
@@ -128,12 +129,10 @@ fn about_highlighted(app: App, marks: Marks) {
     runs.push(Run { text: " {person.experience.mark} {person.experience.name}", style })
   }
 
-  ties = app.board.ties
-  runs.extend(rule_runs(app, "stays with", ties.together, Style {}))
+  runs.extend(rule_runs(app, "stays with", lanes.stays_with(app.board, app.highlighted), Style {}))
+  apart = pairs.partners(app.board.ties.apart, app.highlighted)
   is_clashing = marks.clashes.any(pair => pair.has(app.highlighted))
-  runs.extend(
-    rule_runs(app, "keep apart from", ties.apart, if is_clashing { alarm } else { Style {} })
-  )
+  runs.extend(rule_runs(app, "keep apart from", apart, if is_clashing { alarm } else { Style {} }))
 
   met = marks.repeats.filter(meeting => meeting.pair.has(app.highlighted)).map(meeting => {
     "{app.roster.short_name(meeting.pair.other(app.highlighted))}{lanes.how_often(meeting)}"
@@ -146,8 +145,7 @@ fn about_highlighted(app: App, marks: Marks) {
   ui.styled_text(runs, wraps: false)
 }
 
-fn rule_runs(app: App, words: Str, rules: [Pair], style: Style) -> List<Run> {
-  others = rules.filter(pair => pair.has(app.highlighted)).map(pair => pair.other(app.highlighted))
+fn rule_runs(app: App, words: Str, others: [PersonId], style: Style) -> List<Run> {
   if others.is_empty() { return [] }
   [Run { text: "  {words} {app.roster.names(others)}", style }]
 }
