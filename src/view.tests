@@ -259,6 +259,16 @@ test "f names someone who can't join their linked set, and seats them nowhere el
   expect not screen.contains("Every table")
 }
 
+test "a latecomer isn't seated alone at a table that had been removed" {
+  people = "Ann,Bo,Cy,Di,Ed,Flo"
+  var app = reopened(people, "", "1,1,Ann\n1,1,Bo\n1,1,Cy\n1,1,Di\n1,1,Ed\n1,,Flo")
+  expect app.board.tables == [1]
+  _ = press(edit app, "f")
+  expect app.board.head_count(:at(1)) == 6
+  barely_begun = "1,1,Ann\n1,,Bo\n1,,Cy\n1,,Di\n1,,Ed\n1,,Flo"
+  expect reopened(people, "", barely_begun).board.tables == [1, 2]
+}
+
 test "? explains the keys and marks, on one screen" {
   var app = small_app()
   screen = press(edit app, "?").text()
