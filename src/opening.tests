@@ -22,8 +22,21 @@ test "linked people don't count as a repeat with each other" {
   expect open(rows, 2, Rules { together: [Pair { first: 0, second: 1 }] }).repeat_count() == 2
 }
 
-test "an unfinished round gets its empty tables back" {
-  expect open("1,2,Ann\n1,,Bo", 1).tables == [1, 2, 3]
+test "a round gets empty tables only if nobody is seated, or five or more are unplaced" {
+  (seated, unplaced, usual) = (each(0..=3), each(0..=6), each(1..=4))
+  roster = Roster.parse("name\n" + List.filled_by(10, person => "Guest {person}").join("\n"))
+  cells = ["2", "7", "2"][..seated].map(cell => copy cell) + List.filled(unplaced, Text())
+  var rows = "round,table,name\n1,9,Someone who left\n"
+  for person, cell in cells { rows.add("1,{cell},Guest {person}\n") }
+
+  tables = board_for(10, Rules {}, History.parse(rows, roster), 1, usual).tables
+  in_use = [2, 7].first_items(seated)
+  if seated > 0 and unplaced < 5 {
+    expect tables == in_use
+  } else {
+    spare = [1, 2, 3, 4].filter(number => not in_use.has(number))
+    expect tables == (in_use + spare).first_items(max(usual, in_use.size)).sorted()
+  }
 }
 
 test "a link holds across lanes unless its people are at different tables" {

@@ -83,8 +83,9 @@ fn Model.open(edit self, round: Int) {
     if place is :at(number) { tables.push_unique(number) }
   }
 
+  has_few_to_seat = not tables.is_empty() and places.count(place => place is :unplaced) <= 4
   for number in 1..=2 {
-    if places.has(:unplaced) and tables.size < 2 { tables.push_unique(number) }
+    if not has_few_to_seat and tables.size < 2 { tables.push_unique(number) }
   }
 
   self = Model {
