@@ -15,9 +15,6 @@
 - **Do later rounds count when an earlier one is changed?** No. So if several rounds are planned
   ahead, a swap in one of them can add repeats to the next. The alternative is to count every other
   saved round.
-- **Which tables does an unfinished round reopen with?** Empty tables aren't saved, so if anyone is
-  unplaced it's topped up to the usual number. That brings back tables that the leader had removed,
-  and `f` then seats latecomers there alone. The alternative is to reopen only the tables in use.
 - **Should a correction update the printed lists?** Only `p` writes a round's lists, so after a
   correction and `s`, the file still has the old seats. The alternative is to rewrite it at each
   save.

@@ -17,6 +17,10 @@ In a usual week:
 
 `s` only saves, `u` undoes, `[` and `]` go to other rounds, and `?` explains every key and mark.
 
+A saved round with someone seated, and at most four people unplaced, reopens with only the tables in
+use, even with `--tables`. With five or more unplaced, or nobody seated, it's topped up with empty
+tables to the number that a new round has.
+
 ## The workshop's folder
 Keep these in a spreadsheet, and save them as UTF-8 CSV. Only the roster is required, and you can
 add columns of your own. The program reads them when it starts, and rounds.csv again at each save.

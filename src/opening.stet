@@ -5,6 +5,9 @@ import ./history { History, Round, Seat }
 import ./pairs { Pair, Rules, are_chained }
 import ./ties { Meeting, Ties }
 
+// Up to this many unplaced people join the tables in use, since they wouldn't fill another.
+const max_latecomers = 4
+
 spec fn place_of(seat: Seat) -> Place {
   if seat.table is some(number) { :at(number) } else { :unplaced }
 }
@@ -70,10 +73,10 @@ pub fn meetings_for(people: Size, links: [Pair], history: History, round: Round)
   met
 }
 
-// An empty table isn't saved, so a round that's unfinished gets the usual number back.
+// An empty table isn't saved, so a round that's far from finished gets the usual number back.
 fn table_numbers(seats: [Seat], usual: Count) -> List<Table> {
   var numbers = Set.of(seats.filter_map(seat => seat.table))
-  if seats.is_empty() or seats.any(seat => seat.table is none) {
+  if numbers.is_empty() or seats.count(seat => seat.table is none) > max_latecomers {
     for number in 1..=usual {
       if numbers.size < usual { _ = numbers.add(number) }
     }
