@@ -251,6 +251,23 @@ test "p saves the round and writes its lists" with scenarios {
   })
 }
 
+test "s brings the round's lists up to date, but never creates them" with scenarios {
+  scenarios.run(main, autostart: false, () => {
+    write_file("club/roster.csv", four_people)
+    write_file("club/rounds.csv", first_round)
+    program = start_board("")
+    press(program, "[s", "Saved round 1.")
+    expect read_file("club/round-1.txt") is none and not screen(program).contains("lists")
+    press(program, "p", "Its lists are in round-1.txt")
+    press(program, "2", "(not saved)")
+    press(program, "s", "(saved)")
+    expect read_file("club/round-1.txt") is some(text)
+      and text.split('\x0c').map(page => page.lines()[3..].join(" ")) == ["Bo", "Ann Cy Di"]
+    expect shows(program, "Its lists are in round-1.txt")
+    quit(program)
+  })
+}
+
 test "it says so if the round is saved and its lists can't be" with scenarios {
   scenarios.run(main, autostart: false, () => {
     write_file("club/roster.csv", four_people)
