@@ -268,12 +268,31 @@ test "s brings the round's lists up to date, but never creates them" with scenar
   })
 }
 
+test "whatever fails during a save, the lists have the new seats if it reports no trouble"
+    with scenarios {
+  scenarios.run(main, autostart: false, () => {
+    write_file("club/roster.csv", four_people)
+    write_file("club/round-1.txt", "old seats")
+    program = start_board()
+    simulate(() => {
+      program.type_text("1122s")
+      wait(1s)
+    })
+
+    is_confirmed = screen(program).contains("Saved round 1")
+    scenarios.power_loss()
+    expect read_file("club/round-1.txt") is some(text)
+      and (text.ends_with("=\n\nCy\nDi\n") or (text == "old seats" and not is_confirmed))
+  })
+}
+
 test "it says so if the round is saved and its lists can't be" with scenarios {
+  key = each("p", "s")
   scenarios.run(main, autostart: false, () => {
     write_file("club/roster.csv", four_people)
     write_file("club/round-1.txt/in-the-way", "")
     program = start_board()
-    press(program, "1122p", "Saved the round, but not its lists")
+    press(program, "1122{key}", "Saved the round, but not its lists")
     expect read_file("club/rounds.csv") == first_round
     quit(program)
   })

@@ -1,5 +1,5 @@
 // Whole sittings, from the keys to the disk and back. After every step, the board, the repeats on
-// the screen and rounds.csv are compared with a plain model's.
+// the screen, rounds.csv and the lists are compared with a plain model's.
 import io
 import random
 import system { FakeDisk }
@@ -26,6 +26,8 @@ data Layout { places: List<Place> = [], tables: List<Table> = [] }
 
 type Model {
   rows: List<Row>,
+  // The rounds that have a lists file.
+  printed: List<Int> = [],
   round: Int = 0,
   now: Layout = Layout {},
   earlier: List<Layout> = [],
@@ -90,6 +92,7 @@ fn Model.open(edit self, round: Int) {
 
   self = Model {
     rows: @rows,
+    printed: @printed,
     round,
     now: Layout { places, tables: tables.sorted() },
     saved: places,
@@ -271,6 +274,8 @@ fn Sitting.save(edit self, key: Str, agrees: Bool) {
   is_unfinished = @model.now.places.has(:unplaced) or not clashes(@model.now.places).is_empty()
   if not @goes_ahead(key, is_unfinished, agrees) { return }
   @model.save()
+  if key == "p" { @model.printed.push_unique(@model.round) }
+  expect @screen.contains("Its lists are in") == @model.printed.has(@model.round)
 
   // This is what she'll find next week.
   var next_week = Sitting { app: start_app(), model: @model }
@@ -325,10 +330,7 @@ fn Sitting.perform(edit self, step: Step) {
       if @model.earlier.pop() is some(layout) { @model.now = layout }
     }
     :save(agrees) => @save("s", agrees)
-    :print => {
-      @save("p", true)
-      @compare_lists()
-    }
+    :print => @save("p", true)
     :previous_round(agrees) =>
       @go_to("[", rounds.filter(round => round < @model.round).max(), agrees)
     :next_round(agrees) => @go_to("]", rounds.filter(round => round > @model.round).min(), agrees)
@@ -356,11 +358,14 @@ fn Sitting.compare(edit self) {
   file = io.read_text("club/rounds.csv")
   expect file.lines()[1..].sorted().join("\n")
     == @model.rows.map(row => row.line()).sorted().join("\n")
+
+  expect io.list_names("club").count(name => name.ends_with(".txt")) == @model.printed.size
+  for round in @model.printed { @compare_lists(round) }
 }
 
-fn Sitting.compare_lists(self) {
-  lists = io.read_text("club/round-{@model.round}.txt")
-  for person, place in @model.now.places {
+fn Sitting.compare_lists(self, round: Int) {
+  lists = io.read_text("club/round-{round}.txt")
+  for person, place in @model.recorded(round) {
     pages = lists.split('\x0c').filter(page => page.lines().has(names[person]))
     expect pages.map(page => page.cut_text(" - ").0).join(", ") == match place {
       :at(number) => "Table {number}"
