@@ -15,9 +15,6 @@
 - **Do later rounds count when an earlier one is changed?** No. So if several rounds are planned
   ahead, a swap in one of them can add repeats to the next. The alternative is to count every other
   saved round.
-- **Should a correction update the printed lists?** Only `p` writes a round's lists, so after a
-  correction and `s`, the file still has the old seats. The alternative is to rewrite it at each
-  save.
 
 ## Rules that must always hold
 1. Everyone who is here is at exactly one table, or is shown as unplaced.
@@ -27,6 +24,8 @@
 4. A suggested swap never seats anyone with someone they must be kept apart from.
 5. Someone who was absent is never recorded as having met anyone.
 6. Saving a round never loses or changes another round.
+7. After a save that reports no trouble, the round's lists file, if there is one, has the saved
+   seats.
 
 ## Other rules
 - Links chain: if A stays with B and B with C, then A stays with C, even while B is away.

@@ -15,7 +15,8 @@ In a usual week:
 3. Press `n` to find someone who has a swap, and Enter to make it, until there are none left.
 4. Press `p` to save the round and write `round-4.txt`, which has a page for each table.
 
-`s` only saves, `u` undoes, `[` and `]` go to other rounds, and `?` explains every key and mark.
+`s` saves, and rewrites the round's lists only if their file exists. `u` undoes, `[` and `]` go to
+other rounds, and `?` explains every key and mark.
 
 A saved round with someone seated, and at most four people unplaced, reopens with only the tables in
 use, even with `--tables`. With five or more unplaced, or nobody seated, it's topped up with empty
@@ -67,6 +68,7 @@ seats that are handed over for saving. They don't rule out a panic.
   has met.
 - Writing the seats into rounds.csv without touching other rounds. The tests include a crash, a
   power cut, a full disk and several copies saving at once.
+- That a save brings the round's lists up to date, or says that it couldn't.
 - That each key does its job. src/saving.tests plays random sittings of moves, absences, swaps, undo,
   saving, reopening and restarting. It compares the board, rounds.csv, the printed lists and the next
   round's repeats with a model's.

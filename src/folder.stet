@@ -68,11 +68,16 @@ pub fn save_round(
   saved
 }
 
-// Returns the name of the file that it wrote.
-pub fn save_lists(folder: Path, round: Round, lists: Str) -> Text {
-  file = "round-{round}.txt"
-  io.save("{folder}/{file}", lists) catch e { fail Trouble { message: e.unquoted() } }
-  file
+pub fn lists_file(round: Round) -> Text { "round-{round}.txt" }
+
+// A link to a file that's gone doesn't count, since saving through it would create that file.
+pub fn has_lists(folder: Path, round: Round) -> Bool {
+  stat = io.stat("{folder}/{lists_file(round)}") catch e { fail Trouble { message: e.unquoted() } }
+  stat is not none
+}
+
+pub fn save_lists(folder: Path, round: Round, lists: Str) {
+  io.save("{folder}/{lists_file(round)}", lists) catch e { fail Trouble { message: e.unquoted() } }
 }
 
 fn rounds_text(contents: [u8]?) -> Str {

@@ -15,7 +15,7 @@ import ./view
 
 // A round is saved only through `carry_out`, so its claim covers every save.
 claim never uses folder.save_round except [saving.carry_out]
-claim never uses files except [folder.load, folder.save_round, folder.save_lists]
+claim never uses files except [folder.load, folder.save_round, folder.has_lists, folder.save_lists]
 
 // Divides the people in FOLDER/roster.csv into tables.
 data Options {

@@ -1,5 +1,5 @@
 // Carries out the saves that the leader asks for, so that the view needn't touch the disk.
-import ./app { App }
+import ./app { App, Save }
 import ./folder { ChangedElsewhere, Trouble }
 import ./handout
 import ./history
@@ -23,14 +23,15 @@ pub fn carry_out(edit app: App, path: Path) {
   }
 
   app.mark_saved(saved)
-  if save.prints { print_lists(edit app, path) }
+  print_lists(edit app, path, save) catch trouble {
+    app.refuse("Saved the round, but not its lists: {trouble.message}")
+  }
 }
 
-fn print_lists(edit app: App, path: Path) {
-  lists = handout.lists(app.roster, app.round, app.board)
-  file = folder.save_lists(path, app.round, lists) catch trouble {
-    return app.refuse("Saved the round, but not its lists: {trouble.message}")
-  }
-
+// Lists that exist are rewritten by every save, or the leader could print the old seats.
+fn print_lists(edit app: App, path: Path, save: Save) {
+  if not save.prints and not folder.has_lists(path, app.round) { return }
+  folder.save_lists(path, app.round, handout.lists(app.roster, app.round, app.board))
+  file = folder.lists_file(app.round)
   app.notice = :done("Saved round {app.round}. Its lists are in {file}, ready to print.")
 }
