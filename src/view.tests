@@ -269,6 +269,28 @@ test "a latecomer isn't seated alone at a table that had been removed" {
   expect reopened(people, "", barely_begun).board.tables == [1, 2]
 }
 
+test "the offer and the line above it use short names when the full ones don't fit" {
+  people = "Alexandra Petrovic,Christopher Okonkwo,Guadalupe Hernandez,Priya Raghunathan,Sam Lee"
+  rules = """
+    together,Alexandra Petrovic,Christopher Okonkwo
+    apart,Alexandra Petrovic,Guadalupe Hernandez
+    apart,Alexandra Petrovic,Priya Raghunathan
+    """
+  var rounds = "2,2,Guadalupe Hernandez\n2,2,Priya Raghunathan\n"
+  for round in 1..=2 {
+    for name in ["Alexandra Petrovic", "Christopher Okonkwo", "Sam Lee"] {
+      rounds.add("{round},1,{name}\n")
+    }
+  }
+
+  var app = reopened(people, rules, rounds)
+  screen = press(edit app, "").text()
+  expect screen.contains("Enter: repeats 2 → 0, swapping with Guadalupe, Priya at table 2")
+  expect screen.contains(
+    "Alexandra Petrovic  stays with Christopher  keep apart from Guadalupe, Priya"
+  )
+}
+
 test "? explains the keys and marks, on one screen" {
   var app = small_app()
   screen = press(edit app, "?").text()
