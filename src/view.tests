@@ -291,6 +291,58 @@ test "the offer and the line above it use short names when the full ones don't f
   )
 }
 
+// Ann and her linked set have met Zed, and can swap with as many others, whom she must keep apart
+// from. Returns the app, with Ann highlighted, and those others.
+fn with_offer(size: Size, stem: Str, table: Int) -> (App, List<Text>) {
+  linked = List.filled_by(size - 1, n => "Friend{n} Surname")
+  others = List.filled_by(size, n => "{stem}{n} Surname")
+  rules = linked.map(name => "together,Ann Lee,{name}") + others.map(name => "apart,Ann Lee,{name}")
+  rows = ["1,1,Ann Lee", "1,1,Zed", "2,1,Ann Lee", "2,1,Zed"]
+  rounds = linked.map(name => "2,1,{name}") + others.map(name => "2,{table},{name}")
+  people = "Ann Lee,Zed," + (linked + others).join(",")
+  (reopened(people, rules.join("\n"), rows.join("\n") + "\n" + rounds.join("\n")), others)
+}
+
+test "the offer has its counts and its table at any width from 80, with the fullest names that fit" {
+  table = each(2, Int.max_value())
+  var (app, others) =
+    with_offer(each(1..=5), each("Bo", "Maximiliana-Guadalupe", "山田太郎"), table)
+  (start, end) = ("Enter: repeats 1 → 0, swapping with ", " at table {table}")
+  full = start + others.join(", ") + end
+  short = full.replace(" Surname", "")
+  for columns in [80, 81, tui.display_width(full) - 1, tui.display_width(full), 200] {
+    if columns < 80 { continue }
+    offer = copy press(edit app, "", (columns, 24)).text().lines()[22].trim_end()
+    if tui.display_width(full) <= columns {
+      expect offer == full
+    } else if tui.display_width(short) <= columns {
+      expect offer == short
+    } else {
+      expect offer.ends_with("…" + end) and offer.starts_with(start)
+    }
+  }
+}
+
+test "the line about the highlighted person has full names just when they fit" {
+  var (app, others) = with_offer(each(2..=4), each("Bo", "山田太郎"), 2)
+  full = copy press(edit app, "", (300, 24)).text().lines()[21].trim_end()
+  expect full.contains("with Friend0 Surname") and full.contains(others.join(", "))
+  width = tui.display_width(full)
+  expect press(edit app, "", (width, 24)).text().lines()[21] == full
+  expect press(edit app, "", (width - 1, 24)).text().lines()[21].trim_end()
+    == full.replace(" Surname", "")
+}
+
+test "no notice hides the offer" {
+  var (app, _) = with_offer(1, "Bo", 2)
+  words = List.filled_by(each(1, 12, 60), n => "Guest{n}").join(" ")
+  app.notice = :caution(words)
+  screen = press(edit app, "").text()
+  expect screen.lines().count(line => line.starts_with("Enter: ")) == 1
+  expect screen.lines().has("Enter: repeats 1 → 0, swapping with Bo0 Surname at table 2")
+  expect screen.words().list().join(" ").ends_with(words)
+}
+
 test "? explains the keys and marks, on one screen" {
   var app = small_app()
   screen = press(edit app, "?").text()
