@@ -47,6 +47,9 @@
   with the fewest pairs of the same experience, and a tie goes to the first table on the screen.
 - `f` first seats those who have their linked set's table to join. Then it goes by the most linked
   people to seat, then the most keep-apart rules, then by name.
+- When the offer or the line above it doesn't fit, the other people in it get their short names, as
+  in "has met". If that's still too long, the line above is cut at its end, and the offer in its
+  names. From 80 columns, the offer always shows both counts and the table, even with a long notice.
 - Every new round starts with everyone here and unplaced. Only the rounds before it count as
   repeats.
 - A round may be saved with people unplaced, after a question. They get a blank table, and have met

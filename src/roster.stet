@@ -12,6 +12,8 @@ pub table Experience | mark: Str {
   unknown            | "·"
 }
 
+pub type NameLength = full | short
+
 pub data Person { name: Text, experience: Experience }
 
 pub type Roster { pub readonly people: List<Person>, by_name: Map<Text, PersonId> }
@@ -62,8 +64,8 @@ pub fn Roster.size(self) -> Size { @people.size }
 
 pub fn Roster.name(self, person: PersonId) -> Str { @people[person].name }
 
-pub fn Roster.names(self, people: [PersonId]) -> Text {
-  people.map(person => @people[person].name).join(", ")
+pub fn Roster.names(self, people: [PersonId], length: NameLength = :full) -> Text {
+  people.map(person => if length is :full { @name(person) } else { @short_name(person) }).join(", ")
 }
 
 // Returns the first word of the name, unless someone else's begins with that too.

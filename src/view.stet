@@ -6,7 +6,8 @@ import ./dialogs
 import ./grid { Direction, Grid, narrow_lane }
 import ./lanes { Marks, alarm, good, muted, repeat_style, warning }
 import ./pairs
-import ./roster { PersonId }
+import ./roster { NameLength }
+import ./swaps { Suggestion }
 
 // The rows above and below the lanes.
 const margin_rows = 4
@@ -30,9 +31,9 @@ pub fn show(edit app: App) {
     marks = Marks.of(app)
     header(app, marks, grid)
     lanes.show(app, marks, grid, side_width, lane_rows)
-    about_highlighted(app, marks)
-    advice(app, marks)
-    status_line(app)
+    about_highlighted(app, marks, columns)
+    advice(app, marks, columns)
+    status_line(app, marks, columns)
     handle_keys(edit app, grid)
   })
 
@@ -121,7 +122,13 @@ fn save_state(app: App) -> Run {
   }
 }
 
-fn about_highlighted(app: App, marks: Marks) {
+fn about_highlighted(app: App, marks: Marks, columns: Size) {
+  full = description(app, marks, :full)
+  runs = if tui.row_width(full) <= columns { full } else { description(app, marks, :short) }
+  ui.styled_text(runs, wraps: false)
+}
+
+fn description(app: App, marks: Marks, length: NameLength) -> List<Run> {
   person = app.roster.people[app.highlighted]
   var runs: List<Run> = [Run { text: person.name, style: Style { bold: true } }]
   if person.experience is not :unknown {
@@ -129,10 +136,11 @@ fn about_highlighted(app: App, marks: Marks) {
     runs.push(Run { text: " {person.experience.mark} {person.experience.name}", style })
   }
 
-  runs.extend(rule_runs(app, "stays with", lanes.stays_with(app.board, app.highlighted), Style {}))
+  linked = lanes.stays_with(app.board, app.highlighted)
+  runs.extend(rule_runs("stays with", app.roster.names(linked, length), Style {}))
   apart = pairs.partners(app.board.ties.apart, app.highlighted)
-  is_clashing = marks.clashes.any(pair => pair.has(app.highlighted))
-  runs.extend(rule_runs(app, "keep apart from", apart, if is_clashing { alarm } else { Style {} }))
+  style = if marks.clashes.any(pair => pair.has(app.highlighted)) { alarm } else { Style {} }
+  runs.extend(rule_runs("keep apart from", app.roster.names(apart, length), style))
 
   met = marks.repeats.filter(meeting => meeting.pair.has(app.highlighted)).map(meeting => {
     "{app.roster.short_name(meeting.pair.other(app.highlighted))}{lanes.how_often(meeting)}"
@@ -142,24 +150,30 @@ fn about_highlighted(app: App, marks: Marks) {
     runs.push(Run { text: "  has met {met.join(", ")}", style: repeat_style })
   }
 
-  ui.styled_text(runs, wraps: false)
+  runs
 }
 
-fn rule_runs(app: App, words: Str, others: [PersonId], style: Style) -> List<Run> {
-  if others.is_empty() { return [] }
-  [Run { text: "  {words} {app.roster.names(others)}", style }]
+fn rule_runs(words: Str, names: Str, style: Style) -> List<Run> {
+  if names.is_empty() { return [] }
+  [Run { text: "  {words} {names}", style }]
 }
 
-fn advice(app: App, marks: Marks) {
+fn advice(app: App, marks: Marks, columns: Size) {
   suggestion = marks.suggestion else return ui.label(without_swap(app), style: muted)
+  ui.label(offer(app, suggestion, columns), style: good)
+}
+
+// Only the names give way, so that the counts and the table can be read.
+fn offer(app: App, suggestion: Suggestion, columns: Size) -> Text {
   swap = suggestion.swap
   coming = app.board.members(:at(swap.to)).filter(person => app.board.is_moved_by(swap, person))
   before = app.board.repeat_count()
-  outcome = "repeats {before} → {before - suggestion.gain.repeats}"
-  ui.label(
-    "Enter: {outcome}, swapping with {app.roster.names(coming)} at table {swap.to}",
-    style: good,
-  )
+  start = "Enter: repeats {before} → {before - suggestion.gain.repeats}, swapping with "
+  end = " at table {swap.to}"
+  room = max(columns - tui.display_width(start + end), 0)
+  full = app.roster.names(coming)
+  names = if tui.display_width(full) <= room { full } else { app.roster.names(coming, :short) }
+  start + tui.truncate(names, room) + end
 }
 
 fn without_swap(app: App) -> Str {
@@ -170,8 +184,9 @@ fn without_swap(app: App) -> Str {
   }
 }
 
-// A long notice covers the rows above it, so that the lanes needn't move.
-fn status_line(app: App) {
+// A long notice covers the rows above it, so that the lanes needn't move. Enter still makes the
+// swap, so the offer is drawn again above the notice.
+fn status_line(app: App, marks: Marks, columns: Size) {
   (text, style) = match app.notice {
     some(:done(text)) => (text, good)
     some(:caution(text)) => (text, warning)
@@ -180,5 +195,8 @@ fn status_line(app: App) {
   }
 
   ui.label("")
-  ui.overlay(:bottom_left, width: :fill, () => ui.text(text, style: style))
+  ui.overlay(:bottom_left, width: :fill, () => {
+    if marks.suggestion is not none { advice(app, marks, columns) }
+    ui.text(text, style: style)
+  })
 }
