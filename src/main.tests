@@ -1,4 +1,5 @@
 // These tests run the real main on a simulated machine, and type into it.
+import file_details
 import sim
 import extra/tui
 import server/scenarios {
@@ -71,6 +72,29 @@ test "it won't start without the rules or the rounds, if their file can't be rea
     write_file("club/{file}", in_latin_1)
     refusal = run_command("club")
     expect refusal.exit_code == 1 and refusal.stderr.contains(file)
+  })
+}
+
+test "it won't start if the rules or the rounds are a link to a file that's gone" with scenarios {
+  file = each("pairs.csv", "rounds.csv")
+  scenarios.run(main, autostart: false, () => {
+    write_file("club/roster.csv", "name\nAnn\nBo\n")
+    scenarios.main_host().edit_disk((edit disk) => {
+      with Fs, Disk, FileInfo, FileControl = edit disk {
+        file_details.make_symlink("gone.csv", "club/{file}") catch _ { panic("no link was made") }
+      }
+    })
+
+    expect run_command("club") == scenarios.CommandResult {
+      exit_code: 1,
+      stderr: "fresh-groups: {file} is a link to a file that's gone\n",
+    }
+
+    expect read_file("club/gone.csv") is none
+    scenarios.remove_file("club/{file}")
+    program = start_board("")
+    expect shows(program, "Round 1 (new)")
+    quit(program)
   })
 }
 
