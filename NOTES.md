@@ -66,6 +66,8 @@
   columns. Undo doesn't bring those cells back.
 - Names match whatever their case, and have to be unique. A mistake in a file stops the program at
   the start, with its row. That includes pairs that contradict each other or aren't on the roster.
+- A file that's a link to one that's gone stops the program at the start too, and is named. If
+  rounds.csv becomes one later, saving is refused. Such a round-N.txt counts as no lists file.
 - A name in rounds.csv that isn't on the roster is pointed out at the start, is kept in the file,
   and counts for nothing. A round that has only such names keeps its number, and opens as a new one.
 - `--tables` can't be more than the number of people on the roster.

@@ -48,6 +48,7 @@ pub fn save_round(
   seats: [Seat],
   expected: List<Seat>?,
 ) -> History {
+  refuse_broken_link(folder, "rounds.csv")
   var saved = History.new()
   io.update("{folder}/rounds.csv", wait: wait_for_turn, contents => {
     before = rounds_text(contents)
@@ -89,11 +90,24 @@ fn rounds_text(contents: [u8]?) -> Str {
 // Returns none if the file is missing or blank.
 fn read(folder: Path, file: Str) -> Text? {
   text = io.read_text("{folder}/{file}") catch e {
-    if e.reason is :missing { return none }
-    fail Trouble { message: e.unquoted() }
+    if e.reason is not :missing { fail Trouble { message: e.unquoted() } }
+    refuse_broken_link(folder, file)
+    return none
   }
 
   if text.is_blank() { none } else { text }
+}
+
+// Such a link reads as a missing file, but the leader expects its rows to count.
+fn refuse_broken_link(folder: Path, file: Str) {
+  path: Path = "{folder}/{file}"
+  is_broken = (io.exists(path) and io.stat(path) is none) catch e {
+    fail Trouble { message: e.unquoted() }
+  }
+
+  if is_broken {
+    fail Trouble { message: "{file} is a link to a file that's gone" }
+  }
 }
 
 fn trouble_in(file: Str, mistake: Mistake) -> Trouble {

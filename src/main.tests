@@ -79,6 +79,10 @@ test "it won't start if the rules or the rounds are a link to a file that's gone
   file = each("pairs.csv", "rounds.csv")
   scenarios.run(main, autostart: false, () => {
     write_file("club/roster.csv", "name\nAnn\nBo\n")
+    without_link = start_board("")
+    expect shows(without_link, "Round 1 (new)")
+    quit(without_link)
+
     scenarios.main_host().edit_disk((edit disk) => {
       with Fs, Disk, FileInfo, FileControl = edit disk {
         file_details.make_symlink("gone.csv", "club/{file}") catch _ { panic("no link was made") }
@@ -91,10 +95,6 @@ test "it won't start if the rules or the rounds are a link to a file that's gone
     }
 
     expect read_file("club/gone.csv") is none
-    scenarios.remove_file("club/{file}")
-    program = start_board("")
-    expect shows(program, "Round 1 (new)")
-    quit(program)
   })
 }
 
