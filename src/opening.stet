@@ -39,7 +39,10 @@ pub fn board_for(
   met = meetings_for(people, rules.together, history, round)
   var board = Board.new(Ties.new(people, rules, met))
   for number in table_numbers(seats, tables) { board.add_table(number) }
-  if seats.is_empty() { board } else { board.with_places(saved_places(people, seats)) }
+  if seats.is_empty() { return board }
+
+  // allow(slow-guard): it runs once, when a round is opened.
+  board.with_places(saved_places(people, seats))
 }
 
 // People may have been linked since the round was saved. Drawing them together now would rewrite
