@@ -1,20 +1,7 @@
 # Notes
 
 ## Open questions about the spec
-- **How are repeat meetings counted?** A pair that shares a table counts once for each earlier round
-  in which they shared one. Counting each pair just once would give no advice after a couple of
-  months, when everyone has met. So that the other reading never gets worse, a suggested swap also
-  never adds to the number of pairs who have met before.
-- **What is a single swap for someone who is linked?** They trade places, with everyone linked to
-  them, for the same number of people from one other table, so no table changes size. From a table
-  of more than ten people or linked sets, at most three of those come back in exchange.
-- **What does printing mean?** The program writes a text file with a page for each table. It doesn't
-  talk to a printer.
-- **May the leader break a keep-apart rule by hand?** Yes. The board shows it in red, and asks
-  before saving.
-- **Do later rounds count when an earlier one is changed?** No. So if several rounds are planned
-  ahead, a swap in one of them can add repeats to the next. The alternative is to count every other
-  saved round.
+None.
 
 ## Rules that must always hold
 1. Everyone who is here is at exactly one table, or is shown as unplaced.
@@ -38,7 +25,14 @@
   present joins its table, if it has one. `f` seats its unplaced members at that table, however
   full, or leaves them unplaced and names them if that would break a keep-apart rule.
 - Sending someone to the lane that they're in moves nobody.
-- A swap trades only people who have seats.
+- The leader may break a keep-apart rule by hand. The board shows it in red, and asks before saving.
+- A swap trades only people who have seats. Someone who is linked trades places, with those linked
+  to them at their table, for the same number of people from one other table, so no table changes
+  size. From a table of more than ten people or linked sets, at most three of those come back.
+- A pair that shares a table counts as one repeat for each earlier round in which they shared one. A
+  suggested swap also never adds to the number of pairs who have met before.
+- Only earlier rounds count. So if several are planned ahead, a swap in one can add repeats to the
+  next.
 - Linked people never count as a repeat with each other, even in a round where they sat apart.
 - Of two swaps that save as many repeats, the one that leaves fewer pairs who have met is offered.
   Experience plays no part in a swap.
@@ -50,13 +44,13 @@
 - When the offer or the line above it doesn't fit, the other people in it get their short names, as
   in "has met". If that's still too long, the line above is cut at its end, and the offer in its
   names. From 80 columns, the offer always shows both counts and the table, even with a long notice.
-- Every new round starts with everyone here and unplaced. Only the rounds before it count as
-  repeats.
+- Every new round starts with everyone here and unplaced.
 - A round may be saved with people unplaced, after a question. They get a blank table, and have met
   nobody. Saving a round with everyone absent removes it, and if there's a later round, `[` and `]`
   then skip its number.
 - A saved round reopens with its seats as they were. Anyone with no row in it is absent. There's a
   warning only if a linked set is at two or more tables.
+- Printing writes a text file with a page for each table. The program doesn't talk to a printer.
 - If a round has changed in rounds.csv since it was loaded, saving asks before replacing it.
 - Saving reads rounds.csv again, so from then on the repeats go by any corrections to earlier
   rounds.
