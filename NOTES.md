@@ -5,7 +5,7 @@ None.
 
 ## Rules that must always hold
 1. Everyone who is here is at exactly one table, or is shown as unplaced.
-2. No move, swap or fill parts linked people who share a lane, or spreads a linked set over two
+2. No move, swap, fill or `b` parts linked people who share a lane, or spreads a linked set over two
    tables when it was at one or none.
 3. A suggested swap always reduces repeat meetings, by as many as it says.
 4. A suggested swap never seats anyone with someone they must be kept apart from.
@@ -13,6 +13,10 @@ None.
 6. Saving a round never loses or changes another round.
 7. After a save that reports no trouble, the round's lists file, if there is one, has the saved
    seats.
+8. `b` never leaves a board that ranks below the filled one, and never breaks a keep-apart rule that
+   was being kept.
+9. Neither `b` nor a swap moves anyone who is pinned.
+10. `b` never unseats anyone, or changes who is absent.
 
 ## Other rules
 - Links chain: if A stays with B and B with C, then A stays with C, even while B is away.
@@ -39,8 +43,21 @@ None.
 - `f` moves nobody who has a seat. It takes the emptiest table, then the fewest repeats, then the
   best mix, and leaves someone unplaced rather than break a keep-apart rule. The best mix is the one
   with the fewest pairs of the same experience, and a tie goes to the first table on the screen.
-- `f` first seats those who have their linked set's table to join. Then it goes by the most linked
-  people to seat, then the most keep-apart rules, then by name.
+- `f` first seats those who have their linked set's table to join, and next the hosts. Then it goes
+  by the most linked people to seat, then the most keep-apart rules, then by name.
+- `f` seats an unplaced host at her table, however full, with the unplaced of her linked set. If her
+  set is at just one table, she joins it instead. If her seat would break a keep-apart rule, they
+  stay unplaced and are named. A host who is absent, or whose table isn't on the board, binds nobody.
+- A host is pinned whenever she's at her table, in any round, and `*` there only says so. Anywhere
+  else she's like anyone, so a pin that `*` gave her elsewhere is still hers when she leaves again.
+- `*` is refused for anyone without a seat. A pin also holds those linked to its person at their
+  table, though they get no mark. The offer is the best of the swaps that move nobody who is held.
+- A pin goes along with a move by hand, and ends when its person becomes unplaced or absent. Undo
+  covers pins. They aren't saved, aren't unsaved changes, and are gone when a round is opened.
+- `b` goes by the pins and links of the filled board, and may use its empty tables. It counts the
+  people moved and the repeats from that board too, and names those whom filling left unplaced.
+- The same files, board and pins always give `b` the same result, and then nobody has a swap on
+  offer. One `u` undoes all of it, and a `b` that changes nothing adds no undo step.
 - When the offer or the line above it doesn't fit, the other people in it get their short names, as
   in "has met". If that's still too long, the line above is cut at its end, and the offer in its
   names. From 80 columns, the offer always shows both counts and the table, even with a long notice.
@@ -60,6 +77,9 @@ None.
   columns. Undo doesn't bring those cells back.
 - Names match whatever their case, and have to be unique. A mistake in a file stops the program at
   the start, with its row. That includes pairs that contradict each other or aren't on the roster.
+- In an `at` row, these are mistakes too: a table that isn't a whole number from 1, two tables for one
+  person or linked set, and one table for people or sets who must be kept apart. Of two `at` rows
+  that disagree, the later is reported.
 - A file that's a link to one that's gone stops the program at the start too, and is named. If
   rounds.csv becomes one later, saving is refused. Such a round-N.txt counts as no lists file.
 - A name in rounds.csv that isn't on the roster is pointed out at the start, is kept in the file,
