@@ -148,6 +148,15 @@ pub fn App.toggle_absence(edit self) {
   }
 }
 
+pub fn App.toggle_pin(edit self) {
+  if @current_lane() is not :at(_) {
+    return @refuse("{@roster.name(@highlighted)} has no seat to be pinned to.")
+  }
+
+  @remember()
+  @board.toggle_pin(@highlighted)
+}
+
 pub fn App.fill_tables(edit self) {
   if not @board.places.has(:unplaced) { return @refuse("Nobody is unplaced.") }
   @remember()

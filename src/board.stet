@@ -16,6 +16,8 @@ pub type Board {
   pub readonly ties: Frozen<Ties>,
   pub readonly tables: List<Table>,
   pub readonly places: List<Place>,
+  // Those whom the leader has pinned.
+  pins: List<PersonId> = [],
 }
   // Everyone has a place.
   claim @places.size == @ties.party_of.size
@@ -29,6 +31,8 @@ pub type Board {
   claim every place in @places {
     if place is :at(number) { @tables.has(number) }
   }
+  // A pin ends with its person's seat.
+  claim every person in @pins { @places.get(person) is some(:at(_)) }
 
 pub spec fn sits_at(party_of: [Party], places: [Place], party: Party, number: Table) -> Bool {
   any person, place in places { party_of.get(person) == party and place == :at(number) }
@@ -76,10 +80,11 @@ pub fn Board.new(take ties: Ties) -> Board {
 pub fn Board.with_ties(take self, take ties: Frozen<Ties>) -> Board {
   proved require ties.party_of == @ties.party_of
 
-  Board { ties, tables: @tables, places: @places }
+  Board { ties, tables: @tables, places: @places, pins: @pins }
 }
 
 // Returns the board with everyone in these places, even if that leaves a party at several tables.
+// It has none of the leader's pins.
 pub fn Board.with_places(take self, take places: List<Place>) -> Board {
   require places.size == @places.size and places.all(place => @has_lane(place))
 
@@ -188,6 +193,20 @@ pub fn Board.movers(self, person: PersonId) -> List<PersonId> {
   movers
 }
 
+pub fn Board.is_pinned(self, person: PersonId) -> Bool { @pins.has(person) }
+
+// A pin holds its person, and those linked to them at their table.
+pub fn Board.is_held(self, person: PersonId) -> Bool {
+  @part(person).any(member => @is_pinned(member))
+}
+
+pub fn Board.toggle_pin(edit self, person: PersonId) {
+  require @places.get(person) is some(:at(_))
+  claim @places == old @places
+
+  if @pins.has(person) { @pins.retain(other => other != person) } else { @pins.push(person) }
+}
+
 pub fn Board.share_a_table(self, pair: Pair) -> Bool {
   @places[pair.first] is :at(_) and @places[pair.first] == @places[pair.second]
 }
@@ -219,6 +238,11 @@ pub fn Board.move(edit self, person: PersonId, to: Place) {
   movers = Set.of(@movers(person))
   @places =
     List.filled_by(@places.size, other => if movers.has(other) { to } else { @places[other] })
+  unpin_the_unseated(edit @pins, @places)
+}
+
+fn unpin_the_unseated(edit pins: List<PersonId>, places: [Place]) {
+  pins.retain(person => places[person] is :at(_))
 }
 
 pub fn Board.mark_absent(edit self, person: PersonId) {
@@ -228,6 +252,7 @@ pub fn Board.mark_absent(edit self, person: PersonId) {
   }
 
   @places[person] = :absent
+  unpin_the_unseated(edit @pins, @places)
 }
 
 pub fn Board.mark_present(edit self, person: PersonId) {
@@ -298,4 +323,5 @@ pub fn Board.remove_last_table(edit self) {
 
   removed = Place.at(@tables.remove(@tables.size - 1))
   @places = @places.map(place => if place == removed { Place.unplaced } else { place })
+  unpin_the_unseated(edit @pins, @places)
 }

@@ -12,6 +12,7 @@ const help_rows: List<(Text, Text)> = [
   ("Enter", "Make the swap that's offered"),
   ("n", "Highlight the next person who has a swap"),
   ("f", "Seat everyone who is unplaced"),
+  ("*", "Pin or unpin them. No swap moves a * name"),
   ("+ -", "Add a table, or remove the last"),
   ("u", "Undo"),
   ("s, p", "Save the round, or save it and print its lists"),

@@ -124,6 +124,7 @@ fn name_row(app: App, marks: Marks, person: PersonId) {
   ui.row(() => {
     ui.label("{experience.mark} ", style: experience_style(experience), width: :fixed(2))
     ui.label(app.roster.name(person), style: name_style(app, marks, person), width: :fill)
+    if app.board.is_pinned(person) { flag("*", Style {}) }
     if not stays_with(app.board, person).is_empty() { flag("&", Style {}) }
     if marks.clashes.any(pair => pair.has(person)) { flag("!", alarm) }
     if is_in_swap(app, marks, person) { flag("⇄", good) }

@@ -22,7 +22,7 @@ fn Row.line(self) -> Text {
   if @place is :at(number) { "{@round},{number},{@name}" } else { "{@round},,{@name}" }
 }
 
-data Layout { places: List<Place> = [], tables: List<Table> = [] }
+data Layout { places: List<Place> = [], tables: List<Table> = [], pins: List<Size> = [] }
 
 type Model {
   rows: List<Row>,
@@ -101,7 +101,14 @@ fn Model.open(edit self, round: Int) {
 
 fn Model.rearrange(edit self, take places: List<Place>) {
   @earlier.push(@now)
+  @now.pins.retain(person => places[person] is :at(_))
   @now.places = places
+}
+
+fn Model.toggle_pin(edit self, person: Size) {
+  if @now.places[person] is not :at(_) { return }
+  @earlier.push(@now)
+  @now.pins = everyone.filter(other => @now.pins.has(other) != (other == person))
 }
 
 // Returns those whom a move by hand takes.
@@ -161,6 +168,7 @@ fn Model.save(edit self) {
 fn Model.accept(edit self, places: [Place]) {
   for person, was in @now.places {
     expect (places[person] is :absent) == (was is :absent)
+    if @now.pins.has(person) { expect places[person] == was }
     for other in @party(person) {
       if @now.places[other] == was { expect places[other] == places[person] }
     }
@@ -199,6 +207,7 @@ type Digit = Int where 0 <= it <= 3
 type Step =
   | send(Someone, Digit)
   | toggle_absence(Someone)
+  | toggle_pin(Someone)
   | nobody_came
   | fill
   | swap
@@ -304,6 +313,11 @@ fn Sitting.perform(edit self, step: Step) {
       @press("a")
       @model.toggle_absence(person)
     }
+    :toggle_pin(person) => {
+      @highlight(person)
+      @press("*")
+      @model.toggle_pin(person)
+    }
     :nobody_came => for person in 0..6 {
       if @model.now.places[person] is not :absent { @perform(:toggle_absence(person)) }
     }
@@ -346,7 +360,8 @@ fn Sitting.perform(edit self, step: Step) {
 fn Sitting.compare(edit self) {
   @press("")
   expect @app.round == @model.round
-  expect Layout { places: @app.board.places, tables: @app.board.tables } == @model.now
+  pins = everyone.filter(person => @app.board.is_pinned(person))
+  expect Layout { places: @app.board.places, tables: @app.board.tables, pins } == @model.now
   met = @app.board.ties.met.map(meeting => (meeting.pair.first, meeting.pair.second, meeting.times))
   expect met.sorted() == @model.meetings()
 
@@ -384,7 +399,7 @@ test "a sitting agrees with the model" (past: Past, steps: Steps) {
 }
 
 fn random_change(edit rng: random.Rng) -> Step {
-  match rng.below(24) {
+  match rng.below(28) {
     0..=5 => :send(rng.below(6), rng.below(4))
     6..=10 => :toggle_absence(rng.below(6))
     11..=13 => :fill
@@ -393,6 +408,7 @@ fn random_change(edit rng: random.Rng) -> Step {
     20 => :add_table
     21 => :remove_table
     22 => :save(true)
+    23..=26 => :toggle_pin(rng.below(6))
     else => :nobody_came
   }
 }

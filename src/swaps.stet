@@ -35,12 +35,20 @@ spec fn repeated_pairs(met: [Meeting], places: [Place]) -> Int {
 spec fn is_improvement(board: Board, after: [Place]) -> Bool {
   repeat_meetings(board.ties.met, after) < repeat_meetings(board.ties.met, board.places)
     and repeated_pairs(board.ties.met, after) <= repeated_pairs(board.ties.met, board.places)
+    and keeps_pins(board, after)
     and every pair in board.ties.apart {
       if sit_together(after, pair) {
         after[pair.first] == board.places[pair.first]
           and after[pair.second] == board.places[pair.second]
       }
     }
+}
+
+// Nobody who is pinned has moved. Those linked to them at their table stay by `keeps_links`.
+pub spec fn keeps_pins(board: Board, after: [Place]) -> Bool {
+  every person, was in board.places {
+    if board.is_pinned(person) { after.get(person) == was }
+  }
 }
 
 // Fewer repeats come first, and a tie goes to fewer pairs who have met.
@@ -76,6 +84,9 @@ pub fn best_swap(board: Board, person: PersonId) -> Suggestion? {
     }
   }
 
+  // It moves nobody who is pinned.
+  claim if result is some(suggestion) { keeps_pins(board, board.swapped(suggestion.swap).places) }
+
   // It's offered whenever a candidate would do, and no such candidate is better.
   claim if board.places[person] is :at(from) {
     at_stake = board.ties.met.filter(meeting => is_at_stake(board, from, meeting.pair))
@@ -99,6 +110,7 @@ pub fn best_swap(board: Board, person: PersonId) -> Suggestion? {
     gain = gain_of(board, at_stake, swap)
     if gain.repeats <= 0 or gain.pairs < 0 or causes_clash(board, swap) { continue }
     if best is some(leader) and gain <= leader.gain { continue }
+    if moves_a_pin(board, swap) { continue }
     best = Suggestion { swap, gain }
   }
 
@@ -145,6 +157,14 @@ fn causes_clash(board: Board, swap: Swap) -> Bool {
     will_share_a_table(board, swap, pair)
       and (board.is_moved_by(swap, pair.first) or board.is_moved_by(swap, pair.second))
   })
+}
+
+fn moves_a_pin(board: Board, swap: Swap) -> Bool {
+  for person in 0..board.places.size {
+    if board.is_moved_by(swap, person) and board.is_pinned(person) { return true }
+  }
+
+  false
 }
 
 // Returns the ways for this person, and those linked to them at their table, to trade places with
@@ -201,6 +221,7 @@ spec fn is_fair(board: Board, from: Table, at_stake: [Meeting], suggestion: Sugg
     and 0 < suggestion.gain.repeats == repeats_saved(board, at_stake, suggestion.swap)
     and 0 <= suggestion.gain.pairs == pairs_saved(board, at_stake, suggestion.swap)
     and not causes_clash(board, suggestion.swap)
+    and not moves_a_pin(board, suggestion.swap)
 }
 
 // Either the swap won't do, or `best` gains at least as much.
@@ -210,6 +231,7 @@ spec fn is_matched(board: Board, at_stake: [Meeting], swap: Swap, best: Suggesti
   repeats <= 0
     or pairs_parted < 0
     or causes_clash(board, swap)
+    or moves_a_pin(board, swap)
     or (best is some(leader)
       and (repeats < leader.gain.repeats
         or (repeats == leader.gain.repeats and pairs_parted <= leader.gain.pairs)))

@@ -35,6 +35,12 @@ test "it passes over a swap that would break a keep-apart rule" {
   expect tables_after_swap(seated([1, 1, 2, 2], meetings, rules), 0) == [2, 1, 1, 2]
 }
 
+test "it passes over a swap that would move someone who is pinned" {
+  var board = seated([1, 1, 2, 2], [met(0, 1, 3), met(1, 2)])
+  board.toggle_pin(3)
+  expect tables_after_swap(board, 0) == [2, 1, 1, 2] and best_swap(board, 3) is none
+}
+
 test "it suggests nothing that leaves as many repeats, or fewer strangers" {
   expect best_swap(seated([1, 1, 2, 2], []), 0) is none
   expect best_swap(seated([1, 1, 2], [met(0, 1), met(1, 2)]), 0) is none
@@ -93,6 +99,7 @@ fn fewest_repeats(board: Board, person: PersonId) -> (Int, Int)? {
     there = before[coming[0]]
     if coming.size != going.size or there is not :at(_) or there == before[person] { continue }
     if coming.any(each => before[each] != there) { continue }
+    if (going + coming).any(each => board.is_pinned(each)) { continue }
     var after = copy before
     for each in going { after[each] = there }
     for each in coming { after[each] = before[person] }
@@ -123,9 +130,14 @@ fn tally(board: Board, places: [Place]) -> (Int, Int) {
 }
 
 test "it finds the best fair swap whenever there is one, and keeps each table's size" {
+  pins = each(0, 2)
   var found = 0
   for seed in 0..300 {
-    board = random_board(seed)
+    var board = random_board(seed)
+    for person in 0..pins {
+      if board.places[person] is :at(_) { board.toggle_pin(person) }
+    }
+
     for person in 0..board.places.size {
       suggestion = best_swap(board, person)
       after = suggestion.map(best => board.swapped(best.swap))

@@ -69,6 +69,7 @@ fn handle_keys(edit app: App, grid: Grid) {
   if ui.is_pressed(:char('n')) { app.highlight_next_swap() }
   if ui.is_pressed(:char('f')) { app.fill_tables() }
   if ui.is_pressed(:char('a')) { app.toggle_absence() }
+  if ui.is_pressed(:char('*')) { app.toggle_pin() }
   if ui.is_pressed(:char('+')) { app.add_table() }
   if ui.is_pressed(:char('-')) { app.remove_table() }
   if ui.is_pressed(:char('u')) { app.undo() }
@@ -179,6 +180,9 @@ fn offer(app: App, suggestion: Suggestion, columns: Size) -> Text {
 fn without_swap(app: App) -> Str {
   match app.current_lane() {
     :unplaced => "Type a table's number to seat them, or f to seat everyone."
+    :at(_) if app.board.is_pinned(app.highlighted) => "They're pinned, so no swap moves them."
+    :at(_) if app.board.is_held(app.highlighted) =>
+      "They're linked to someone who is pinned, so no swap moves them."
     :at(_) => "There's no swap to offer for them."
     :absent => "Absent, so they meet nobody in this round."
   }

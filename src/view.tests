@@ -343,15 +343,60 @@ test "no notice hides the offer" {
   expect screen.words().list().join(" ").ends_with(words)
 }
 
+// Returns the names that have a pin's mark beside them.
+fn marked(edit app: App) -> Text {
+  cells = press(edit app, "").text().split_text("│").filter(cell => cell.contains("*"))
+  cells.map(cell => cell.words().list()[1]).sorted().join(", ")
+}
+
+test "* pins and unpins someone who has a seat, and u takes it back" {
+  var app = reopened("Ann,Bo", "", "1,1,Ann\n1,2,Bo")
+  for (key, names) in [("*", "Ann"), ("*", ""), ("u", "Ann"), ("u", "")] {
+    expect press(edit app, key).text().contains("Round 1 (saved)")
+    expect marked(edit app) == names
+  }
+
+  _ = press(edit app, "*][")
+  expect app.round == 1 and marked(edit app) == ""
+}
+
+test "* is refused for someone who is unplaced or absent" {
+  var app = small_app()
+  expect press(edit app, each("*", "ak*")).text().contains("Ann has no seat")
+  expect marked(edit app) == "" and press(edit app, "uu").text().contains("nothing to undo")
+}
+
+test "a pin goes along with a move by hand, and ends with the seat" {
+  var app = reopened("Ann,Bo,Cy", "together,Ann,Bo", "1,1,Ann\n1,1,Bo\n1,2,Cy")
+  _ = press(edit app, "*2")
+  expect app.board.places[..2] == [:at(2), :at(2)] and marked(edit app) == "Ann"
+  _ = press(edit app, each("01", "j01", "aa", "-1"))
+  expect app.board.places[0] is :at(_) and marked(edit app) == ""
+  _ = press(edit app, "uu")
+  expect marked(edit app) == "Ann"
+}
+
+test "someone whom a pin holds is offered no swap, and is told why" {
+  rounds = "1,1,Ann\n1,1,Cy\n2,1,Ann\n2,1,Bo\n2,1,Cy\n2,2,Di\n2,2,Ed"
+  var app = reopened("Ann,Bo,Cy,Di,Ed", "together,Ann,Bo", rounds)
+  expect press(edit app, "").text().contains("Enter: ")
+  expect press(edit app, "*").text().contains("They're pinned, so no swap moves them.")
+  expect press(edit app, "j").text().contains("They're linked to someone who is pinned")
+  _ = press(edit app, "\r")
+  expect not app.has_unsaved_changes()
+  expect press(edit app, "n").text().contains("Enter: repeats 1 → 0") and app.highlighted == 2
+}
+
 test "? explains the keys and marks, on one screen" {
   var app = small_app()
   screen = press(edit app, "?").text()
   expect screen.contains("Highlight someone") and screen.contains("Has met the highlighted person")
+  expect screen.contains("Pin or unpin them")
   expect not press(edit app, "1\x1b").text().contains("Highlight someone")
   expect not app.has_unsaved_changes()
 }
 
-const every_key = "hjkl0123<>a\rnf+-u[]syn?"
+const every_key = "hjkl0123<>a\rnf*+-u[]syn?"
 
 test "after any keys, everyone is on the screen once, and linked people are together" (
   choices: List<u8>,
