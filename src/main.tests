@@ -63,6 +63,25 @@ test "it says why it can't start" with scenarios {
   })
 }
 
+test "it won't start with a mistake about a host, and gives its row" with scenarios {
+  (rows, row) = each(
+    ("at,Zed,1", 2),
+    ("at,Ann,0", 2),
+    ("at,Ann,Bo", 2),
+    ("at,Ann,1\nat,Ann,2", 3),
+    ("at,Ann,1\nat,Bo,2\ntogether,Ann,Bo", 3),
+    ("at,Ann,1\nat,Bo,1\napart,Ann,Bo", 3),
+  )
+  scenarios.run(main, autostart: false, () => {
+    write_file("club/roster.csv", "name\nAnn\nBo\n")
+    write_file("club/pairs.csv", "keep,first,second\n{rows}\n")
+    refusal = run_command("club")
+    expect refusal.exit_code == 1 and refusal.stderr.contains("pairs.csv, row {row}: ")
+    write_file("club/pairs.csv", "keep,first,second\nat,Ann,1\nat,Ann,1\n")
+    quit(start_board(""))
+  })
+}
+
 test "it won't start without the rules or the rounds, if their file can't be read" with scenarios {
   file = each("pairs.csv", "rounds.csv")
   scenarios.run(main, autostart: false, () => {

@@ -1,10 +1,17 @@
-// The pairs who must stay together or apart.
+// The pairs who must stay together or apart, and the hosts, who have the same table every week.
+import ./board { Table }
 import ./roster { PersonId, Roster }
 import ./sheet { Row, Sheet }
 
 pub data Pair { first: PersonId, second: PersonId }
 
-pub data Rules { together: List<Pair> = [], apart: List<Pair> = [] }
+pub data Rules {
+  together: List<Pair> = [],
+  apart: List<Pair> = [],
+  hosts: Map<PersonId, Table> = Map(),
+}
+
+type HostRow { person: PersonId, table: Table, row: Row }
 
 // People who are linked, directly or through others, form a party. Someone with no links is a party
 // of one.
@@ -92,15 +99,22 @@ pub fn Rules.parse(text: Str, roster: Roster) -> Rules {
 
   sheet = Sheet.parse(text)
   (keep, first, second) = (sheet.column("keep"), sheet.column("first"), sheet.column("second"))
-  var together = Set<Pair>(), apart = Map<Pair, Row>()
+  var together = Set<Pair>(), apart = Map<Pair, Row>(), host_rows = List<HostRow>()
   for row in sheet.rows {
-    (one, other) = (person_in(row, first, roster), person_in(row, second, roster))
+    one = person_in(row, first, roster)
+    kind = row.cell(keep).lower_ascii()
+    if kind == "at" {
+      host_rows.push(HostRow { person: one, table: table_in(row, second), row })
+      continue
+    }
+
+    other = person_in(row, second, roster)
     if one == other { fail row.mistake("{roster.name(one)} is named twice") }
     pair = Pair { first: min(one, other), second: max(one, other) }
-    match row.cell(keep).lower_ascii() {
+    match kind {
       "together" => _ = together.add(pair)
       "apart" => apart[pair] = row
-      else => fail row.mistake("keep has to be together or apart")
+      else => fail row.mistake("keep has to be together, apart or at")
     }
   }
 
@@ -112,7 +126,42 @@ pub fn Rules.parse(text: Str, roster: Roster) -> Rules {
     }
   }
 
-  Rules { together: together.keys(), apart: apart.keys() }
+  hosts = hosts_in(host_rows, party_of, apart.keys(), roster)
+  Rules { together: together.keys(), apart: apart.keys(), hosts }
+}
+
+// Refuses a row that contradicts an earlier one, given who must stay together or apart.
+fn hosts_in(
+  rows: [HostRow],
+  party_of: [Party],
+  apart: [Pair],
+  roster: Roster,
+) -> Map<PersonId, Table> {
+  var party_tables = Map<Party, Table>()
+  for host in rows {
+    party = party_of[host.person]
+    if party_tables.get(party) is some(table) and table != host.table {
+      name = roster.name(host.person)
+      fail host.row.mistake(
+        "{name} can't be at table {host.table}, because other rows keep them at table {table}"
+      )
+    }
+
+    party_tables[party] = host.table
+    for pair in apart {
+      if [pair.first, pair.second].all(person => party_tables.get(party_of[person]) == host.table) {
+        names = "{roster.name(pair.first)} and {roster.name(pair.second)}"
+        fail host.row.mistake("{names} would both be at table {host.table}, but must be kept apart")
+      }
+    }
+  }
+
+  Map.of(rows, host => (host.person, host.table))
+}
+
+fn table_in(row: Row, column: Size) -> Table {
+  if row.cell(column).to_int() is some(number) and number >= 1 { return number }
+  fail row.mistake("a host's table has to be a number, from 1")
 }
 
 fn person_in(row: Row, column: Size, roster: Roster) -> PersonId {
