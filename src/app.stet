@@ -30,8 +30,9 @@ pub type App {
   // The states that undo goes back through, the latest last.
   earlier: List<Frozen<Snapshot>> = [],
 }
-  // Whatever the leader does, the board has all of pairs.csv's links and keep-apart rules.
+  // Whatever the leader does, the board has all of pairs.csv's links, keep-apart rules and hosts.
   claim @board.ties.together == @rules.together and @board.ties.apart == @rules.apart
+  claim @board.ties.hosts == @rules.hosts
   claim every method { identical(@rules, old @rules) }
   claim every snapshot in @earlier { snapshot.board.ties.party_of == @board.ties.party_of }
   // Only undo can part linked people who share a lane, or spread a linked set over two tables.
@@ -149,8 +150,10 @@ pub fn App.toggle_absence(edit self) {
 }
 
 pub fn App.toggle_pin(edit self) {
-  if @current_lane() is not :at(_) {
-    return @refuse("{@roster.name(@highlighted)} has no seat to be pinned to.")
+  name = copy @roster.name(@highlighted)
+  :at(number) = @current_lane() else return @refuse("{name} has no seat to be pinned to.")
+  if @board.is_hosting(@highlighted) {
+    return @refuse("{name} is a host of table {number}, and is always pinned there.")
   }
 
   @remember()
@@ -163,12 +166,15 @@ pub fn App.fill_tables(edit self) {
   fill.seat_unplaced(edit @board, @roster)
   left = @board.members(:unplaced)
   if left.is_empty() { return }
-  reasons = left
-    .group_by(person => @board.home_table(person) is not none)
-    .map((has_home, people) => {
-      seating = if has_home { "Joining their linked set" } else { "Every table" }
-      "{seating} would break a keep-apart rule for {@roster.names(people)}."
-    })
+  reasons = left.group_by(person => fill.choice_for(@board, person)).map((choice, people) => {
+    seating = match choice {
+      :party_table => "Joining their linked set"
+      :host_table => "Sitting at the host's table"
+      :any_table => "Every table"
+    }
+
+    "{seating} would break a keep-apart rule for {@roster.names(people)}."
+  })
 
   @notice = :caution(reasons.join(" "))
 }

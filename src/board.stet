@@ -193,7 +193,18 @@ pub fn Board.movers(self, person: PersonId) -> List<PersonId> {
   movers
 }
 
-pub fn Board.is_pinned(self, person: PersonId) -> Bool { @pins.has(person) }
+// Whether this person is a host, and at their own table.
+pub fn Board.is_hosting(self, person: PersonId) -> Bool {
+  @ties.hosts.get(person) is some(number) and @places[person] == :at(number)
+}
+
+// Returns the tables of the hosts in this person's part, leaving out any that aren't on the board.
+// pairs.csv can't give one party two different tables.
+pub fn Board.host_tables(self, person: PersonId) -> List<Table> {
+  @part(person).filter_map(member => @ties.hosts.get(member)).filter(number => @tables.has(number))
+}
+
+pub fn Board.is_pinned(self, person: PersonId) -> Bool { @pins.has(person) or @is_hosting(person) }
 
 // A pin holds its person, and those linked to them at their table.
 pub fn Board.is_held(self, person: PersonId) -> Bool {

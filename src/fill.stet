@@ -37,8 +37,21 @@ spec fn would_split(board: Board, person: PersonId, number: Table) -> Bool {
     }
 }
 
+// Whether a host would come along, whose own table is on the board, and isn't this one. Joining the
+// party's one table comes before that.
+spec fn would_displace_a_host(board: Board, person: PersonId, number: Table) -> Bool {
+  board.home_table(person) is none and any host in 0..board.places.size {
+    comes_along(board, person, host)
+      and board.ties.hosts.get(host) is some(own)
+      and board.tables.has(own)
+      and own != number
+  }
+}
+
 spec fn is_allowed(board: Board, person: PersonId, number: Table) -> Bool {
-  not would_clash(board, person, number) and not would_split(board, person, number)
+  not would_clash(board, person, number)
+    and not would_split(board, person, number)
+    and not would_displace_a_host(board, person, number)
 }
 
 spec fn repeats_at(board: Board, met: [Meeting], person: PersonId, number: Table) -> Int {
@@ -68,7 +81,15 @@ spec fn adds_no_clash(ties: Ties, before: [Place], after: [Place]) -> Bool {
   }
 }
 
-// People who would clash at every table, or at the one that their party has, are left unplaced.
+// Where an unplaced person may sit. Those with no choice come first.
+pub type Choice = party_table | host_table | any_table
+
+pub fn choice_for(board: Board, person: PersonId) -> Choice {
+  if board.home_table(person) is not none { return :party_table }
+  if board.host_tables(person).is_empty() { :any_table } else { :host_table }
+}
+
+// People who would clash at every table that they may sit at are left unplaced.
 pub fn seat_unplaced(edit board: Board, roster: Roster) {
   claim identical(board.ties, old board.ties)
   claim only_seats_the_unplaced(old board.places, board.places)
@@ -77,8 +98,8 @@ pub fn seat_unplaced(edit board: Board, roster: Roster) {
 
   // Those who are hardest to seat go first, while there's the most choice.
   waiting = board.members(:unplaced).sorted_by(person => {
-    has_choice = board.home_table(person) is none
-    (has_choice, -board.part(person).size, -board.ties.apart.count(pair => pair.has(person)))
+    choice = Int(choice_for(board, person))
+    (choice, -board.part(person).size, -board.ties.apart.count(pair => pair.has(person)))
   })
 
   for person in waiting {
@@ -149,9 +170,12 @@ fn best_table(board: Board, roster: Roster, person: PersonId) -> Table? {
     barred.has(:at(number)) == would_clash(board, person, number)
   }
 
-  home = board.home_table(person)
-  allowed =
-    board.tables.filter(number => not barred.has(:at(number)) and (home is none or home == number))
+  (home, hosted) = (board.home_table(person), board.host_tables(person))
+  allowed = board.tables.filter(number => {
+    is_theirs = if home is none { hosted.all(own => own == number) } else { home == number }
+    is_theirs and not barred.has(:at(number))
+  })
+
   allowed.min_by(number => costs.get(:at(number)) else Cost { head_count: 0 })
 }
 

@@ -32,6 +32,24 @@ test "people who have a table to join are seated before anyone can get in their 
   expect filled(board).places == [:at(1), :at(1), :at(2), :at(2), :at(2), :at(2)]
 }
 
+test "hosts are seated before anyone with a choice, however full their table" {
+  hosts: Map<PersonId, Table> = Map.of_pairs([(2, 1), (3, 1), (4, 1), (5, 1)])
+  board = filled(two_tables(Rules { together: [Pair { first: 0, second: 1 }], hosts }))
+  expect board.places == [:at(2), :at(2), :at(1), :at(1), :at(1), :at(1)]
+}
+
+test "a host's linked set goes to her table only if she's unplaced, and it has no table to join" {
+  (ann, bo, table, expected) = each(
+    (Place.unplaced, Place.unplaced, 2, Place.at(2)),
+    (Place.at(1), Place.unplaced, 2, Place.at(1)),
+    (Place.unplaced, Place.absent, 2, Place.at(1)),
+    (Place.unplaced, Place.unplaced, 3, Place.at(1)),
+  )
+  rules = Rules { together: [Pair { first: 0, second: 1 }], hosts: Map.of_pairs([(1, table)]) }
+  board = filled(two_tables(rules).with_places([ann, bo, :absent, :absent, :absent, :absent]))
+  expect board.places[..2] == [expected, if bo is :absent { bo } else { expected }]
+}
+
 type Someone = Int where 0 <= it < 6
 
 test "it moves only the unplaced, and leaves someone out only to avoid a clash" (
@@ -70,14 +88,21 @@ fn filled_slowly(take board: Board, roster: Roster) -> Board {
     linked =
       everyone.count(other => board.are_linked(person, other) and board.places[other] is :unplaced)
     feuds = board.ties.apart.count(pair => pair.first == person or pair.second == person)
-    (tables_of_set(board, person).size != 1, -linked, -feuds, person)
+    joins = tables_of_set(board, person).size == 1
+    (not joins, joins or table_of_host(board, person) is none, -linked, -feuds, person)
   })
 
   for person in in_turn {
     if board.places[person] is not :unplaced { continue }
     var outcomes = List<(Int, Int, Int, Int)>()
     for position, number in board.tables {
-      if tables_of_set(board, person) is [only] and only != number { continue }
+      bound_to = if tables_of_set(board, person) is [only] {
+        only
+      } else {
+        table_of_host(board, person)
+      }
+
+      if bound_to is not none and bound_to != number { continue }
       var tried = copy board
       tried.move(person, :at(number))
       if tried.clashes() != board.clashes() { continue }
@@ -100,6 +125,15 @@ fn tables_of_set(board: Board, person: PersonId) -> List<Table> {
   })
 }
 
+fn table_of_host(board: Board, person: PersonId) -> Table? {
+  for host, number in board.ties.hosts {
+    is_waiting = board.are_linked(person, host) and board.places[host] is :unplaced
+    if is_waiting and board.tables.has(number) { return number }
+  }
+
+  none
+}
+
 // Counts the pairs who share a table and a level of experience.
 fn pairs_alike(board: Board, roster: Roster) -> Int {
   var count = 0
@@ -114,7 +148,8 @@ fn pairs_alike(board: Board, roster: Roster) -> Int {
   count
 }
 
-// Ten people and up to four tables, with a few links and feuds, and some seated or away already.
+// Ten people and up to four tables, with a few links, feuds and hosts, and some seated or away
+// already.
 fn half_made_board(edit rng: random.Rng) -> Board {
   var rules = Rules {}, met = List<Meeting>(), feuds = List<Pair>()
   for second in 0..10 {
@@ -129,6 +164,14 @@ fn half_made_board(edit rng: random.Rng) -> Board {
   // Rules.parse refuses to keep members of one party apart.
   party_of = pairs.parties(10, rules.together)
   rules.apart = feuds.filter(pair => party_of[pair.first] != party_of[pair.second])
+
+  // It also refuses to give one party two tables.
+  party_tables = List.filled_by(10, _ => 1 + rng.below(5))
+  for _ in 0..rng.below(4) {
+    host = rng.below(10)
+    rules.hosts[host] = party_tables[party_of[host]]
+  }
+
   var board = Board.new(Ties.new(10, rules, met))
   for _ in 0..4 { board.add_table(1 + rng.below(5)) }
   for person in 0..10 {

@@ -31,7 +31,7 @@ pub fn board_for(
   tables: Count,
 ) -> Board {
   claim result.places.size == people and result.ties.apart == rules.apart
-  claim result.ties.together == rules.together
+  claim result.ties.together == rules.together and result.ties.hosts == rules.hosts
   claim has_seats(result.places, history.seats(round))
   claim result.ties.met == meetings_for(people, rules.together, history, round)
 

@@ -1,5 +1,7 @@
 // What bears on who should sit with whom. Only the meetings can change during a round.
+import ./board { Table }
 import ./pairs { Pair, Party, Rules }
+import ./roster { PersonId }
 
 // Two people who have shared a table, and in how many rounds.
 pub data Meeting { pair: Pair, times: Size }
@@ -8,6 +10,7 @@ pub type Ties {
   pub readonly party_of: List<Party>,
   pub readonly together: List<Pair>,
   pub readonly apart: List<Pair>,
+  pub readonly hosts: Map<PersonId, Table>,
   pub readonly met: List<Meeting>,
 }
   claim every meeting in @met { meeting.pair.is_among(@party_of.size) }
@@ -27,12 +30,13 @@ pub fn Ties.new(people: Size, rules: Rules = Rules {}, take met: List<Meeting> =
   require every pair in rules.apart { pair.is_among(people) }
   require every meeting in met { meeting.pair.is_among(people) }
   claim result.together == rules.together and result.apart == rules.apart and result.met == met
-  claim result.party_of.size == people
+  claim result.party_of.size == people and result.hosts == rules.hosts
 
   Ties {
     party_of: pairs.parties(people, rules.together),
     together: rules.together,
     apart: rules.apart,
+    hosts: rules.hosts,
     met,
   }
 }

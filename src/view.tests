@@ -387,6 +387,40 @@ test "someone whom a pin holds is offered no swap, and is told why" {
   expect press(edit app, "n").text().contains("Enter: repeats 1 → 0") and app.highlighted == 2
 }
 
+test "f seats the hosts at their tables, where they're pinned" {
+  (tables, first_table, pinned) =
+    each((2, "Cy, Di, Ed", "Ann, Cy"), (1, "Ann, Bo, Cy, Di, Ed, Flo", "Cy"))
+  rules = "together,Ann,Bo\nat,Ann,2\nat,Cy,1"
+  var app = App.new(workshop("name\nAnn\nBo\nCy\nDi\nEd\nFlo", rules), tables)
+  expect press(edit app, "").text().contains("6 unplaced")
+  expect not press(edit app, "f").text().contains("unplaced")
+  expect app.roster.names(app.board.members(:at(1))) == first_table and marked(edit app) == pinned
+}
+
+test "f names a host whose seat would break a keep-apart rule, and her linked set" {
+  rules = "at,Ann,1\ntogether,Ann,Di\napart,Bo," + each("Ann", "Di")
+  var app = reopened("Ann,Bo,Cy,Di", rules, "1,1,Bo\n1,2,Cy\n1,,Ann\n1,,Di")
+  screen = press(edit app, "f").text()
+  expect screen.contains("Sitting at the host's table would break a keep-apart rule for Ann, Di.")
+  expect not app.has_unsaved_changes()
+}
+
+test "a host is pinned at her own table, and is like anyone elsewhere" {
+  var app = reopened("Ann,Bo,Cy", "at,Ann,1", "1,1,Ann\n1,1,Bo\n2,1,Ann\n2,1,Bo\n2,2,Cy")
+  screen = press(edit app, "*").text()
+  expect screen.contains("Ann is a host of table 1") and screen.contains("They're pinned")
+  expect press(edit app, "u").text().contains("nothing to undo") and marked(edit app) == "Ann"
+  for (key, names) in [("2", ""), ("*", "Ann"), ("1", "Ann"), ("2", "Ann"), ("*", "")] {
+    _ = press(edit app, key)
+    expect marked(edit app) == names
+  }
+}
+
+test "opening a round doesn't take a host to her table" {
+  var app = reopened("Ann,Bo", "at,Ann,2", "1,1,Ann\n1,2,Bo")
+  expect app.board.places == [:at(1), :at(2)] and marked(edit app) == ""
+}
+
 test "? explains the keys and marks, on one screen" {
   var app = small_app()
   screen = press(edit app, "?").text()
