@@ -12,6 +12,9 @@ pub type Place = unplaced | at(Table) | absent
 // One party goes from a table to another, and some come back in exchange.
 pub data Swap { from: Table, to: Table, going: Party, coming: List<Party> }
 
+// The members of a party who share a table.
+pub data Part { party: Party, table: Table }
+
 pub type Board {
   pub readonly ties: Frozen<Ties>,
   pub readonly tables: List<Table>,
@@ -307,6 +310,34 @@ pub fn Board.swapped(self, swap: Swap) -> Board {
   }
 
   Board { ..copy self, places: List.filled_by(@places.size, person => @place_after(swap, person)) }
+}
+
+pub fn Board.seated_part(self, person: PersonId) -> Part? {
+  :at(table) = @places[person] else return none
+  Part { party: @ties.party_of[person], table }
+}
+
+// Returns the board with each of these parts at the table that has the same position in `to`.
+pub fn Board.regrouped(self, parts: [Part], to: [Table]) -> Board {
+  require parts.size == to.size and to.all(number => @tables.has(number))
+  claim identical(result.ties, @ties) and result.tables == @tables
+  claim keeps_links(@ties.party_of, @places, result.places)
+
+  // Only those parts move, and only to a table.
+  claim every person, was in @places {
+    goes = @seated_part(person) is some(part) and parts.has(part)
+    if goes { result.places[person] is :at(_) } else { result.places[person] == was }
+  }
+
+  places = List.filled_by(@places.size, person => {
+    if @seated_part(person) is some(part) and parts.find(part) is some(position) {
+      Place.at(to[position])
+    } else {
+      @places[person]
+    }
+  })
+
+  Board { ..copy self, places }
 }
 
 // Does nothing if the board has that table already.

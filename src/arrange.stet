@@ -1,0 +1,74 @@
+// Arranges the seated people. A search proposes where they go, and this module holds it to the
+// rules.
+import ./board { Board, Part, keeps_links }
+import ./exact
+import ./pairs { Pair }
+import ./puzzle { Cost, Puzzle }
+import ./roster { Roster }
+import ./swaps { keeps_pins, sit_together }
+
+pub fn arranged(board: Board, roster: Roster) -> Board {
+  claim identical(result.ties, board.ties) and result.tables == board.tables
+  claim keeps_links(board.ties.party_of, board.places, result.places)
+  claim keeps_pins(board, result.places)
+
+  // Nobody loses their seat, and the unplaced and the absent stay so.
+  claim every person, was in board.places {
+    if was is :at(_) { result.places[person] is :at(_) } else { result.places[person] == was }
+  }
+
+  // These two hold because of the checks below.
+  claim result.places == board.places or cost_of(result, roster) < cost_of(board, roster)
+  claim every pair in board.ties.apart {
+    if sit_together(result.places, pair) { sit_together(board.places, pair) }
+  }
+
+  parts = free_parts(board)
+  puzzle = Puzzle.new(board, roster, parts)
+  after = board.regrouped(parts, puzzle.tables_in(exact.best_plan(puzzle)))
+  if after.places != board.places and cost_of(after, roster) >= cost_of(board, roster) {
+    panic("the search moves people only for a better board")
+  }
+
+  if board.ties.apart.any(pair => after.share_a_table(pair) and not board.share_a_table(pair)) {
+    panic("the search breaks no keep-apart rule that was being kept")
+  }
+
+  after
+}
+
+// Returns the parts that no pin holds.
+fn free_parts(board: Board) -> List<Part> {
+  claim every person in 0..board.places.size {
+    if board.is_pinned(person) and board.seated_part(person) is some(part) { not result.has(part) }
+  }
+
+  var parts = List<Part>()
+  for person in 0..board.places.size {
+    if board.seated_part(person) is some(part) and not board.is_held(person) {
+      parts.push_unique(part)
+    }
+  }
+
+  parts
+}
+
+// Counts all but the people moved, from the board itself and not from the search's totals.
+fn cost_of(board: Board, roster: Roster) -> Cost {
+  var pairs = 0, pairs_alike = 0
+  for second, person in roster.people {
+    for first, other in roster.people[..second] {
+      if not board.share_a_table(Pair { first, second }) { continue }
+      pairs += 1
+      if person.experience == other.experience { pairs_alike += 1 }
+    }
+  }
+
+  Cost {
+    clashes: board.clashes().size,
+    pairs,
+    repeats: board.repeat_count(),
+    pairs_met: board.repeats().size,
+    pairs_alike,
+  }
+}

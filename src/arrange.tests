@@ -1,0 +1,105 @@
+import random
+import ./board { Place }
+import ./pairs { Rules }
+import ./ties { Meeting, Ties }
+
+fn random_roster(edit rng: random.Rng, people: Size) -> Roster {
+  rows = List.filled_by(people, person => "Guest {person},{["", "1", "2", "3"][rng.below(4)]}")
+  Roster.parse("name,experience\n" + rows.join("\n"))
+}
+
+// The first two people have no seats. There are a few links, feuds, hosts and pins, and as in a
+// saved round, the seats may break any of those.
+fn random_board(edit rng: random.Rng, people: Size, tables: Size) -> Board {
+  var rules = Rules {}, met = List<Meeting>()
+  for second in 0..people {
+    for first in 0..second {
+      pair = Pair { first, second }
+      if rng.below(2) == 0 { met.push(Meeting { pair, times: 1 + rng.below(3) }) }
+      match rng.below(2 * people) {
+        0 => rules.together.push(pair)
+        1 | 2 | 3 => rules.apart.push(pair)
+        else => {}
+      }
+    }
+  }
+
+  rules.hosts[rng.below(people)] = 1 + rng.below(tables + 1)
+  var board = Board.new(Ties.new(people, rules, met))
+  for number in reverse 1..=tables { board.add_table(number) }
+  in_use = 1 + rng.below(tables)
+  seats = List.filled_by(people - 2, _ => Place.at(1 + rng.below(in_use)))
+  board = board.with_places([Place.absent, Place.unplaced] + seats)
+  for _ in 0..rng.below(3) { board.toggle_pin(2 + rng.below(people - 2)) }
+  board
+}
+
+// A slow model of the ranking. Returns none for seats that `b` may not give.
+fn rank(board: Board, roster: Roster, after: [Place]) -> List<Int>? {
+  var clashes = 0, pairs = 0, repeats = 0, pairs_met = 0, pairs_alike = 0, moved = 0
+  for one, was in board.places {
+    if after[one] != was {
+      if board.is_pinned(one) or was is not :at(_) or after[one] is not :at(_) { return none }
+      moved += 1
+    }
+
+    for other in 0..one {
+      is_linked = board.are_linked(one, other) and board.places[other] == was
+      if is_linked and after[one] != after[other] { return none }
+      if was is :at(_) and after[one] == after[other] {
+        pairs += 1
+        if roster.people[one].experience == roster.people[other].experience { pairs_alike += 1 }
+      }
+    }
+  }
+
+  for pair in board.ties.apart {
+    if not sit_at_one_table(after, pair) { continue }
+    if not sit_at_one_table(board.places, pair) { return none }
+    clashes += 1
+  }
+
+  for meeting in board.ties.met {
+    if not sit_at_one_table(after, meeting.pair) { continue }
+    repeats += meeting.times
+    pairs_met += 1
+  }
+
+  [clashes, pairs, repeats, pairs_met, pairs_alike, moved]
+}
+
+fn sit_at_one_table(places: [Place], pair: Pair) -> Bool {
+  (places[pair.first], places[pair.second]) is (:at(one), :at(other)) and one == other
+}
+
+// Tries everyone who has a seat at every table.
+fn best_rank(board: Board, roster: Roster) -> List<Int>? {
+  (tables, seated) = (board.tables.size, board.places.size - 2)
+  var ranks = List<List<Int>>(), places = copy board.places
+  for code in 0..tables.pow(seated) {
+    for digit in 0..seated {
+      places[2 + digit] = :at(1 + code / tables.pow(digit) % tables)
+    }
+
+    if rank(board, roster, places) is some(found) { ranks.push(found) }
+  }
+
+  ranks.min()
+}
+
+test "it finds a best board for up to eight people" {
+  (seated, tables, boards) =
+    each((1, 2, 10), (3, 1, 10), (4, 6, 50), (5, 3, 200), (6, 4, 100), (8, 2, 200), (8, 4, 20))
+  for seed in 0..boards {
+    var rng = random.new(seed)
+    roster = random_roster(edit rng, seated + 2)
+    board = random_board(edit rng, seated + 2, tables)
+    found = rank(board, roster, arranged(board, roster).places)
+    expect found is not none and found == best_rank(board, roster)
+  }
+}
+
+test "it leaves a board with nobody seated as it is" {
+  board = Board.new(Ties.new(1))
+  expect arranged(board, Roster.parse("name\nAnn")).places == [:unplaced]
+}
