@@ -1,11 +1,15 @@
 // Arranges the seated people. A search proposes where they go, and this module holds it to the
 // rules.
+import ./anneal
 import ./board { Board, Part, keeps_links }
 import ./exact
 import ./pairs { Pair }
 import ./puzzle { Cost, Puzzle }
 import ./roster { Roster }
 import ./swaps { keeps_pins, sit_together }
+
+// For up to this many seated people, every board is tried.
+const max_seated_for_exact = 8
 
 pub fn arranged(board: Board, roster: Roster) -> Board {
   claim identical(result.ties, board.ties) and result.tables == board.tables
@@ -25,7 +29,9 @@ pub fn arranged(board: Board, roster: Roster) -> Board {
 
   parts = free_parts(board)
   puzzle = Puzzle.new(board, roster, parts)
-  after = board.regrouped(parts, puzzle.tables_in(exact.best_plan(puzzle)))
+  is_small = board.places.count(place => place is :at(_)) <= max_seated_for_exact
+  plan = if is_small { exact.best_plan(puzzle) } else { anneal.good_plan(puzzle) }
+  after = board.regrouped(parts, puzzle.tables_in(plan))
   if after.places != board.places and cost_of(after, roster) >= cost_of(board, roster) {
     panic("the search moves people only for a better board")
   }

@@ -103,3 +103,59 @@ test "it leaves a board with nobody seated as it is" {
   board = Board.new(Ties.new(1))
   expect arranged(board, Roster.parse("name\nAnn")).places == [:unplaced]
 }
+
+test "it finds a best board for a few more people too" {
+  (seated, tables) = each((9, 3), (10, 3), (13, 2))
+  var rng = random.new(each(0..8))
+  roster = random_roster(edit rng, seated + 2)
+  board = random_board(edit rng, seated + 2, tables)
+  found = rank(board, roster, arranged(board, roster).places)
+  expect found is not none and found == best_rank(board, roster)
+}
+
+test "a large board keeps the rules, ranks no lower, and comes out the same each time" {
+  (people, tables) = each((14, 1), (14, 14), (20, 4), (32, 6), (40, 2))
+  var rng = random.new(each(0..3))
+  roster = random_roster(edit rng, people)
+  board = random_board(edit rng, people, tables)
+  after = arranged(board, roster)
+  expect rank(board, roster, after.places) is some(found)
+    and rank(board, roster, board.places) is some(before)
+    and found <= before
+  expect arranged(board, roster).places == after.places
+}
+
+// Thirty people, of whom the fives in the roster's order are strangers, and most others have met.
+fn with_hidden_strangers(edit rng: random.Rng) -> Board {
+  var met = List<Meeting>()
+  for second in 0..30 {
+    for first in 0..second {
+      if first / 5 != second / 5 and rng.below(4) > 0 {
+        met.push(Meeting { pair: Pair { first, second }, times: 1 + rng.below(3) })
+      }
+    }
+  }
+
+  together = [0, 5, 6, 10].map(first => Pair { first, second: first + 1 })
+  var board = Board.new(Ties.new(30, Rules { together }, met))
+  for number in 1..=6 { board.add_table(number) }
+  board
+}
+
+test "it finds the tables of strangers among thirty people" {
+  var rng = random.new(each(0..4))
+  var board = with_hidden_strangers(edit rng)
+  for person in 0..30 { board.move(person, :at(1 + rng.below(6))) }
+  after = arranged(board, random_roster(edit rng, 30))
+  expect after.repeat_count() == 0
+    and after.tables.all(number => after.head_count(:at(number)) == 5)
+}
+
+test "it moves just two of thirty people, if that's enough" {
+  var rng = random.new(each(0..4))
+  best = List.filled_by(30, person => Place.at(1 + person / 5))
+  var places = copy best
+  places.swap(4, 29)
+  board = with_hidden_strangers(edit rng).with_places(places)
+  expect arranged(board, random_roster(edit rng, 30)).places == best
+}

@@ -1,6 +1,14 @@
 // A plan that a search is working on, with running totals.
 import ./puzzle { Cost, PartId, Plan, Puzzle, TableId }
 
+// Some parts go from one table to another, and some come back. Either list may be empty.
+pub data Exchange {
+  from: TableId = 0,
+  to: TableId = 0,
+  going: List<PartId> = [],
+  coming: List<PartId> = [],
+}
+
 pub type Seating {
   pub readonly plan: Plan,
   pub readonly total: Cost = Cost {},
@@ -36,4 +44,43 @@ pub fn Seating.unseat(edit self, puzzle: Puzzle, part: PartId, table: TableId) {
 
 fn add_each(edit costs: [Cost], others: [Cost], times: Int) {
   for part, edit cost in costs { cost.add(others[part], times) }
+}
+
+// Returns what the exchange would add to the total.
+pub fn Seating.change_from(self, puzzle: Puzzle, exchange: Exchange) -> Cost {
+  var change = Cost {}
+  @add_side(edit change, puzzle, exchange.going, exchange.coming, exchange.from, exchange.to)
+  @add_side(edit change, puzzle, exchange.coming, exchange.going, exchange.to, exchange.from)
+  change
+}
+
+// Each part is first counted as if it moved alone. But those beside it aren't left behind, and
+// those who come the other way aren't met.
+fn Seating.add_side(
+  self,
+  edit change: Cost,
+  puzzle: Puzzle,
+  parts: [PartId],
+  others: [PartId],
+  from: TableId,
+  to: TableId,
+) {
+  for part in parts {
+    change.add(@costs[to][part])
+    change.add(@costs[from][part], -1)
+    for beside in parts { change.add(puzzle.together[part][beside]) }
+    for other in others { change.add(puzzle.together[part][other], -1) }
+  }
+}
+
+pub fn Seating.make(edit self, puzzle: Puzzle, exchange: Exchange) {
+  for part in exchange.going {
+    @unseat(puzzle, part, exchange.from)
+    @seat(puzzle, part, exchange.to)
+  }
+
+  for part in exchange.coming {
+    @unseat(puzzle, part, exchange.to)
+    @seat(puzzle, part, exchange.from)
+  }
 }
