@@ -6,6 +6,7 @@ import ./exact
 import ./pairs { Pair }
 import ./puzzle { Cost, Puzzle }
 import ./roster { Roster }
+import ./settle
 import ./swaps { keeps_pins, sit_together }
 
 // For up to this many seated people, every board is tried.
@@ -30,7 +31,12 @@ pub fn arranged(board: Board, roster: Roster) -> Board {
   parts = free_parts(board)
   puzzle = Puzzle.new(board, roster, parts)
   is_small = board.places.count(place => place is :at(_)) <= max_seated_for_exact
-  plan = if is_small { exact.best_plan(puzzle) } else { anneal.good_plan(puzzle) }
+  plan = if is_small {
+    exact.best_plan(puzzle)
+  } else {
+    settle.with_no_swaps(board, puzzle, anneal.good_plan(puzzle))
+  }
+
   after = board.regrouped(parts, puzzle.tables_in(plan))
   if after.places != board.places and cost_of(after, roster) >= cost_of(board, roster) {
     panic("the search moves people only for a better board")

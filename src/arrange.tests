@@ -87,6 +87,12 @@ fn best_rank(board: Board, roster: Roster) -> List<Int>? {
   ranks.min()
 }
 
+fn has_a_swap(board: Board) -> Bool {
+  List
+    .filled_by(board.places.size, person => swaps.best_swap(board, person))
+    .any(swap => swap is not none)
+}
+
 test "it finds a best board for up to eight people" {
   (seated, tables, boards) =
     each((1, 2, 10), (3, 1, 10), (4, 6, 50), (5, 3, 200), (6, 4, 100), (8, 2, 200), (8, 4, 20))
@@ -94,8 +100,10 @@ test "it finds a best board for up to eight people" {
     var rng = random.new(seed)
     roster = random_roster(edit rng, seated + 2)
     board = random_board(edit rng, seated + 2, tables)
-    found = rank(board, roster, arranged(board, roster).places)
+    after = arranged(board, roster)
+    found = rank(board, roster, after.places)
     expect found is not none and found == best_rank(board, roster)
+    expect not has_a_swap(after)
   }
 }
 
@@ -123,6 +131,22 @@ test "a large board keeps the rules, ranks no lower, and comes out the same each
     and rank(board, roster, board.places) is some(before)
     and found <= before
   expect arranged(board, roster).places == after.places
+  expect not has_a_swap(after)
+}
+
+// The search seldom leaves a swap on a board this small, so this starts without it.
+test "no swap is left on offer, however poor the plan was" (seed: Int) {
+  var rng = random.new(seed)
+  people = 6 + rng.below(30)
+  roster = random_roster(edit rng, people)
+  board = random_board(edit rng, people, 2 + rng.below(5))
+  puzzle = Puzzle.new(board, roster, free_parts(board))
+  plan = settle.with_no_swaps(board, puzzle, puzzle.first_plan())
+  after = board.regrouped(puzzle.parts, puzzle.tables_in(plan))
+  expect not has_a_swap(after)
+  expect rank(board, roster, after.places) is some(found)
+    and rank(board, roster, board.places) is some(before)
+    and found <= before
 }
 
 // Thirty people, of whom the fives in the roster's order are strangers, and most others have met.

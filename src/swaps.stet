@@ -169,7 +169,7 @@ fn moves_a_pin(board: Board, swap: Swap) -> Bool {
 
 // Returns the ways for this person, and those linked to them at their table, to trade places with
 // as many people from another.
-fn candidates(board: Board, person: PersonId, from: Table, at_stake: [Meeting]) -> List<Swap> {
+pub fn candidates(board: Board, person: PersonId, from: Table, at_stake: [Meeting]) -> List<Swap> {
   claim every swap in result { swap.from == from and board.tables.has(swap.to) }
 
   going = board.ties.party_of[person]
