@@ -1,4 +1,5 @@
 // The state of the interface, and what the leader can do to it.
+import ./arrange
 import ./board { Board, Place, keeps_links }
 import ./fill
 import ./folder { Workshop }
@@ -177,6 +178,41 @@ pub fn App.fill_tables(edit self) {
   })
 
   @notice = :caution(reasons.join(" "))
+}
+
+pub fn App.arrange_board(edit self) {
+  // Filling and arranging together keep the rules too.
+  claim swaps.keeps_pins(old @board, @board.places)
+  claim every person, was in old @board.places {
+    @board.is_here(person) == (was is not :absent)
+      and if was is :at(_) { @board.places[person] is :at(_) }
+  }
+
+  var filled = copy @board
+  fill.seat_unplaced(edit filled, @roster)
+  after = arrange.arranged(filled, @roster)
+  @notice = about_arranging(filled, after, @roster)
+  if after.places == @board.places { return }
+  @remember()
+  @board = after
+}
+
+fn about_arranging(filled: Board, after: Board, roster: Roster) -> Notice {
+  var moved = 0
+  for person, was in filled.places {
+    if after.places[person] != was { moved += 1 }
+  }
+
+  outcome = if moved == 0 {
+    "Found nothing better."
+  } else {
+    "Moved {moved.with_noun("person", "people")}. Repeats {filled.repeat_count()} → {after.repeat_count()}."
+  }
+
+  // Which tables would clash may have changed since the filling, so this doesn't say.
+  left = after.members(:unplaced)
+  if left.is_empty() { return :done(outcome) }
+  :caution("{outcome} A keep-apart rule left {roster.names(left)} unplaced.")
 }
 
 pub fn App.suggestion(self) -> Suggestion? { swaps.best_swap(@board, @highlighted) }

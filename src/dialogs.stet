@@ -12,7 +12,8 @@ const help_rows: List<(Text, Text)> = [
   ("Enter", "Make the swap that's offered"),
   ("n", "Highlight the next person who has a swap"),
   ("f", "Seat everyone who is unplaced"),
-  ("*", "Pin or unpin them. No swap moves a * name"),
+  ("b", "Seat everyone, and arrange the whole board"),
+  ("*", "Pin or unpin. No b or swap moves a name with *"),
   ("+ -", "Add a table, or remove the last"),
   ("u", "Undo"),
   ("s, p", "Save the round, or save it and print its lists"),

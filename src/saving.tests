@@ -163,8 +163,8 @@ fn Model.save(edit self) {
   @saved = @now.places
 }
 
-// f and Enter have their own models, in fill.tests and swaps.tests. This one takes what they chose,
-// if that keeps the rules.
+// f, Enter and b have their own models, in fill.tests, swaps.tests and arrange.tests. This one
+// takes what they chose, if that keeps the rules.
 fn Model.accept(edit self, places: [Place]) {
   for person, was in @now.places {
     expect (places[person] is :absent) == (was is :absent)
@@ -200,6 +200,14 @@ fn Model.accept_swap(edit self, places: [Place]) {
   @accept(places)
 }
 
+fn Model.accept_arrangement(edit self, places: [Place]) {
+  for person, was in @now.places {
+    if was is :at(_) { expect places[person] is :at(_) }
+  }
+
+  if places != @now.places { @accept(places) }
+}
+
 type Someone = Int where 0 <= it < 6
 type Digit = Int where 0 <= it <= 3
 
@@ -211,6 +219,7 @@ type Step =
   | nobody_came
   | fill
   | swap
+  | arrange
   | add_table
   | remove_table
   | undo
@@ -331,6 +340,12 @@ fn Sitting.perform(edit self, step: Step) {
       @press("\r")
       if is_offered { @model.accept_swap(@app.board.places) }
     }
+    :arrange => {
+      @press("b")
+      @model.accept_arrangement(@app.board.places)
+      @press("n")
+      expect @screen.contains("no swap to offer for anyone")
+    }
     :add_table => {
       @press("+")
       @model.add_table()
@@ -399,7 +414,7 @@ test "a sitting agrees with the model" (past: Past, steps: Steps) {
 }
 
 fn random_change(edit rng: random.Rng) -> Step {
-  match rng.below(28) {
+  match rng.below(31) {
     0..=5 => :send(rng.below(6), rng.below(4))
     6..=10 => :toggle_absence(rng.below(6))
     11..=13 => :fill
@@ -409,6 +424,7 @@ fn random_change(edit rng: random.Rng) -> Step {
     21 => :remove_table
     22 => :save(true)
     23..=26 => :toggle_pin(rng.below(6))
+    27..=29 => :arrange
     else => :nobody_came
   }
 }
@@ -438,7 +454,7 @@ test "a correction agrees with the model, wherever the linked people were saved"
   (ann, bo, cy) = (each(0..4), each(0..4), each(0..4))
   var sitting = Sitting.new([[1, 2, 2, 2, 1, 2], [spots[ann], spots[bo], spots[cy], 1, 1, 2]])
   sitting.perform(:previous_round(true))
-  corrections: List<Step> = [:fill, :swap, :toggle_absence(0), :send(0, 2), :send(1, 0)]
+  corrections: List<Step> = [:fill, :swap, :arrange, :toggle_absence(0), :send(0, 2), :send(1, 0)]
   for correction in corrections {
     var tried = copy sitting
     for step in [correction, :swap, :send(2, 1), :undo, :undo, :fill] { tried.perform(step) }

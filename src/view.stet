@@ -12,7 +12,8 @@ import ./swaps { Suggestion }
 // The rows above and below the lanes.
 const margin_rows = 4
 
-const key_summary = "1-9 move  a absent  f fill  n next swap  s save  p print  ? help  q quit"
+const key_summary =
+  "1-9 move  a absent  f fill  b best  n next swap  s save  p print  ? help  q quit"
 
 // Each direction has an arrow, and a letter as in vi.
 table direction_keys(direction: Direction) -> (Key, Key) {
@@ -68,6 +69,7 @@ fn handle_keys(edit app: App, grid: Grid) {
   if ui.is_pressed(:enter) { app.accept_swap() }
   if ui.is_pressed(:char('n')) { app.highlight_next_swap() }
   if ui.is_pressed(:char('f')) { app.fill_tables() }
+  if ui.is_pressed(:char('b')) { app.arrange_board() }
   if ui.is_pressed(:char('a')) { app.toggle_absence() }
   if ui.is_pressed(:char('*')) { app.toggle_pin() }
   if ui.is_pressed(:char('+')) { app.add_table() }

@@ -421,16 +421,108 @@ test "opening a round doesn't take a host to her table" {
   expect app.board.places == [:at(1), :at(2)] and marked(edit app) == ""
 }
 
+fn table_of(app: App, number: Int) -> Text { app.roster.names(app.board.members(:at(number))) }
+
+test "b finds what no one swap can, and one u takes it back" {
+  earlier = "1,1,Ann\n1,1,Bo\n1,1,Ed\n2,1,Bo\n2,1,Cy\n3,1,Bo\n3,1,Di\n"
+  var app = reopened(
+    "Ann,Bo,Cy,Di,Ed,Flo",
+    "",
+    earlier + "4,1,Ann\n4,1,Bo\n4,2,Cy\n4,2,Di\n4,3,Ed\n4,3,Flo",
+  )
+  expect press(edit app, "n").text().contains("no swap to offer for anyone")
+  expect press(edit app, "b").text().lines().has("Moved 3 people. Repeats 1 → 0.")
+  tables = [1, 2, 3].map(number => table_of(app, number)).sorted().join("; ")
+  expect tables is "Ann, Cy; Bo, Flo; Di, Ed" | "Ann, Di; Bo, Flo; Cy, Ed"
+  expect press(edit app, "b").text().lines().has("Found nothing better.")
+  expect press(edit app, "u").text().contains("Round 4 (saved)")
+}
+
+test "b mixes experience around a pin, but not at the cost of a repeat" {
+  (rounds, first, second) = each(
+    ("1,1,Ann\n1,1,Bo\n1,2,Cy\n1,2,Di", "Ann, Di", "Bo, Cy"),
+    ("1,1,Ann\n1,1,Di\n2,1,Ann\n2,1,Bo\n2,2,Cy\n2,2,Di", "Ann, Bo", "Cy, Di"),
+  )
+  var app = App.new(workshop("name,experience\nAnn,1\nBo,1\nCy,3\nDi,3", "apart,Ann,Cy", rounds))
+  expect press(edit app, "[*").text().contains("(saved)") and marked(edit app) == "Ann"
+  _ = press(edit app, "b")
+  expect table_of(app, 1) == first and table_of(app, 2) == second
+}
+
+test "b fills first, counts from the filled board, and is undone in one step" {
+  rounds = "1,1,Ann\n1,1,Bo\n1,1,Cy\n1,1,Di\n1,2,Ed\n1,,Flo"
+  var app = reopened("Ann,Bo,Cy,Di,Ed,Flo,Gus", "together,Ann,Bo\napart,Cy,Di", rounds)
+  expect press(edit app, "b").text().contains("Moved 1 person. Repeats 0 → 0.")
+  expect table_of(app, 2) is "Cy, Ed, Flo" | "Di, Ed, Flo" and app.board.members(:absent) == [6]
+  _ = press(edit app, "u")
+  expect app.board.members(:unplaced) == [5] and table_of(app, 1) == "Ann, Bo, Cy, Di"
+}
+
+test "b goes around a pin that leaves no swap" {
+  var app = reopened("Ann,Bo,Cy", "", "1,1,Ann\n1,1,Bo\n2,1,Ann\n2,1,Bo\n2,2,Cy")
+  expect press(edit app, "").text().contains("repeats 1 → 0, swapping with Cy")
+  expect press(edit app, "l*n").text().contains("no swap to offer for anyone")
+  _ = press(edit app, "b")
+  expect table_of(app, 2) is "Ann, Cy" | "Bo, Cy" and marked(edit app) == "Cy"
+  expect press(edit app, "uu").text().contains("(saved)") and marked(edit app) == ""
+}
+
+test "b mends a host's clash by moving the other person" {
+  var app = reopened("Ann,Bo,Cy", "at,Ann,1\napart,Ann,Bo", "1,1,Bo\n1,2,Cy\n1,,Ann")
+  expect press(edit app, "f").text().contains("would break a keep-apart rule for Ann.")
+  expect press(edit app, "1").text().contains("1 clash") and marked(edit app) == "Ann"
+  expect press(edit app, "b").text().contains("Moved 1 person.")
+  expect table_of(app, 1) == "Ann" and table_of(app, 2) == "Bo, Cy"
+}
+
+test "b names someone whom filling left unplaced, and leaves them so" {
+  var app = reopened("Ann,Bo,Cy", "at,Ann,1\napart,Ann,Bo", "1,1,Bo\n1,1,Cy\n1,,Ann")
+  expect press(edit app, "b")
+    .text()
+    .contains("Found nothing better. A keep-apart rule left Ann unplaced.")
+  expect press(edit app, "u").text().contains("nothing to undo")
+  expect press(edit app, "+b")
+    .text()
+    .contains("Moved 1 person. Repeats 0 → 0. A keep-apart rule left Ann")
+  expect app.board.members(:unplaced) == [0]
+}
+
+test "b can be undone when filling was all that it took" {
+  var app = small_app()
+  expect press(edit app, "b").text().contains("Found nothing better.")
+  expect not app.board.places.has(:unplaced) and press(edit app, "u").text().contains("6 unplaced")
+}
+
+const example_roster: Str = embed "../example/roster.csv"
+const example_pairs: Str = embed "../example/pairs.csv"
+const example_rounds: Str = embed "../example/rounds.csv"
+
+test "b gives the example workshop even, mixed tables of strangers" {
+  roster = Roster.parse(example_roster)
+  (rules, history) = (Rules.parse(example_pairs, roster), History.parse(example_rounds, roster))
+  var app = App.new(Workshop { roster, rules, history })
+  expect press(edit app, "f").text().contains("Round 4 (not saved)  30 here  8 repeats")
+  screen = press(edit app, "ub").text()
+  expect screen.lines()[0] == "Round 4 (not saved)  30 here  0 repeats"
+  expect screen.count("○2 ◐2 ●1 = 5") == 5 and screen.count("○2 ◐1 ●2 = 5") == 1
+}
+
+test "the key line fits 80 columns" {
+  var app = small_app()
+  expect press(edit app, "").text().lines()[23] == key_summary and key_summary.contains("  b ")
+}
+
 test "? explains the keys and marks, on one screen" {
   var app = small_app()
   screen = press(edit app, "?").text()
   expect screen.contains("Highlight someone") and screen.contains("Has met the highlighted person")
-  expect screen.contains("Pin or unpin them")
+  expect screen.contains("Pin or unpin. No b or swap moves a name with *")
+  expect screen.contains("Seat everyone, and arrange the whole board")
   expect not press(edit app, "1\x1b").text().contains("Highlight someone")
   expect not app.has_unsaved_changes()
 }
 
-const every_key = "hjkl0123<>a\rnf*+-u[]syn?"
+const every_key = "hjkl0123<>a\rnfb*+-u[]syn?"
 
 test "after any keys, everyone is on the screen once, and linked people are together" (
   choices: List<u8>,
@@ -462,7 +554,7 @@ test "after any keys, everyone is on the screen once, and linked people are toge
 }
 
 test "no key loses changes unless the screen has said so, and Ctrl-C always quits or asks" {
-  keys = "1fu[]spq?yn\x03"
+  keys = "1fb*u[]spq?yn\x03"
   var app = small_app(rounds: two_rounds), session = ui.Session.new((80, 24)), screen = ""
   var rng = random.new(each(0..60))
   for _ in 0..20 {
