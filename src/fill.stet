@@ -72,6 +72,12 @@ spec fn only_seats_the_unplaced(before: [Place], after: [Place]) -> Bool {
   }
 }
 
+spec fn ends_no_pin(before: Board, after: Board) -> Bool {
+  before.places.size == after.places.size and every person in 0..before.places.size {
+    if before.is_pinned(person) { after.is_pinned(person) }
+  }
+}
+
 // Two members of one party can't be kept apart, and `Rules.parse` refuses a file that asks for it.
 spec fn adds_no_clash(ties: Ties, before: [Place], after: [Place]) -> Bool {
   every pair in ties.apart {
@@ -93,6 +99,7 @@ pub fn choice_for(board: Board, person: PersonId) -> Choice {
 pub fn seat_unplaced(edit board: Board, roster: Roster) {
   claim identical(board.ties, old board.ties)
   claim only_seats_the_unplaced(old board.places, board.places)
+  claim ends_no_pin(old board, board)
   claim adds_no_clash(board.ties, old board.places, board.places)
   claim keeps_links(board.ties.party_of, old board.places, board.places)
 
@@ -104,6 +111,7 @@ pub fn seat_unplaced(edit board: Board, roster: Roster) {
 
   for person in waiting {
     invariant only_seats_the_unplaced(old board.places, board.places)
+    invariant ends_no_pin(old board, board)
     invariant adds_no_clash(board.ties, old board.places, board.places)
 
     if board.places[person] is :unplaced and best_table(board, roster, person) is some(number) {

@@ -48,6 +48,10 @@ pub fn board_for(
 // People may have been linked since the round was saved. Drawing them together now would rewrite
 // who met whom, so the links play no part here.
 fn saved_places(people: Size, seats: [Seat]) -> List<Place> {
+  proved require history.seats_nobody_twice(seats)
+  claim result.size == people
+  claim seats.is_empty() or has_seats(result, seats)
+
   var places = List.filled(people, Place.absent)
   for seat in seats {
     places[seat.person] = if seat.table is some(number) { :at(number) } else { :unplaced }
