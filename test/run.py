@@ -2,7 +2,7 @@
 """Types into the built program, $PROGRAM, on a pseudo-terminal, and checks the files it writes.
 
 It makes a round for thirty people with ten years of weekly rounds behind them, and then for a
-thousand people with one year.
+thousand people with one year. It also times `b`.
 """
 import collections
 import csv
@@ -12,6 +12,7 @@ import os
 import pathlib
 import pty
 import random
+import resource
 import struct
 import subprocess
 import termios
@@ -37,10 +38,11 @@ def make_workshop(folder, people, rounds):
     return names
 
 
-def type_into(folder, keys):
+def type_into(folder, keys, *options):
     keyboard, terminal = pty.openpty()
     fcntl.ioctl(terminal, termios.TIOCSWINSZ, struct.pack("4H", 24, 80, 0, 0))
-    program = subprocess.Popen([os.environ["PROGRAM"], folder], stdin=terminal, stdout=terminal)
+    command = [os.environ["PROGRAM"], folder, *options]
+    program = subprocess.Popen(command, stdin=terminal, stdout=terminal)
     os.close(terminal)
     screen = b""
     while b"Unplaced" not in screen:
@@ -97,5 +99,44 @@ def check(people, rounds):
     ]
 
 
+def seconds_used():
+    usage = resource.getrusage(resource.RUSAGE_CHILDREN)
+    return usage.ru_utime + usage.ru_stime
+
+
+def check_arranging(people, rounds, tables, seconds):
+    folder = pathlib.Path(f"arranged-{people}-{rounds}-{tables}")
+    names = make_workshop(folder, people, rounds)
+    with open(folder / "pairs.csv", "a") as file:
+        file.write(f"at,{names[5]},2\n")
+        for first in range(10, people - 2, 12):
+            file.writelines(f"together,{names[first]},{names[first + i]}\n" for i in (1, 2))
+    earlier = (folder / "rounds.csv").read_text()
+
+    def seats_after(keys):
+        (folder / "rounds.csv").write_text(earlier)
+        type_into(folder, keys, "--tables", str(tables))
+        return tables_by_round(folder)[rounds + 1]
+
+    # This is the processor's time, which a busy machine changes little. It includes loading and saving.
+    started = seconds_used()
+    arranged = seats_after(b"bsq")
+    used = seconds_used() - started
+    print(f"b for {people} people at {tables} tables after {rounds} rounds: {used:.1f} s")
+    assert used < seconds
+
+    pairs = pairs_at(arranged)
+    assert {len(group) for group in arranged.values()} == {people // tables}
+    assert (names[1], names[2]) in pairs and (names[3], names[4]) not in pairs
+    assert names[5] in arranged[2]
+
+    # Another run, from another highlight, gives the same seats.
+    assert seats_after(b"kbsq") == arranged
+
+
 check(people=30, rounds=520)
 check(people=1000, rounds=52)
+check_arranging(people=30, rounds=3, tables=6, seconds=1)
+check_arranging(people=30, rounds=520, tables=6, seconds=1)
+check_arranging(people=200, rounds=520, tables=40, seconds=10)
+check_arranging(people=200, rounds=520, tables=2, seconds=10)
