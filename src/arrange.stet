@@ -1,26 +1,30 @@
 // Arranges the seated people. A search proposes where they go, and this module holds it to the
 // rules.
 import ./anneal
-import ./board { Board, Part, keeps_links }
+import ./board { Board, Part, Place, keeps_links }
 import ./exact
+import ./fill { ends_no_pin }
 import ./pairs { Pair }
 import ./puzzle { Cost, Puzzle }
 import ./roster { Roster }
-import ./settle
 import ./swaps { keeps_pins, sit_together }
 
 // For up to this many seated people, every board is tried.
 const max_seated_for_exact = 8
 
+// Nobody loses their seat, and the unplaced and the absent stay so.
+spec fn moves_only_between_tables(before: [Place], after: [Place]) -> Bool {
+  before.size == after.size and every person, was in before {
+    if was is :at(_) { after[person] is :at(_) } else { after[person] == was }
+  }
+}
+
 pub fn arranged(board: Board, roster: Roster) -> Board {
   claim identical(result.ties, board.ties) and result.tables == board.tables
   claim keeps_links(board.ties.party_of, board.places, result.places)
   claim keeps_pins(board, result.places)
-
-  // Nobody loses their seat, and the unplaced and the absent stay so.
-  claim every person, was in board.places {
-    if was is :at(_) { result.places[person] is :at(_) } else { result.places[person] == was }
-  }
+  claim moves_only_between_tables(board.places, result.places)
+  claim every person in 0..result.places.size { swaps.best_swap(result, person) is none }
 
   // These two hold because of the checks below.
   claim result.places == board.places or cost_of(result, roster) < cost_of(board, roster)
@@ -31,13 +35,8 @@ pub fn arranged(board: Board, roster: Roster) -> Board {
   parts = free_parts(board)
   puzzle = Puzzle.new(board, roster, parts)
   is_small = board.places.count(place => place is :at(_)) <= max_seated_for_exact
-  plan = if is_small {
-    exact.best_plan(puzzle)
-  } else {
-    settle.with_no_swaps(board, puzzle, anneal.good_plan(puzzle))
-  }
-
-  after = board.regrouped(parts, puzzle.tables_in(plan))
+  plan = if is_small { exact.best_plan(puzzle) } else { anneal.good_plan(puzzle) }
+  after = with_no_swaps(board.regrouped(parts, puzzle.tables_in(plan)))
   if after.places != board.places and cost_of(after, roster) >= cost_of(board, roster) {
     panic("the search moves people only for a better board")
   }
@@ -47,6 +46,38 @@ pub fn arranged(board: Board, roster: Roster) -> Board {
   }
 
   after
+}
+
+spec fn only_rearranges(before: Board, after: Board) -> Bool {
+  identical(after.ties, before.ties)
+    and after.tables == before.tables
+    and moves_only_between_tables(before.places, after.places)
+    and keeps_links(before.ties.party_of, before.places, after.places)
+    and keeps_pins(before, after.places)
+    and ends_no_pin(before, after)
+}
+
+// Makes any swaps that the search has missed. Each lowers the repeats, so this comes to an end.
+fn with_no_swaps(take board: Board) -> Board {
+  claim only_rearranges(old board, result)
+  claim every person in 0..result.places.size { swaps.best_swap(result, person) is none }
+
+  loop {
+    invariant only_rearranges(old board, board)
+
+    var has_swapped = false
+    for person in 0..board.places.size {
+      invariant only_rearranges(old board, board)
+      invariant has_swapped
+        or every earlier in 0..person { swaps.best_swap(board, earlier) is none }
+
+      offer = swaps.best_swap(board, person) else continue
+      board = board.swapped(offer.swap)
+      has_swapped = true
+    }
+
+    if not has_swapped { return board }
+  }
 }
 
 // Returns the parts that no pin holds.

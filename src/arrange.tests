@@ -140,9 +140,7 @@ test "no swap is left on offer, however poor the plan was" (seed: Int) {
   people = 6 + rng.below(30)
   roster = random_roster(edit rng, people)
   board = random_board(edit rng, people, 2 + rng.below(5))
-  puzzle = Puzzle.new(board, roster, free_parts(board))
-  plan = settle.with_no_swaps(board, puzzle, puzzle.first_plan())
-  after = board.regrouped(puzzle.parts, puzzle.tables_in(plan))
+  after = with_no_swaps(board)
   expect not has_a_swap(after)
   expect rank(board, roster, after.places) is some(found)
     and rank(board, roster, board.places) is some(before)

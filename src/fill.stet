@@ -72,7 +72,7 @@ spec fn only_seats_the_unplaced(before: [Place], after: [Place]) -> Bool {
   }
 }
 
-spec fn ends_no_pin(before: Board, after: Board) -> Bool {
+pub spec fn ends_no_pin(before: Board, after: Board) -> Bool {
   before.places.size == after.places.size and every person in 0..before.places.size {
     if before.is_pinned(person) { after.is_pinned(person) }
   }

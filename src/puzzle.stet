@@ -106,7 +106,7 @@ fn Puzzle.charge(edit self, payers: [Payer?], pair: Pair, cost: Cost) {
   }
 }
 
-pub fn id_of(tables: [Table], number: Table) -> TableId {
+fn id_of(tables: [Table], number: Table) -> TableId {
   tables.find(number) else panic("nobody sits at a table that isn't on the board")
 }
 

@@ -107,10 +107,10 @@ pub fn best_swap(board: Board, person: PersonId) -> Suggestion? {
     invariant if best is some(leader) { is_fair(board, from, at_stake, leader) }
     invariant every earlier in swaps[..done] { is_matched(board, at_stake, earlier, best) }
 
+    if causes_clash(board, swap) or moves_a_pin(board, swap) { continue }
     gain = gain_of(board, at_stake, swap)
-    if gain.repeats <= 0 or gain.pairs < 0 or causes_clash(board, swap) { continue }
+    if gain.repeats <= 0 or gain.pairs < 0 { continue }
     if best is some(leader) and gain <= leader.gain { continue }
-    if moves_a_pin(board, swap) { continue }
     best = Suggestion { swap, gain }
   }
 
@@ -168,27 +168,80 @@ fn moves_a_pin(board: Board, swap: Swap) -> Bool {
 }
 
 // Returns the ways for this person, and those linked to them at their table, to trade places with
-// as many people from another.
-pub fn candidates(board: Board, person: PersonId, from: Table, at_stake: [Meeting]) -> List<Swap> {
+// as many people from another. It leaves out those that don't lower the repeats, since large tables
+// have too many to work out each one's gain in full.
+fn candidates(board: Board, person: PersonId, from: Table, at_stake: [Meeting]) -> List<Swap> {
   claim every swap in result { swap.from == from and board.tables.has(swap.to) }
 
   going = board.ties.party_of[person]
   seats = board.part(person).size
   repeats = at_stake.filter(meeting => board.share_a_table(meeting.pair))
   has_repeats = Set.of(repeats.map(meeting => board.places[meeting.pair.first]))
+  prospects = Prospects.of(board, person, at_stake)
   var swaps = List<Swap>()
   for to in board.tables {
     // There's nothing to gain between two tables of strangers.
     if to == from or not (has_repeats.has(:at(from)) or has_repeats.has(:at(to))) { continue }
-    var sizes = Map<Party, Int>()
-    for member in board.members(:at(to)) { sizes.increment(board.ties.party_of[member]) }
+    var sizes = Map<Party, Int>(), by_coming = Map<Party, Int>(), by_going = prospects.left_behind
+    for member in board.members(:at(to)) {
+      party = board.ties.party_of[member]
+      sizes.increment(party)
+      by_going -= prospects.met_before[member]
+      by_coming.get_or_insert(party, 0) += prospects.by_coming[member]
+    }
+
     limit = if sizes.size <= max_parties_searched_fully { sizes.size } else { max_parties_coming }
     for coming in selections(sizes.entry_list(), seats, limit) {
-      swaps.push(Swap { from, to, going, coming })
+      saved = by_going + coming.sum(party => by_coming[party])
+      if saved > 0 and saved > prospects.counted_among(:at(to), coming) {
+        swaps.push(Swap { from, to, going, coming })
+      }
     }
   }
 
   swaps
+}
+
+// What each person adds to the repeats that one party's swaps would save.
+type Prospects {
+  // The repeats that those who go have at their own table.
+  left_behind: Int = 0,
+  // For each person at another table, how often they've met those who go.
+  met_before: List<Int>,
+  // For each of those people, the repeats that it saves if they come back in exchange.
+  by_coming: List<Int>,
+  // How much of that a party at a table gets by leaving another.
+  by_parting: Map<(Place, Party, Party), Int> = Map(),
+}
+
+fn Prospects.of(board: Board, person: PersonId, at_stake: [Meeting]) -> Prospects {
+  (from, going) = (board.places[person], board.part(person))
+  zeros = List.filled(board.places.size, 0)
+  var prospects = Prospects { met_before: zeros, by_coming: zeros }
+  for Meeting { pair, times } in at_stake {
+    for (one, other) in [(pair.first, pair.second), (pair.second, pair.first)] {
+      if going.has(one) { continue }
+      if board.places[one] == from {
+        if going.has(other) { prospects.left_behind += times }
+      } else if going.has(other) {
+        prospects.met_before[one] += times
+        prospects.by_coming[one] += times
+      } else if board.places[other] == from {
+        prospects.by_coming[one] -= times
+      } else {
+        prospects.by_coming[one] += times
+        parties = (board.places[one], board.ties.party_of[one], board.ties.party_of[other])
+        prospects.by_parting.get_or_insert(parties, 0) += times
+      }
+    }
+  }
+
+  prospects
+}
+
+// Returns the repeats that aren't saved after all, since these parties come together.
+fn Prospects.counted_among(self, lane: Place, coming: [Party]) -> Int {
+  coming.sum(one => coming.sum(other => @by_parting.get((lane, one, other)) else 0))
 }
 
 // Returns each choice of at most `limit` parties whose sizes add up to `seats`.

@@ -109,8 +109,10 @@ def check_arranging(people, rounds, tables, seconds):
     names = make_workshop(folder, people, rounds)
     with open(folder / "pairs.csv", "a") as file:
         file.write(f"at,{names[5]},2\n")
-        for first in range(10, people - 2, 12):
-            file.writelines(f"together,{names[first]},{names[first + i]}\n" for i in (1, 2))
+
+        # Sets of three have the most swaps to go through, and the highlight starts on one.
+        for first in range(0, people - 8, 12):
+            file.writelines(f"together,{names[first]},{names[first + i]}\n" for i in (7, 8))
     earlier = (folder / "rounds.csv").read_text()
 
     def seats_after(keys):
@@ -130,8 +132,8 @@ def check_arranging(people, rounds, tables, seconds):
     assert (names[1], names[2]) in pairs and (names[3], names[4]) not in pairs
     assert names[5] in arranged[2]
 
-    # Another run, from another highlight, gives the same seats.
-    assert seats_after(b"kbsq") == arranged
+    # Another run, from another highlight, gives the same seats, and leaves no swap to make.
+    assert seats_after(b"kbn\rsq") == arranged
 
 
 check(people=30, rounds=520)
