@@ -11,16 +11,35 @@ It starts on the next round, with a table for every five people, or as many as `
 In a usual week:
 
 1. Go down the names with the arrows, and press `a` on anyone who is absent.
-2. Press `f` to seat the rest, or `1` to `9` to seat someone yourself. `<` and `>` reach any table.
-3. Press `n` to find someone who has a swap, and Enter to make it, until there are none left.
+2. To choose someone's table, press `1` to `9` on them, and `*` to pin them there. `<` and `>` reach
+   any table.
+3. Press `b` to seat the rest, and arrange the whole board around the hosts and pins.
 4. Press `p` to save the round and write `round-4.txt`, which has a page for each table.
 
+`f` seats the unplaced and moves nobody else. `n` finds someone who has a swap, and Enter makes it.
 `s` saves, and rewrites the round's lists only if their file exists. `u` undoes, `[` and `]` go to
 other rounds, and `?` explains every key and mark.
 
 A saved round with someone seated, and at most four people unplaced, reopens with only the tables in
 use, even with `--tables`. With five or more unplaced, or nobody seated, it's topped up with empty
 tables to the number that a new round has.
+
+## Arranging the board
+`b` does what `f` does, and then moves seated people among the tables. It never moves anyone who is
+pinned, parts linked people at a table, or breaks a keep-apart rule that was being kept. It ranks
+boards by these, each only breaking ties in those before:
+
+1. Fewest broken keep-apart rules.
+2. Most even tables: fewest pairs who share a table.
+3. Fewest repeats.
+4. Fewest pairs who have met before.
+5. Best mix: fewest pairs of the same experience.
+6. Fewest people moved, counting from the filled board.
+
+With at most eight people seated, it finds a best board. With more, it gives the best that it can
+find, which may not be the best there is, so pressing it again can sometimes do better. It takes
+less than a second for thirty people, and less than ten for two hundred. A thousand can take a
+quarter of a minute, and keys wait until it's done.
 
 ## The workshop's folder
 Keep these in a spreadsheet, and save them as UTF-8 CSV. Only the roster is required, and you can
@@ -29,7 +48,7 @@ add columns of your own. The program reads them when it starts, and rounds.csv a
 | File | Columns | A row is |
 |-|-|-|
 | roster.csv | `name`, `experience` | A person. Experience is `beginner`, `intermediate` or `advanced`, 1 to 3, or blank. |
-| pairs.csv | `keep`, `first`, `second` | Two names to keep `together` or `apart`. |
+| pairs.csv | `keep`, `first`, `second` | Two names to keep `together` or `apart`, or a host: `at,Ann,2` gives Ann table 2 every week. |
 | rounds.csv | `round`, `table`, `name` | Someone who came to a round. Saving writes these, and you can type in earlier rounds. |
 
 ## What's proved
@@ -37,9 +56,9 @@ The proofs start from the people, pairs and rounds that were read from the files
 seats that are handed over for saving. They don't rule out a panic.
 
 - Everyone is at exactly one of the board's tables, or unplaced, or absent.
-- Every round has all of the links and keep-apart rules, whatever is done in it. Two people are
-  linked if, and only if, a chain of `together` pairs joins them.
-- No move, swap or fill parts linked people who share a lane, or spreads a linked set over two
+- Every round has all of the links, keep-apart rules and hosts, whatever is done in it. Two people
+  are linked if, and only if, a chain of `together` pairs joins them.
+- No move, swap, fill or `b` parts linked people who share a lane, or spreads a linked set over two
   tables when it was at one or none. Only reopening a round, or undo, can bring back such seats.
 - A move takes all of a linked set who are here, and nobody else. While the set is at two or more
   tables, it takes just those in the same lane.
@@ -48,13 +67,18 @@ seats that are handed over for saving. They don't rule out a panic.
   their linked set if it's at just one table, and is otherwise unplaced.
 - A suggested swap lowers the repeat meetings by just as many as it says, and never adds to the
   pairs who have met before. It seats nobody with someone they must be kept apart from, and leaves
-  nobody without a seat. Accepting it makes just that swap.
+  nobody without a seat. It moves nobody who is pinned. Accepting it makes just that swap.
 - Of the swaps like that among those it tries, it's one with the fewest repeats, and then the fewest
   pairs who have met. Listing the swaps to try is only tested.
 - Filling moves only the unplaced, and breaks no keep-apart rule, since pairs that contradict each
-  other are refused. Among the tables that would neither clash nor spread a linked set, it picks the
-  emptiest, and then the one that adds the fewest repeats. The mix, and that everyone gets a turn
-  and in what order, are only tested.
+  other are refused. Among the tables that wouldn't clash, spread a linked set or keep a host from
+  her table, it picks the emptiest, and then the one that adds the fewest repeats. The mix, and that
+  everyone gets a turn and in what order, are only tested.
+- `b` moves nobody who is pinned, unseats nobody, and doesn't change who is absent. The board that it
+  works out has no swap on offer. Who counts as pinned, and that `b` finds a good board, are only
+  tested.
+- That `b`'s board ranks no lower than the filled one, and breaks no keep-apart rule that was being
+  kept, is checked on every call. If that check failed, the board would stay as it was.
 - Every save is given the board's own round and seats: everyone who is here, once, with their own
   table, and nobody who is absent.
 - Two people count as having met only if an earlier round has them both at one table, in rounds.csv
@@ -64,14 +88,16 @@ seats that are handed over for saving. They don't rule out a panic.
 ## What's only tested
 - That every swap that NOTES.md allows is tried, and that tables keep their sizes. A slow model that
   tries every set of people checks these, and another checks each choice that filling makes.
+- That `b` finds a best board for up to eight people, against a model that tries every seating. On
+  larger boards, that it gives the same seats each time, and how long it takes.
 - Reading the files, so that each row becomes its rule or its seat, and counting how often each pair
   has met.
 - Writing the seats into rounds.csv without touching other rounds. The tests include a crash, a
   power cut, a full disk and several copies saving at once.
 - That a save brings the round's lists up to date, or says that it couldn't.
-- That each key does its job. src/saving.tests plays random sittings of moves, absences, swaps, undo,
-  saving, reopening and restarting. It compares the board, rounds.csv, the printed lists and the next
-  round's repeats with a model's.
+- That each key does its job. src/saving.tests plays random sittings of moves, absences, pins,
+  swaps, arranging, undo, saving, reopening and restarting. It compares the board, rounds.csv, the
+  printed lists and the next round's repeats with a model's.
 - That no key loses unsaved changes without a question.
 - Which tables a round opens with, and all that's on the screen.
 
@@ -79,6 +105,7 @@ seats that are handed over for saving. They don't rule out a panic.
 | In src/ | What it has |
 |-|-|
 | board, ties, swaps, fill | Who sits where, what bears on that, and how to improve it |
+| arrange, puzzle, seating, exact, anneal | The rules that `b` keeps, and its searches |
 | sheet, roster, pairs, history, handout | The files' formats |
 | folder, saving | Reading and writing the files |
 | app, opening | What the leader can do |

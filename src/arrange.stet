@@ -9,7 +9,7 @@ import ./puzzle { Cost, Puzzle }
 import ./roster { Roster }
 import ./swaps { keeps_pins, sit_together }
 
-// For up to this many seated people, every board is tried.
+// For up to this many seated people, every board is tried, however many tables there are.
 const max_seated_for_exact = 8
 
 // Nobody loses their seat, and the unplaced and the absent stay so.
