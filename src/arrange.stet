@@ -63,8 +63,6 @@ fn with_no_swaps(take board: Board) -> Board {
   claim every person in 0..result.places.size { swaps.best_swap(result, person) is none }
 
   loop {
-    invariant only_rearranges(old board, board)
-
     var has_swapped = false
     for person in 0..board.places.size {
       invariant only_rearranges(old board, board)

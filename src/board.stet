@@ -249,6 +249,11 @@ pub fn Board.move(edit self, person: PersonId, to: Place) {
     @places[other] == if @are_linked(person, other) and goes { to } else { was }
   }
 
+  // Those who stay keep their pins.
+  claim every other, was in old @places {
+    if (old self).is_pinned(other) and @places[other] == was { @is_pinned(other) }
+  }
+
   movers = Set.of(@movers(person))
   @places =
     List.filled_by(@places.size, other => if movers.has(other) { to } else { @places[other] })
