@@ -47,7 +47,8 @@ None.
   by the most linked people to seat, then the most keep-apart rules, then by name.
 - `f` seats an unplaced host at her table, however full, with the unplaced of her linked set. If her
   set is at just one table, she joins it instead. If her seat would break a keep-apart rule, they
-  stay unplaced and are named. A host who is absent, or whose table isn't on the board, binds nobody.
+  stay unplaced and are named.
+- A host who is absent, or whose table isn't on the board, binds nobody.
 - A host is pinned whenever she's at her table, in any round, and `*` there only says so. Anywhere
   else she's like anyone, so a pin that `*` gave her elsewhere is still hers when she leaves again.
 - `*` is refused for anyone without a seat. A pin also holds those linked to its person at their
@@ -77,9 +78,9 @@ None.
   columns. Undo doesn't bring those cells back.
 - Names match whatever their case, and have to be unique. A mistake in a file stops the program at
   the start, with its row. That includes pairs that contradict each other or aren't on the roster.
-- In an `at` row, these are mistakes too: a table that isn't a whole number from 1, two tables for one
-  person or linked set, and one table for people or sets who must be kept apart. Of two `at` rows
-  that disagree, the later is reported.
+- In an `at` row, these are mistakes too: a table that isn't a whole number from 1, two tables for
+  one person or linked set, and one table for people or sets who must be kept apart. Of two `at`
+  rows that disagree, the later is reported.
 - A file that's a link to one that's gone stops the program at the start too, and is named. If
   rounds.csv becomes one later, saving is refused. Such a round-N.txt counts as no lists file.
 - A name in rounds.csv that isn't on the roster is pointed out at the start, is kept in the file,

@@ -71,11 +71,11 @@ seats that are handed over for saving. They don't rule out a panic.
 - Of the swaps like that among those it tries, it's one with the fewest repeats, and then the fewest
   pairs who have met. Listing the swaps to try is only tested.
 - Filling moves only the unplaced, and breaks no keep-apart rule, since pairs that contradict each
-  other are refused. Among the tables that wouldn't clash, spread a linked set or keep a host from
-  her table, it picks the emptiest, and then the one that adds the fewest repeats. The mix, and that
-  everyone gets a turn and in what order, are only tested.
-- `b` moves nobody who is pinned, unseats nobody, and doesn't change who is absent. The board that it
-  works out has no swap on offer. Who counts as pinned, and that `b` finds a good board, are only
+  other are refused. Among the tables that wouldn't clash, spread a linked set or keep a host
+  from her table, it picks the emptiest, and then the one that adds the fewest repeats. The mix, and
+  that everyone gets a turn and in what order, are only tested.
+- `b` moves nobody who is pinned, unseats nobody, and doesn't change who is absent. The board that
+  it works out has no swap on offer. Who counts as pinned, and that `b` finds a good board, are only
   tested.
 - That `b`'s board ranks no lower than the filled one, and breaks no keep-apart rule that was being
   kept, is checked on every call. If that check failed, the board would stay as it was.

@@ -120,7 +120,7 @@ def check_arranging(people, rounds, tables, seconds):
         type_into(folder, keys, "--tables", str(tables))
         return tables_by_round(folder)[rounds + 1]
 
-    # This is the processor's time, which a busy machine changes little. It includes loading and saving.
+    # A busy machine hardly changes the processor's time. It includes loading and saving.
     started = seconds_used()
     arranged = seats_after(b"bsq")
     used = seconds_used() - started
