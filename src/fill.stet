@@ -115,8 +115,18 @@ pub fn seat_unplaced(edit board: Board, roster: Roster) {
     invariant adds_no_clash(board.ties, old board.places, board.places)
 
     if board.places[person] is :unplaced and best_table(board, roster, person) is some(number) {
+      spec before = board
+
       // allow(slow-guard): a move goes through everyone anyway, and there are fewer tables.
       board.move(person, :at(number))
+
+      // Taking one move at a time keeps the proof quick.
+      prove every other, was in before.places {
+        board.places[other] == was
+          or (comes_along(before, person, other) and board.places[other] == :at(number))
+      }
+
+      prove adds_no_clash(board.ties, before.places, board.places)
     }
   }
 }
