@@ -1,12 +1,16 @@
 # Notes
 
 ## Open questions about the spec
-None.
+- What should `r` do when last round's seats would part linked people? Its ticket doesn't mention
+  links, and the spec says that they move together, so rule 2 wins and they stay unplaced. That
+  happens if Ann and Bo are linked and unplaced, and only Ann came last time, or they sat apart. It
+  also happens to Bo if Ann has already been given another table. `r` could take Bo to Ann's table
+  instead, but it would then seat someone where they hadn't sat.
 
 ## Rules that must always hold
 1. Everyone who is here is at exactly one table, or is shown as unplaced.
-2. No move, swap, fill or `b` parts linked people who share a lane, or spreads a linked set over two
-   tables when it was at one or none.
+2. No move, swap, fill, `b` or `r` parts linked people who share a lane, or spreads a linked set
+   over two tables when it was at one or none.
 3. A suggested swap always reduces repeat meetings, by as many as it says.
 4. A suggested swap never seats anyone with someone they must be kept apart from.
 5. Someone who was absent is never recorded as having met anyone.
@@ -17,6 +21,8 @@ None.
    was being kept.
 9. Neither `b` nor a swap moves anyone who is pinned.
 10. `b` never unseats anyone, or changes who is absent.
+11. `r` never moves anyone who already has a seat.
+12. `r` never changes who is absent.
 
 ## Other rules
 - Links chain: if A stays with B and B with C, then A stays with C, even while B is away.
@@ -59,6 +65,13 @@ None.
   people moved and the repeats from that board too, and names those whom filling left unplaced.
 - The same files, board and pins always give `b` the same result, and then nobody has a swap on
   offer. One `u` undoes all of it, and a `b` that changes nothing adds no undo step.
+- `r` goes by the round that `[` would open, and looks no further back. Someone who had no table in
+  it, or whose table isn't on the board, stays unplaced. A full table, a keep-apart rule or a host's
+  own table makes no difference.
+- `r` seats the unplaced of a linked set only if they all had the same table, and, if the set is now
+  at just one table, it's that one. Otherwise they count among those "still unplaced".
+- `r` is refused in the first round, or else if nobody is unplaced. It leaves the highlight alone.
+  One `u` undoes all of it, and an `r` that seats nobody adds no undo step.
 - When the offer or the line above it doesn't fit, the other people in it get their short names, as
   in "has met". If that's still too long, the line above is cut at its end, and the offer in its
   names. From 80 columns, the offer always shows both counts and the table, even with a long notice.
