@@ -180,6 +180,21 @@ pub fn App.fill_tables(edit self) {
   @notice = :caution(reasons.join(" "))
 }
 
+pub fn App.seat_as_before(edit self) {
+  round = @round_before() else return @refuse("This is the first round.")
+  waiting = @board.head_count(:unplaced)
+  if waiting == 0 { return @refuse("Nobody is unplaced.") }
+
+  var after = copy @board
+  after.seat_at(@history.tables_in(round))
+  left = after.head_count(:unplaced)
+  outcome = "Seated {(waiting - left).with_noun("person", "people")} as in round {round}."
+  @notice = if left == 0 { :done(outcome) } else { :caution("{outcome} {left} still unplaced.") }
+  if after.places == @board.places { return }
+  @remember()
+  @board = after
+}
+
 pub fn App.arrange_board(edit self) {
   // Filling and arranging together keep the rules too.
   claim swaps.keeps_pins(old @board, @board.places)
@@ -286,10 +301,12 @@ pub fn App.mark_saved(edit self, take now_saved: History) {
   @notice = :done("Saved round {@round}.")
 }
 
-pub fn App.previous_round(edit self) {
-  round = @history.round_numbers().last_where(number => number < @round)
-    else return @refuse("This is the first round.")
+fn App.round_before(self) -> Round? {
+  @history.round_numbers().last_where(number => number < @round)
+}
 
+pub fn App.previous_round(edit self) {
+  round = @round_before() else return @refuse("This is the first round.")
   @ask_to_open(round)
 }
 

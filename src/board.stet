@@ -260,6 +260,24 @@ pub fn Board.move(edit self, person: PersonId, to: Place) {
   unpin_the_unseated(edit @pins, @places)
 }
 
+// Seats each unplaced person at the table that's wanted for them, if the board has it, and it
+// wouldn't take them away from those linked to them.
+pub fn Board.seat_at(edit self, wanted: Map<PersonId, Table>) {
+  @places = List.filled_by(@places.size, person => {
+    if wanted.get(person) is some(number) and @can_seat(person, number, wanted) {
+      Place.at(number)
+    } else {
+      @places[person]
+    }
+  })
+}
+
+fn Board.can_seat(self, person: PersonId, number: Table, wanted: Map<PersonId, Table>) -> Bool {
+  if @places[person] is not :unplaced or not @tables.has(number) { return false }
+  if @home_table(person) is some(home) and home != number { return false }
+  @part(person).all(member => wanted.get(member) == number)
+}
+
 fn unpin_the_unseated(edit pins: List<PersonId>, places: [Place]) {
   pins.retain(person => places[person] is :at(_))
 }

@@ -84,6 +84,16 @@ pub fn History.round_numbers(self) -> List<Round> {
 // Returns a round's seats in the roster's order, or none at all if it hasn't been saved.
 pub fn History.seats(self, round: Round) -> List<Seat> { @rounds.get(round) else [] }
 
+// Returns the table of each person who had one in this round.
+pub fn History.tables_in(self, round: Round) -> Map<PersonId, Table> {
+  var tables = Map<PersonId, Table>()
+  for seat in @seats(round) {
+    if seat.table is some(number) { tables[seat.person] = number }
+  }
+
+  tables
+}
+
 pub spec fn History.have_met_before(self, round: Round, pair: Pair) -> Bool {
   any number, seats in @rounds { number < round and shared_a_table(seats, pair) }
 }

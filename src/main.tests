@@ -352,3 +352,17 @@ test "several rounds can be made in one sitting, and an earlier one corrected" w
     quit(program)
   })
 }
+
+test "r saves nothing, and s then saves its seats as the new round" with scenarios {
+  scenarios.run(main, autostart: false, () => {
+    earlier = "round,table,name\n1,1,Ann\n1,1,Bo\n1,1,Cy\n1,2,Di\n1,2,Ed\n1,2,Flo\n"
+    write_file("club/roster.csv", "name\nAnn\nBo\nCy\nDi\nEd\nFlo\n")
+    write_file("club/rounds.csv", earlier)
+    program = start_board("")
+    press(program, "a2r", "Seated 4 people as in round 1.")
+    expect read_file("club/rounds.csv") == earlier
+    press(program, "s", "Saved round 2.")
+    expect read_file("club/rounds.csv") == earlier + "2,1,Cy\n2,2,Bo\n2,2,Di\n2,2,Ed\n2,2,Flo\n"
+    quit(program)
+  })
+}

@@ -69,6 +69,7 @@ fn handle_keys(edit app: App, grid: Grid) {
   if ui.is_pressed(:enter) { app.accept_swap() }
   if ui.is_pressed(:char('n')) { app.highlight_next_swap() }
   if ui.is_pressed(:char('f')) { app.fill_tables() }
+  if ui.is_pressed(:char('r')) { app.seat_as_before() }
   if ui.is_pressed(:char('b')) { app.arrange_board() }
   if ui.is_pressed(:char('a')) { app.toggle_absence() }
   if ui.is_pressed(:char('*')) { app.toggle_pin() }
