@@ -24,6 +24,14 @@ A saved round with someone seated, and at most four people unplaced, reopens wit
 use, even with `--tables`. With five or more unplaced, or nobody seated, it's topped up with empty
 tables to the number that a new round has.
 
+## The same tables as last time
+`r` seats each unplaced person at the table that they had in the round before, even if it's full or
+that breaks a keep-apart rule. Anyone who had no table then stays unplaced. So does anyone whose
+table isn't on the board, until you add it with `+` and press `r` again.
+
+Linked people stay unplaced if their old tables would part them, as when just one of them came last
+time. Seat them with a table's number, or with `f`.
+
 ## Arranging the board
 `b` does what `f` does, and then moves seated people among the tables. It never moves anyone who is
 pinned, parts linked people at a table, or breaks a keep-apart rule that was being kept. It ranks

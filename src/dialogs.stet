@@ -12,13 +12,13 @@ const help_rows: List<(Text, Text)> = [
   ("Enter", "Make the swap that's offered"),
   ("n", "Highlight the next person who has a swap"),
   ("f", "Seat everyone who is unplaced"),
+  ("r", "Seat the unplaced as in the round before"),
   ("b", "Seat everyone, and arrange the whole board"),
   ("*", "Pin or unpin. No b or swap moves a name with *"),
   ("+ -", "Add a table, or remove the last"),
-  ("u", "Undo"),
   ("s, p", "Save the round, or save it and print its lists"),
   ("[ ]", "Go to the round before or after"),
-  ("q", "Quit"),
+  ("u, q", "Undo, or quit"),
   ("", ""),
   ("○ ◐ ● ·", "Beginner, intermediate, advanced, not known"),
   ("↻3", "Three repeat meetings at this table"),

@@ -614,6 +614,8 @@ test "? explains the keys and marks, on one screen" {
   expect screen.contains("Highlight someone") and screen.contains("Has met the highlighted person")
   expect screen.contains("Pin or unpin. No b or swap moves a name with *")
   expect screen.contains("Seat everyone, and arrange the whole board")
+  expect screen.contains("Seat the unplaced as in the round before")
+  expect screen.contains("Undo, or quit")
   expect not press(edit app, "1\x1b").text().contains("Highlight someone")
   expect not app.has_unsaved_changes()
 }
