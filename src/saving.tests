@@ -152,6 +152,31 @@ fn Model.remove_table(edit self) {
   _ = @now.tables.pop()
 }
 
+// Returns the notice. Everyone goes back, and then the chain's seats are withdrawn if they part it.
+fn Model.seat_as_before(edit self, round_before: Int?) -> Text {
+  round = round_before else return "This is the first round."
+  was = copy @now.places
+  if not was.has(:unplaced) { return "Nobody is unplaced." }
+  var places = copy was
+  for person, place in @recorded(round) {
+    if was[person] is :unplaced and place is :at(number) and @now.tables.has(number) {
+      places[person] = place
+    }
+  }
+
+  waiting = chain.filter(member => was[member] is :unplaced)
+  is_spread = chain_tables(places).size >= 2 and chain_tables(was).size < 2
+  if is_spread or waiting.any(member => places[member] != places[waiting[0]]) {
+    for member in waiting { places[member] = :unplaced }
+  }
+
+  seated = everyone.count(person => places[person] != was[person])
+  left = places.count(place => place is :unplaced)
+  if seated > 0 { @rearrange(places) }
+  people = if seated == 1 { "1 person" } else { "{seated} people" }
+  "Seated {people} as in round {round}." + if left > 0 { " {left} still unplaced." } else { "" }
+}
+
 fn Model.save(edit self) {
   @rows = @rows.filter(row => row.round != @round or not names.has(row.name))
   for person, place in @now.places {
@@ -218,6 +243,7 @@ type Step =
   | toggle_pin(Someone)
   | nobody_came
   | fill
+  | seat_as_before
   | swap
   | arrange
   | add_table
@@ -311,6 +337,7 @@ fn Sitting.go_to(edit self, key: Str, round: Int?, agrees: Bool) {
 
 fn Sitting.perform(edit self, step: Step) {
   rounds = @model.rows.map(row => row.round) + [@model.next_round()]
+  round_before = rounds.filter(round => round < @model.round).max()
   match step {
     :send(person, digit) => {
       @highlight(person)
@@ -333,6 +360,12 @@ fn Sitting.perform(edit self, step: Step) {
     :fill => {
       @press("f")
       if @model.now.places.has(:unplaced) { @model.accept_fill(@app.board.places) }
+    }
+    :seat_as_before => {
+      highlighted = @app.highlighted
+      @press("r")
+      notice = @model.seat_as_before(round_before)
+      expect @screen.lines().has(notice) and @app.highlighted == highlighted
     }
     :swap => {
       @press("n")
@@ -360,8 +393,7 @@ fn Sitting.perform(edit self, step: Step) {
     }
     :save(agrees) => @save("s", agrees)
     :print => @save("p", true)
-    :previous_round(agrees) =>
-      @go_to("[", rounds.filter(round => round < @model.round).max(), agrees)
+    :previous_round(agrees) => @go_to("[", round_before, agrees)
     :next_round(agrees) => @go_to("]", rounds.filter(round => round > @model.round).min(), agrees)
     :restart => {
       @app = start_app()
@@ -414,7 +446,7 @@ test "a sitting agrees with the model" (past: Past, steps: Steps) {
 }
 
 fn random_change(edit rng: random.Rng) -> Step {
-  match rng.below(31) {
+  match rng.below(34) {
     0..=5 => :send(rng.below(6), rng.below(4))
     6..=10 => :toggle_absence(rng.below(6))
     11..=13 => :fill
@@ -425,6 +457,7 @@ fn random_change(edit rng: random.Rng) -> Step {
     22 => :save(true)
     23..=26 => :toggle_pin(rng.below(6))
     27..=29 => :arrange
+    30..=32 => :seat_as_before
     else => :nobody_came
   }
 }
@@ -459,4 +492,12 @@ test "a correction agrees with the model, wherever the linked people were saved"
     var tried = copy sitting
     for step in [correction, :swap, :send(2, 1), :undo, :undo, :fill] { tried.perform(step) }
   }
+}
+
+test "r agrees with the model, wherever the linked people sat and wherever they are now" {
+  spots: List<Digit?> = [none, 0, 1, 2, 3]
+  before: [Digit?; 6] = [spots[each(0..5)], spots[each(0..5)], 1, 1, 2, 3]
+  now: [Digit?; 6] = [0, spots[each(0..4)], spots[each(0..5)], 1, 2, 0]
+  var sitting = Sitting.new([before, now])
+  for step in [Step.previous_round(true), :seat_as_before, :undo] { sitting.perform(step) }
 }

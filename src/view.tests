@@ -620,7 +620,7 @@ test "? explains the keys and marks, on one screen" {
   expect not app.has_unsaved_changes()
 }
 
-const every_key = "hjkl0123<>a\rnfb*+-u[]syn?"
+const every_key = "hjkl0123<>a\rnfrb*+-u[]syn?"
 
 test "after any keys, everyone is on the screen once, and linked people are together" (
   choices: List<u8>,
@@ -652,7 +652,7 @@ test "after any keys, everyone is on the screen once, and linked people are toge
 }
 
 test "no key loses changes unless the screen has said so, and Ctrl-C always quits or asks" {
-  keys = "1fb*u[]spq?yn\x03"
+  keys = "1frb*u[]spq?yn\x03"
   var app = small_app(rounds: two_rounds), session = ui.Session.new((80, 24)), screen = ""
   var rng = random.new(each(0..60))
   for _ in 0..20 {

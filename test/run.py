@@ -2,7 +2,7 @@
 """Types into the built program, $PROGRAM, on a pseudo-terminal, and checks the files it writes.
 
 It makes a round for thirty people with ten years of weekly rounds behind them, and then for a
-thousand people with one year. It also times `b`.
+thousand people with one year, and repeats each with `r`. It also times `b`.
 """
 import collections
 import csv
@@ -97,6 +97,14 @@ def check(people, rounds):
     assert [page.splitlines()[3:] for page in pages] == [
         sorted(tables[number]) for number in sorted(tables)
     ]
+
+    # The next week, the same person is absent, and the others go back to their tables.
+    started = time.monotonic()
+    type_into(folder, b"arsq")
+    print(f"r for {people} people: {time.monotonic() - started:.1f} s")
+    assert tables_by_round(folder)[rounds + 2] == {
+        number: sorted(group) for number, group in tables.items()
+    }
 
 
 def seconds_used():
