@@ -66,8 +66,8 @@ seats that are handed over for saving. They don't rule out a panic.
 - Everyone is at exactly one of the board's tables, or unplaced, or absent.
 - Every round has all of the links, keep-apart rules and hosts, whatever is done in it. Two people
   are linked if, and only if, a chain of `together` pairs joins them.
-- No move, swap, fill or `b` parts linked people who share a lane, or spreads a linked set over two
-  tables when it was at one or none. Only reopening a round, or undo, can bring back such seats.
+- No move, swap, fill, `b` or `r` parts linked people who share a lane, or spreads a linked set over
+  two tables when it was at one or none. Only reopening a round, or undo, can bring back such seats.
 - A move takes all of a linked set who are here, and nobody else. While the set is at two or more
   tables, it takes just those in the same lane.
 - A saved round reopens with everyone in the lane that they had, and the others absent.
@@ -87,6 +87,10 @@ seats that are handed over for saving. They don't rule out a panic.
   tested.
 - That `b`'s board ranks no lower than the filled one, and breaks no keep-apart rule that was being
   kept, is checked on every call. If that check failed, the board would stay as it was.
+- `r` moves nobody who has a seat, and doesn't change who is absent. It gives nobody a table but the
+  one that they had in the round that it goes by. Given those tables, it seats everyone unplaced
+  whose table is on the board, unless that would part linked people. Which round it goes by, and
+  when it's refused, are only tested.
 - Every save is given the board's own round and seats: everyone who is here, once, with their own
   table, and nobody who is absent.
 - Two people count as having met only if an earlier round has them both at one table, in rounds.csv
@@ -104,8 +108,8 @@ seats that are handed over for saving. They don't rule out a panic.
   power cut, a full disk and several copies saving at once.
 - That a save brings the round's lists up to date, or says that it couldn't.
 - That each key does its job. src/saving.tests plays random sittings of moves, absences, pins,
-  swaps, arranging, undo, saving, reopening and restarting. It compares the board, rounds.csv, the
-  printed lists and the next round's repeats with a model's.
+  swaps, arranging, `r`, undo, saving, reopening and restarting. It compares the board, rounds.csv,
+  the printed lists and the next round's repeats with a model's.
 - That no key loses unsaved changes without a question.
 - Which tables a round opens with, and all that's on the screen.
 

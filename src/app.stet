@@ -4,7 +4,7 @@ import ./board { Board, Place, keeps_links }
 import ./fill
 import ./folder { Workshop }
 import ./grid { Count, Direction, Grid, cycle }
-import ./history { History, Round }
+import ./history { History, Round, Seat }
 import ./opening
 import ./pairs { Rules }
 import ./roster { PersonId, Roster }
@@ -181,6 +181,20 @@ pub fn App.fill_tables(edit self) {
 }
 
 pub fn App.seat_as_before(edit self) {
+  // Nobody who has a seat moves, and who is absent doesn't change.
+  claim every person, was in old @board.places {
+    @board.is_here(person) == (was is not :absent)
+      and if was is :at(_) { @board.places[person] == was }
+  }
+
+  // Nobody is given a table but the one that they had in the round before.
+  claim every person, was in old @board.places {
+    @board.places[person] == was
+      or (@board.places[person] is :at(number)
+        and @round_before() is some(earlier)
+        and @history.seats(earlier).has(Seat { person, table: number }))
+  }
+
   round = @round_before() else return @refuse("This is the first round.")
   waiting = @board.head_count(:unplaced)
   if waiting == 0 { return @refuse("Nobody is unplaced.") }

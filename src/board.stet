@@ -260,9 +260,38 @@ pub fn Board.move(edit self, person: PersonId, to: Place) {
   unpin_the_unseated(edit @pins, @places)
 }
 
+// Whether seating this unplaced person at the table would take them away from their party: from an
+// unplaced member who isn't wanted there, or from the one table that it's at.
+spec fn Board.would_part(
+  self,
+  person: PersonId,
+  number: Table,
+  wanted: Map<PersonId, Table>,
+) -> Bool {
+  party = @ties.party_of.get(person) else return false
+  any other, place in @places {
+    @ties.party_of.get(other) == party and match place {
+      :unplaced => wanted.get(other) != number
+      :at(theirs) => theirs != number and not sits_apart(@ties.party_of, @places, party)
+      :absent => false
+    }
+  }
+}
+
 // Seats each unplaced person at the table that's wanted for them, if the board has it, and it
 // wouldn't take them away from those linked to them.
 pub fn Board.seat_at(edit self, wanted: Map<PersonId, Table>) {
+  claim every person, was in old @places {
+    if was is :unplaced
+        and wanted.get(person) is some(number)
+        and @tables.has(number)
+        and not (old self).would_part(person, number, wanted) {
+      @places[person] == :at(number)
+    } else {
+      @places[person] == was
+    }
+  }
+
   @places = List.filled_by(@places.size, person => {
     if wanted.get(person) is some(number) and @can_seat(person, number, wanted) {
       Place.at(number)

@@ -86,6 +86,9 @@ pub fn History.seats(self, round: Round) -> List<Seat> { @rounds.get(round) else
 
 // Returns the table of each person who had one in this round.
 pub fn History.tables_in(self, round: Round) -> Map<PersonId, Table> {
+  claim every person, number in result { @seats(round).has(Seat { person, table: number }) }
+  claim every seat in @seats(round) { seat.table is none or result.has(seat.person) }
+
   var tables = Map<PersonId, Table>()
   for seat in @seats(round) {
     if seat.table is some(number) { tables[seat.person] = number }
