@@ -61,41 +61,42 @@ add columns of your own. The program reads them when it starts, and rounds.csv a
 
 ## What's proved
 The proofs start from the people, pairs and rounds that were read from the files, and stop at the
-seats that are handed over for saving. They don't rule out a panic.
+seats that are handed over for saving. They don't rule out a crash or a long wait. Three things that
+several of these rules rely on are only tested: that each key does its job, who counts as pinned,
+and which swaps the program tries.
 
 - Everyone is at exactly one of the board's tables, or unplaced, or absent.
 - Every round has all of the links, keep-apart rules and hosts, whatever is done in it. Two people
   are linked if, and only if, a chain of `together` pairs joins them.
-- No move, swap, fill, `b` or `r` parts linked people who share a lane, or spreads a linked set over
-  two tables when it was at one or none. Only reopening a round, or undo, can bring back such seats.
+- No move, swap, `f`, `b` or `r` parts linked people who are at one table, or unplaced together. Nor
+  does it spread a linked set over two tables when it was at one or none. Only reopening a round, or
+  undo, can bring back such seats.
 - A move takes all of a linked set who are here, and nobody else. While the set is at two or more
   tables, it takes just those in the same lane.
 - A saved round reopens with everyone in the lane that they had, and the others absent.
 - Marking someone absent or present changes their place, and nobody else's. Someone who comes joins
   their linked set if it's at just one table, and is otherwise unplaced.
 - A suggested swap lowers the repeat meetings by just as many as it says, and never adds to the
-  pairs who have met before. It seats nobody with someone they must be kept apart from, and leaves
-  nobody without a seat. It moves nobody who is pinned. Accepting it makes just that swap.
-- Of the swaps like that among those it tries, it's one with the fewest repeats, and then the fewest
-  pairs who have met. Listing the swaps to try is only tested.
-- Filling moves only the unplaced, and breaks no keep-apart rule, since pairs that contradict each
-  other are refused. Among the tables that wouldn't clash, spread a linked set or keep a host
-  from her table, it picks the emptiest, and then the one that adds the fewest repeats. The mix, and
-  that everyone gets a turn and in what order, are only tested.
+  pairs who have met before. It seats nobody with someone they must be kept apart from, unseats
+  nobody, and moves nobody who is pinned. Enter makes just that swap.
+- If any swap that's tried keeps those rules, one is offered. It's the one that leaves the fewest
+  repeats, and then the fewest pairs who have met.
+- `f` moves only the unplaced, and breaks no keep-apart rule.
+- The table that `f` picks for someone is the emptiest that the links, keep-apart rules and hosts
+  allow, and then the one that adds the fewest repeats. That they're then seated there, the order in
+  which people are seated, and the mix are only tested.
 - `b` moves nobody who is pinned, unseats nobody, and doesn't change who is absent. The board that
-  it works out has no swap on offer. Who counts as pinned, and that `b` finds a good board, are only
-  tested.
-- That `b`'s board ranks no lower than the filled one, and breaks no keep-apart rule that was being
-  kept, is checked on every call. If that check failed, the board would stay as it was.
-- `r` moves nobody who has a seat, and doesn't change who is absent. It gives nobody a table but the
-  one that they had in the round that it goes by. Given those tables, it seats everyone unplaced
-  whose table is on the board, unless that would part linked people. Which round it goes by, and
-  when it's refused, are only tested.
+  it finds has no swap on offer. How good that board is otherwise is only tested.
+- Each time `b` runs, it checks that its board is no worse than the one `f` would give, and breaks
+  no keep-apart rule that was being kept. If that check failed, the board would stay as it was.
+- `r` moves nobody who has a seat, and doesn't change who is absent. Anyone it seats gets the table
+  that they had in the round that it copies. That it copies the right round, and seats everyone it
+  can, are only tested.
 - Every save is given the board's own round and seats: everyone who is here, once, with their own
   table, and nobody who is absent.
-- Two people count as having met only if an earlier round has them both at one table, in rounds.csv
-  as it was last read. People whom pairs.csv links never count. That no meeting is missed is only
-  tested.
+- Two people count as having met only if an earlier round has them both at one table. Linked people
+  never count. That no meeting is missed, and that a save takes in corrections to earlier rounds,
+  are only tested.
 
 ## What's only tested
 - That every swap that NOTES.md allows is tried, and that tables keep their sizes. A slow model that
