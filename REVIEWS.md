@@ -58,3 +58,74 @@ These follow README.md or NOTES.md, but could hurt a leader.
   leads out of the folder is refused.
 - Ctrl-C over the help, Ctrl-Z and `fg`, a pipe in place of the terminal, and screens from 1 by 1 to
   300 by 80.
+
+## 2027-01-07, a second look, at 7a6e18d
+Two bugs were found, and both need a large workshop. All of this was seen in the built program, at
+80 by 24 unless it says otherwise. The code hasn't changed since the review above, whose findings
+aren't repeated.
+
+### Bug: once about a hundred people have left, a misspelled name isn't pointed out
+- **Input:** The roster is the six. Round 1 has a hundred people at table 1, `Former Member000` to
+  `Former Member099`. It's followed by `2,1,Anne` and `2,1,Bo`, where "Anne" is a slip for Ann.
+- **Right answer:** "Anne" can be read at the start. NOTES.md says that a name in rounds.csv that
+  isn't on the roster is pointed out then. It's the only sign that Ann's meeting won't count.
+- **What it did:** The notice covered the whole board, and ended with "Former Member093, Former …".
+  "Anne" was never shown. The wheel didn't scroll to it, and Page Down dismissed the notice. `1` `1`
+  then seated Ann with Bo, with "0 repeats".
+- **How far it goes:** "Anne" is shown after 90 such names, and not after 95. It's shown after 120
+  on a screen of 120 by 40. The names that are cut off are the last in the file, so they're the
+  newest. A weekly workshop that loses twenty people a year would get there in about five years.
+
+### Bug: `b` takes over a minute for a thousand people at a few tables, with linked sets
+- **Input:** The roster is P000 to P999. pairs.csv links thirty sets of three: P001 to P003, P004 to
+  P006, and so on up to P090. In rounds 1 to 5, m is 1, 7, 31, 113 and 389, and person i is at table
+  `(i * m % 1000) // 250 + 1`. Start with `--tables 4`, and press `b`.
+- **Right answer:** A board in about a quarter of a minute, which is README.md's figure for a
+  thousand.
+- **What it did:** The release build showed nothing for 74 s, and then moved 725 people to take the
+  repeats from 153479 to 153464. The highlight was on P000, who has no link.
+- **How far it goes:** It took 18 s without the links, and 3 s at 200 tables. With five random
+  rounds, and three runs sharing the machine, it took 84 s at four tables and 27 s at ten. At two
+  tables it took 66 s with one set, and 37 s with none. For 200 people it was always under 4 s.
+
+### For the owner to decide
+These follow README.md or NOTES.md, or neither covers them, but they could hurt a leader.
+
+1. **A swap that saves many repeats can be withheld.** Ann and Bo have met ten times, and each has
+   met Di, Ed and Flo once. Seat the six with `111222`, and `n` says "There's no swap to offer for
+   anyone." Yet one swap takes the repeats from 10 to 3, and `b` makes it. It's withheld since it
+   adds pairs who have met, though SPEC.md asks for the best swap, and `b` ranks repeats first.
+2. **A linked set of four is offered no swap with a table of eleven unlinked people.** With P00 to
+   P03 linked and two tables of ten, `r` offers "84 → 36". With two tables of eleven, it offers none.
+3. **After `r`, `b` doesn't take a host to her table.** With `at,Ann,2`, and Ann at table 1 last
+   week, `r`, `b` and `s` save her at table 1, with no notice.
+4. **A rule that's added during a sitting is ignored, with no notice.** Start with the six, and then
+   add `apart,Ann,Cy` to pairs.csv. `f` and `p` print them at one table. Should a save say that
+   pairs.csv or roster.csv has changed?
+5. **A newcomer is left off a round that was planned ahead.** Add Gus to the roster after saving a
+   round, and he's absent in it. `[` and `p` print its lists without him, and don't ask.
+6. **Two presses of Ctrl-C while `b` is working lose the unsaved seats.** With 200 people, both can
+   come before the question is drawn. The second answers it, so it's never seen.
+7. **`>` can pick up a linked person on the way.** Ann and Bo are linked, and sat at tables 1 and 2.
+   Reopening that round and carrying Ann to table 3 with `>` `>` takes Bo there too, and `s` records
+   it. No digit reaches a table above 9, so there the leader has no other key.
+8. **Looking at last week drops the pins.** After `s`, `[` and `]`, they're gone with no notice, and
+   `b` moves those people.
+9. **A roster column headed "Experience level" is ignored, with no notice.** Everyone's experience
+   is then unknown, so `f` and `b` don't mix them.
+
+### Tried, and found right
+- 300 random sittings of 70 keys at 240 by 80, for six to fourteen people with links, keep-apart
+  rules, hosts and pins. A separate model read each screen, and checked every repeat count and clash
+  mark, that the offer was the best that NOTES.md allows, and that Enter moved those marked `⇄`.
+- The thousand saves in those sittings, into a rounds.csv with shuffled rows and columns and the
+  leader's own notes. The other rounds, the notes and the printed lists were all right.
+- `b` on 25, 49 and 121 people, whose rounds were built to leave a seating with no repeats. It found
+  one each time.
+- The folder moved, replaced, or deleted and restored during a sitting. A mistake typed into
+  rounds.csv meanwhile, a limit on file size, and a folder called round-4.txt. Each save worked or
+  said why not.
+- Forty runs of keys typed all at once and one at a time, which gave the same screens and files.
+  Pasted text, a click, other control keys, and resizing under a question.
+- Names in Chinese, or with quotes, semicolons or no-break spaces. Odd ways to give the folder and
+  `--tables`.
