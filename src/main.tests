@@ -366,3 +366,48 @@ test "r saves nothing, and s then saves its seats as the new round" with scenari
     quit(program)
   })
 }
+
+const the_six = "name,experience\nAnn,\nBo,\nCy,\nDi,\nEd,\nFlo,\n"
+
+test "p asks about a rule that was added after the start, which counts after a restart"
+    with scenarios {
+  scenarios.run(main, autostart: false, () => {
+    write_file("club/roster.csv", the_six)
+    program = start_board("")
+    write_file("club/pairs.csv", "keep,first,second\napart,Ann,Cy\n")
+    press(program, "fp", "pairs.csv")
+    expect shows(program, "only after a restart") and not screen(program).contains("roster.csv")
+    press(program, "n", "(not saved)")
+    expect read_file("club/rounds.csv") is none and read_file("club/round-1.txt") is none
+
+    press(program, "py", "Its lists are in round-1.txt")
+    expect read_file("club/rounds.csv") is some(rows) and rows.contains("1,1,Ann\n1,1,Cy\n1,1,Ed\n")
+    expect read_file("club/round-1.txt") is some(lists) and lists.contains("\nAnn\nCy\nEd\n")
+    press(program, "p", "pairs.csv")
+    quit(program, "nq")
+
+    restarted = start_board("")
+    press(restarted, "[", "1 clash")
+    quit(restarted)
+  })
+}
+
+test "s asks only while the roster differs from the one that was loaded" with scenarios {
+  scenarios.run(main, autostart: false, () => {
+    write_file("club/roster.csv", the_six)
+    program = start_board("")
+    write_file("club/roster.csv", the_six)
+    press(program, "fs", "Saved round 1.")
+    saved = read_file("club/rounds.csv")
+
+    write_file("club/roster.csv", the_six + "Gus,\n")
+    press(program, "s", "roster.csv")
+    press(program, "y", "Saved round 1.")
+    expect read_file("club/rounds.csv") == saved
+
+    write_file("club/roster.csv", the_six)
+    press(program, "j", "q quit")
+    press(program, "s", "Saved round 1.")
+    quit(program)
+  })
+}
