@@ -1,5 +1,6 @@
 // Whole sittings, from the keys to the disk and back. After every step, the board, the repeats on
 // the screen, rounds.csv and the lists are compared with a plain model's.
+import file_details
 import io
 import random
 import system { FakeDisk }
@@ -282,16 +283,18 @@ fn Sitting.new(past: [[Digit?; 6]]) -> Sitting {
   Sitting { app: start_app(), model }
 }
 
-fn Sitting.press(edit self, keys: Str) {
-  var session = ui.Session.new((80, 8))
+fn screen_after(edit app: App, keys: Str, rows: Size = 24) -> Text {
+  var session = ui.Session.new((80, rows))
   session.send_keys(keys)
-  @screen = session
+  session
     .render((edit provider) => with ui.View = edit provider {
-      view.show(edit @app)
-      carry_out(edit @app, "club")
+      view.show(edit app)
+      carry_out(edit app, "club")
     })
     .text()
 }
+
+fn Sitting.press(edit self, keys: Str) { @screen = screen_after(edit @app, keys, rows: 8) }
 
 // Goes across to this person's lane, and then down it.
 fn Sitting.highlight(edit self, person: Someone) {
@@ -500,4 +503,124 @@ test "r agrees with the model, wherever the linked people sat and wherever they 
   now: [Digit?; 6] = [0, spots[each(0..4)], spots[each(0..5)], 1, 2, 0]
   var sitting = Sitting.new([before, now])
   for step in [Step.previous_round(true), :seat_as_before, :undo] { sitting.perform(step) }
+}
+
+// The rest of these tests change the folder behind the program's back, even while it's asking.
+table Input | file: Str    | usual: Str {
+  roster    | "roster.csv" | "name\nAnn\nBo\nCy\n"
+  pairs     | "pairs.csv"  | "keep,first,second\napart,Bo,Cy\n"
+}
+
+type Contents = usual | longer | same_size | blank | missing | not_utf8 | folder | broken_link
+
+fn rewrite(input: Input, contents: Contents) {
+  path: Path = "club/{input.file}"
+  io.remove(path)
+  match contents {
+    :usual => io.save(path, input.usual)
+    :longer => io.save(path, input.usual + "\n")
+    :same_size => io.save(path, input.usual.replace("Cy", "Di"))
+    :blank => io.save(path, "")
+    :missing => {}
+    :not_utf8 => io.save(path, [u8(0xe9)])
+    :folder => io.make_folders(path)
+    :broken_link => file_details.make_symlink("gone.csv", path)
+  }
+}
+
+// Something that no save may pass over until the leader has agreed to it.
+type Concern = changed(Input)
+
+type Event = rewrite(Input, Contents) | save | print | yes | no
+
+type Meddling {
+  app: App,
+  at_start: List<Contents>,
+  inputs: List<Contents>,
+  // What the open question is about, and what she has agreed to since she pressed s or p.
+  asked: List<Concern> = [],
+  agreed: List<Concern> = [],
+}
+
+fn Meddling.new(pairs: Contents) -> Meddling {
+  inputs: List<Contents> = [:usual, pairs]
+  io.make_folders("club")
+  for input in Input.all { rewrite(input, inputs[Int(input)]) }
+  var app = start_app()
+  _ = screen_after(edit app, "112")
+  Meddling { app, at_start: inputs, inputs }
+}
+
+fn Meddling.concerns(self) -> List<Concern> {
+  changed = Input.all.filter(input => @inputs[Int(input)] != @at_start[Int(input)])
+  changed.map(input => Concern.changed(input))
+}
+
+// Returns the concerns that the question is about. It has to be exact about any kind that it
+// raises.
+fn Meddling.raised_by(self, screen: Str) -> List<Concern> {
+  named = Input.all.filter(input => screen.contains(input.file))
+  expect screen.contains("only after a restart")
+  expect named.map(input => Concern.changed(input)) == @concerns()
+  @concerns()
+}
+
+fn saved_files() -> List<Text> {
+  files = io.list_names("club").filter(name => name.starts_with("round"))
+  files.map(name => io.read_text("club/{name}"))
+}
+
+// Presses a key that saves, unless there's something to ask about.
+fn Meddling.go_on(edit self, key: Str) {
+  (files, repeats) = (saved_files(), @app.board.repeat_count())
+  screen = screen_after(edit @app, key)
+  if @concerns().all(concern => @agreed.has(concern)) {
+    expect screen.contains("Saved round") and @app.question is none
+    @asked = []
+  } else {
+    expect screen.contains("y yes") and saved_files() == files
+    expect @app.board.repeat_count() == repeats
+    @asked = @raised_by(screen)
+    expect @asked.any(concern => not @agreed.has(concern))
+  }
+}
+
+fn Meddling.perform(edit self, event: Event) {
+  match event {
+    :rewrite(input, contents) => {
+      rewrite(input, contents)
+      @inputs[Int(input)] = contents
+    }
+    :save | :print => if @asked.is_empty() {
+      @agreed = []
+      @go_on(if event is :save { "s" } else { "p" })
+    }
+    :yes => if not @asked.is_empty() {
+      @agreed += @asked
+      @go_on("y")
+    }
+    :no => if not @asked.is_empty() {
+      (files, before) = (saved_files(), copy @app)
+      _ = screen_after(edit @app, "n")
+      expect @app.question is none and saved_files() == files
+      expect @app.board == before.board and @app.history == before.history
+      expect @app.has_unsaved_changes() == before.has_unsaved_changes()
+      @asked = []
+    }
+  }
+}
+
+type Events = List<Event> where it.size <= 30
+
+test "a save goes ahead just when the leader has agreed to all that has changed" (events: Events) {
+  var meddling = Meddling.new(each(Contents.usual, :blank, :missing))
+  for event in events + [:save, :yes, :yes] { meddling.perform(event) }
+}
+
+test "each change to a file is asked about, even if it comes while another question is open" {
+  (first, second) = each((Input.roster, Input.pairs), (:pairs, :roster))
+  contents = each(Contents.all)
+  var meddling = Meddling.new(each(Contents.usual, :blank, :missing))
+  events: List<Event> = [:rewrite(first, :longer), :print, :rewrite(second, contents), :yes, :yes]
+  for event in events { meddling.perform(event) }
 }
