@@ -23,6 +23,7 @@
 10. `b` never unseats anyone, or changes who is absent.
 11. `r` never moves anyone who already has a seat.
 12. `r` never changes who is absent.
+13. No save or printout ignores a changed roster.csv or pairs.csv without asking.
 
 ## Other rules
 - Links chain: if A stays with B and B with C, then A stays with C, even while B is away.
@@ -82,6 +83,8 @@
 - A saved round reopens with its seats as they were. Anyone with no row in it is absent. There's a
   warning only if a linked set is at two or more tables.
 - Printing writes a text file with a page for each table. The program doesn't talk to a printer.
+- A file has changed if its bytes differ from those at the start, or it has appeared, gone or become
+  unreadable. `y` covers just the files that the question named, and just that one save.
 - If a round has changed in rounds.csv since it was loaded, saving asks before replacing it.
 - Saving reads rounds.csv again, so from then on the repeats go by any corrections to earlier
   rounds.

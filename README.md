@@ -51,13 +51,16 @@ quarter of a minute, and keys wait until it's done.
 
 ## The workshop's folder
 Keep these in a spreadsheet, and save them as UTF-8 CSV. Only the roster is required, and you can
-add columns of your own. The program reads them when it starts, and rounds.csv again at each save.
+add columns of your own.
 
 | File | Columns | A row is |
 |-|-|-|
 | roster.csv | `name`, `experience` | A person. Experience is `beginner`, `intermediate` or `advanced`, 1 to 3, or blank. |
 | pairs.csv | `keep`, `first`, `second` | Two names to keep `together` or `apart`, or a host: `at,Ann,2` gives Ann table 2 every week. |
 | rounds.csv | `round`, `table`, `name` | Someone who came to a round. Saving writes these, and you can type in earlier rounds. |
+
+Changes to roster.csv and pairs.csv count only after a restart. Until then, every `s` and `p` names
+the files that have changed, and asks before it saves the board as it stands.
 
 ## What's proved
 The proofs start from the people, pairs and rounds that were read from the files, and stop at the
@@ -94,6 +97,8 @@ and which swaps the program tries.
   can, are only tested.
 - Every save is given the board's own round and seats: everyone who is here, once, with their own
   table, and nobody who is absent.
+- Neither a round nor its lists are written unless the check for a changed roster.csv or pairs.csv
+  has passed. That the check notices every change, and what the question says, are only tested.
 - Two people count as having met only if an earlier round has them both at one table. Linked people
   never count. That no meeting is missed, and that a save takes in corrections to earlier rounds,
   are only tested.

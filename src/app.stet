@@ -2,7 +2,7 @@
 import ./arrange
 import ./board { Board, Place, keeps_links }
 import ./fill
-import ./folder { Workshop }
+import ./folder { Source, Workshop }
 import ./grid { Count, Direction, Grid, cycle }
 import ./history { History, Round, Seat }
 import ./opening
@@ -16,6 +16,7 @@ pub type App {
   pub readonly roster: Frozen<Roster>,
   rules: Frozen<Rules>,
   pub readonly history: Frozen<History>,
+  pub readonly sources: Frozen<List<Source>>,
   usual_tables: Count,
   pub readonly round: Round,
   pub readonly board: Board,
@@ -54,17 +55,24 @@ pub data Save {
   prints: Bool = false,
   // The leader has agreed to overwrite someone else's version of the round.
   replaces: Bool = false,
+  // The files whose changes the leader has agreed to do without.
+  ignores: List<Text> = [],
 }
 
 // Each of these is answered with yes or no.
-pub type Question = save_unfinished(Save) | replace(Save) | quit_unsaved | leave_unsaved(Round)
+pub type Question =
+  | save_unfinished(Save)
+  | ignore_changes(Save, files: List<Text>)
+  | replace(Save)
+  | quit_unsaved
+  | leave_unsaved(Round)
 
 type Snapshot { board: Board, highlighted: PersonId }
 
 pub fn App.new(take workshop: Workshop, tables: Count? = none) -> App {
   claim result.rules == Frozen.of(old workshop.rules)
 
-  Workshop { roster, rules, history } = take workshop
+  Workshop { roster, rules, history, sources } = take workshop
   round = history.round_numbers().last() else panic("there's always a round to work on")
   usual_tables = tables else roster.size().ceil_div(usual_table_size)
   board = opening.board_for(roster.size(), rules, history, round, usual_tables)
@@ -73,6 +81,7 @@ pub fn App.new(take workshop: Workshop, tables: Count? = none) -> App {
     rules: Frozen.of(rules),
     notice: about_unknown(history.unknown_names),
     history: Frozen.of(history),
+    sources: Frozen.of(sources),
     usual_tables,
     round,
     saved_places: board.places,

@@ -65,6 +65,7 @@ fn ask(edit app: App, question: Question) {
 fn go_ahead(edit app: App, question: Question) {
   match question {
     :save_unfinished(save) => app.pending_save = save
+    :ignore_changes(save, files) => app.pending_save = Save { ..save, ignores: files }
     :replace(save) => app.pending_save = Save { ..save, replaces: true }
     :quit_unsaved => ui.quit()
     :leave_unsaved(round) => app.open(round)
@@ -74,6 +75,10 @@ fn go_ahead(edit app: App, question: Question) {
 fn wording(app: App, question: Question) -> (Text, Text) {
   match question {
     :save_unfinished(_) => ("Save it as it is?", loose_ends(app))
+    :ignore_changes(_, files) => (
+      "Save the board as it stands?",
+      "Changed since the start: {files.join(", ")}.\nChanges count only after a restart.",
+    )
     :replace(_) => (
       "Replace round {app.round}?",
       "Another version of this round has been saved in rounds.csv since you opened it.",

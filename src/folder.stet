@@ -11,32 +11,70 @@ pub data Trouble { message: Text }
 // The file's rows for a round aren't those that were loaded.
 pub data ChangedElsewhere {}
 
+// These files have changed, appeared, gone or become unreadable since they were loaded.
+pub data SourcesChanged { files: List<Text> }
+
 // How long a save waits for another copy of the program to finish its own.
 const wait_for_turn = 5s
 
-pub data Workshop { roster: Roster, rules: Rules, history: History }
+// A file that's read only at the start, and what it held then. The text is none if it was missing.
+pub data Source { file: Text, text: Text? }
+
+pub data Workshop { roster: Roster, rules: Rules, history: History, sources: List<Source> = [] }
 
 pub fn load(folder: Path) -> Workshop {
-  roster = load_roster(folder)
-  Workshop { rules: load_rules(folder, roster), history: load_history(folder, roster), roster }
+  roster_text = read(folder, "roster.csv")
+  roster = parse_roster(roster_text)
+  pairs_text = read(folder, "pairs.csv")
+  Workshop {
+    rules: parse_rules(pairs_text, roster),
+    history: parse_history(read(folder, "rounds.csv"), roster),
+    roster,
+    sources: [
+      Source { file: "roster.csv", text: roster_text },
+      Source { file: "pairs.csv", text: pairs_text },
+    ],
+  }
 }
 
-fn load_roster(folder: Path) -> Roster {
-  text = read(folder, "roster.csv") else fail Trouble {
+fn parse_roster(contents: Text?) -> Roster {
+  text = unless_blank(contents) else fail Trouble {
     message: "that folder needs a roster.csv, with the columns name and experience",
   }
 
   Roster.parse(text) catch e { fail trouble_in("roster.csv", e) }
 }
 
-fn load_history(folder: Path, roster: Roster) -> History {
-  text = read(folder, "rounds.csv") else return History.new()
+fn parse_history(contents: Text?, roster: Roster) -> History {
+  text = unless_blank(contents) else return History.new()
   History.parse(text, roster) catch e { fail trouble_in("rounds.csv", e) }
 }
 
-fn load_rules(folder: Path, roster: Roster) -> Rules {
-  text = read(folder, "pairs.csv") else return Rules {}
+fn parse_rules(contents: Text?, roster: Roster) -> Rules {
+  text = unless_blank(contents) else return Rules {}
   Rules.parse(text, roster) catch e { fail trouble_in("pairs.csv", e) }
+}
+
+fn unless_blank(contents: Text?) -> Str? {
+  text = try contents
+  if text.is_blank() { none } else { text }
+}
+
+// Fails with all of the files that have changed, unless each of them is to be ignored.
+pub fn check_sources(folder: Path, sources: [Source], ignored: [Text]) {
+  files = sources.filter(source => has_changed(folder, source)).map(source => source.file)
+  if not files.all(file => ignored.has(file)) { fail SourcesChanged { files } }
+}
+
+// A file that can't be read has changed, since the program wouldn't have started with it. So has a
+// named pipe, which isn't read because that could wait forever.
+fn has_changed(folder: Path, source: Source) -> Bool {
+  {
+    if io.stat("{folder}/{source.file}") is some(stat) and stat.kind is not :file { return true }
+    read(folder, source.file) != source.text
+  } catch _ {
+    true
+  }
 }
 
 // Saves a round, and returns all that the file then holds. Unless `expected` is none, the file has
@@ -87,15 +125,13 @@ fn rounds_text(contents: [u8]?) -> Str {
   if text.is_blank() { history.empty_file } else { text }
 }
 
-// Returns none if the file is missing or blank.
+// Returns none if the file is missing.
 fn read(folder: Path, file: Str) -> Text? {
-  text = io.read_text("{folder}/{file}") catch e {
+  io.read_text("{folder}/{file}") catch e {
     if e.reason is not :missing { fail Trouble { message: e.unquoted() } }
     refuse_broken_link(folder, file)
     return none
   }
-
-  if text.is_blank() { none } else { text }
 }
 
 // Such a link reads as a missing file, but the leader expects its rows to count.

@@ -13,9 +13,17 @@ import ./grid
 import ./saving
 import ./view
 
-// A round is saved only through `carry_out`, so its claim covers every save.
+// A round and its lists are saved only through `carry_out`, so its claims cover every save.
 claim never uses folder.save_round except [saving.carry_out]
-claim never uses files except [folder.load, folder.save_round, folder.has_lists, folder.save_lists]
+claim never uses folder.save_lists except [saving.carry_out]
+
+claim never uses files except [
+  folder.load,
+  folder.check_sources,
+  folder.save_round,
+  folder.has_lists,
+  folder.save_lists,
+]
 
 // Divides the people in FOLDER/roster.csv into tables.
 data Options {

@@ -1,6 +1,6 @@
 // Carries out the saves that the leader asks for, so that the view needn't touch the disk.
 import ./app { App, Save }
-import ./folder { ChangedElsewhere, Trouble }
+import ./folder { ChangedElsewhere, SourcesChanged, Trouble }
 import ./handout
 import ./history
 
@@ -10,11 +10,19 @@ pub fn carry_out(edit app: App, path: Path) {
     round == old app.round and recorded == history.seats_of(old app.board)
   }
 
+  // Nothing is written until the roster and the pairs have passed their check.
+  claim before folder.save_round(_, _, _, _, _) { folder.check_sources returned _ }
+  claim before folder.save_lists(_, _, _) { folder.save_round returned _ }
+
   save = app.pending_save.take() else return
   expected = if save.replaces { none } else { app.history.seats(app.round) }
   seats = history.seats_of(app.board)
-  saved = folder.save_round(path, app.roster, app.round, seats, expected) catch e {
+  saved = {
+    folder.check_sources(path, app.sources, save.ignores)
+    folder.save_round(path, app.roster, app.round, seats, expected)
+  } catch e {
     match e {
+      SourcesChanged(changed) => app.question = :ignore_changes(save, changed.files)
       ChangedElsewhere(_) => app.question = :replace(save)
       Trouble(trouble) => app.refuse("Not saved: {trouble.message}")
     }
