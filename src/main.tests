@@ -411,3 +411,50 @@ test "s asks only while the roster differs from the one that was loaded" with sc
     quit(program)
   })
 }
+
+const two_threes = "round,table,name\n1,1,Ann\n1,1,Bo\n1,1,Cy\n1,2,Di\n1,2,Ed\n1,2,Flo\n"
+const filled_round = "2,1,Ann\n2,1,Cy\n2,1,Ed\n2,2,Bo\n2,2,Di\n2,2,Flo\n"
+
+fn fill_second_round() -> HostProcess {
+  write_file("club/roster.csv", the_six)
+  write_file("club/rounds.csv", two_threes)
+  program = start_board("")
+  press(program, "f", "Round 2 (not saved)  6 here  2 repeats")
+  program
+}
+
+test "s asks if rounds.csv has been deleted, until that's accepted or the file is back"
+    with scenarios {
+  is_put_back = each(false, true)
+  scenarios.run(main, autostart: false, () => {
+    program = fill_second_round()
+    scenarios.remove_file("club/rounds.csv")
+    press(program, "s", "round 1")
+    program.type_text("n")
+    expect becomes_true(1s, () => not screen(program).contains("round 1"))
+    expect read_file("club/rounds.csv") is none and shows(program, "(not saved)  6 here  2 repeats")
+    if is_put_back {
+      write_file("club/rounds.csv", two_threes)
+      press(program, "s", "(saved)  6 here  2 repeats")
+      expect read_file("club/rounds.csv") == two_threes + filled_round
+    } else {
+      press(program, "sy", "(saved)  6 here  0 repeats")
+      expect read_file("club/rounds.csv") == "round,table,name\n" + filled_round
+    }
+
+    press(program, "j", "q quit")
+    press(program, "s", "Saved round 2.")
+    quit(program)
+  })
+}
+
+test "s asks about a row that's been cut short, but not about a changed table" with scenarios {
+  scenarios.run(main, autostart: false, () => {
+    program = fill_second_round()
+    write_file("club/rounds.csv", two_threes.replace("1,2,Flo\n", "1,2,Fl"))
+    press(program, "s", "round 1")
+    write_file("club/rounds.csv", two_threes.replace("1,2,Flo", "1,3,Flo"))
+    press(program, "ns", "Round 2 (saved)  6 here  1 repeat")
+    quit(program)
+  })
+}
