@@ -24,6 +24,8 @@
 11. `r` never moves anyone who already has a seat.
 12. `r` never changes who is absent.
 13. No save or printout ignores a changed roster.csv or pairs.csv without asking.
+14. No save or printout goes ahead without asking if someone on the roster has lost their row in
+    another round since rounds.csv was loaded or last saved.
 
 ## Other rules
 - Links chain: if A stays with B and B with C, then A stays with C, even while B is away.
@@ -84,7 +86,10 @@
   warning only if a linked set is at two or more tables.
 - Printing writes a text file with a page for each table. The program doesn't talk to a printer.
 - A file has changed if its bytes differ from those at the start, or it has appeared, gone or become
-  unreadable. `y` covers just the files that the question named, and just that one save.
+  unreadable.
+- A save's questions come in this order: clashes and the unplaced, changed files, lost rows, and
+  replacing the round. `y` covers just the files or rows that were asked about, so any that change
+  or go while a question is open bring another. `n` writes nothing, and changes nothing.
 - If a round has changed in rounds.csv since it was loaded, saving asks before replacing it.
 - Saving reads rounds.csv again, so from then on the repeats go by any corrections to earlier
   rounds.

@@ -62,6 +62,10 @@ add columns of your own.
 Changes to roster.csv and pairs.csv count only after a restart. Until then, every `s` and `p` names
 the files that have changed, and asks before it saves the board as it stands.
 
+rounds.csv is read again at each save. If anyone on the roster has lost their row in another round
+since it was loaded or last saved, `s` and `p` ask first. The question names those rounds, or counts
+them if there are more than five. Answer `n` and put the rows back, or `y` to accept the loss.
+
 ## What's proved
 The proofs start from the people, pairs and rounds that were read from the files, and stop at the
 seats that are handed over for saving. They don't rule out a crash or a long wait. Three things that
@@ -112,6 +116,8 @@ and which swaps the program tries.
   has met.
 - Writing the seats into rounds.csv without touching other rounds. The tests include a crash, a
   power cut, a full disk and several copies saving at once.
+- That a save asks about lost rows, and about each change to the other files. src/saving.tests makes
+  random changes to the folder, even while a question is open.
 - That a save brings the round's lists up to date, or says that it couldn't.
 - That each key does its job. src/saving.tests plays random sittings of moves, absences, pins,
   swaps, arranging, `r`, undo, saving, reopening and restarting. It compares the board, rounds.csv,

@@ -4,7 +4,7 @@ import ./board { Board, Place, keeps_links }
 import ./fill
 import ./folder { Source, Workshop }
 import ./grid { Count, Direction, Grid, cycle }
-import ./history { History, Round, Seat }
+import ./history { History, Round, Seat, Visit }
 import ./opening
 import ./pairs { Rules }
 import ./roster { PersonId, Roster }
@@ -57,12 +57,15 @@ pub data Save {
   replaces: Bool = false,
   // The files whose changes the leader has agreed to do without.
   ignores: List<Text> = [],
+  // The rows of other rounds whose loss the leader has accepted.
+  gives_up: List<Visit> = [],
 }
 
 // Each of these is answered with yes or no.
 pub type Question =
   | save_unfinished(Save)
   | ignore_changes(Save, files: List<Text>)
+  | accept_loss(Save, visits: List<Visit>)
   | replace(Save)
   | quit_unsaved
   | leave_unsaved(Round)

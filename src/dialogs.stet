@@ -2,7 +2,10 @@
 import extra/term_ui as ui
 import extra/tui { Key, Style }
 import ./app { App, Question, Save }
+import ./history { Visit }
 import ./lanes { muted }
+
+const max_rounds_named = 5
 
 const help_rows: List<(Text, Text)> = [
   ("arrows, h j k l", "Highlight someone"),
@@ -66,6 +69,7 @@ fn go_ahead(edit app: App, question: Question) {
   match question {
     :save_unfinished(save) => app.pending_save = save
     :ignore_changes(save, files) => app.pending_save = Save { ..save, ignores: files }
+    :accept_loss(save, visits) => app.pending_save = Save { ..save, gives_up: visits }
     :replace(save) => app.pending_save = Save { ..save, replaces: true }
     :quit_unsaved => ui.quit()
     :leave_unsaved(round) => app.open(round)
@@ -79,6 +83,10 @@ fn wording(app: App, question: Question) -> (Text, Text) {
       "Save the board as it stands?",
       "Changed since the start: {files.join(", ")}.\nChanges count only after a restart.",
     )
+    :accept_loss(_, visits) => (
+      "Save without the lost rows?",
+      "Rows have gone from {rounds_of(visits)}.\nThey're no longer in rounds.csv.",
+    )
     :replace(_) => (
       "Replace round {app.round}?",
       "Another version of this round has been saved in rounds.csv since you opened it.",
@@ -87,6 +95,13 @@ fn wording(app: App, question: Question) -> (Text, Text) {
     :leave_unsaved(round) =>
       ("Go to round {round} without saving?", "Your changes to round {app.round} will be lost.")
   }
+}
+
+fn rounds_of(visits: [Visit]) -> Text {
+  rounds = Set.of(visits.map(visit => visit.round)).keys().sorted()
+  if rounds.size > max_rounds_named { return "{rounds.size} rounds" }
+  numbers = rounds.map(round => "{round}").join(", ")
+  if rounds.size == 1 { "round {numbers}" } else { "rounds {numbers}" }
 }
 
 fn loose_ends(app: App) -> Text {

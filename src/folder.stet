@@ -1,6 +1,6 @@
 // The files in a workshop's folder. No other module reads or writes any.
 import io
-import ./history { History, Round, Seat }
+import ./history { History, Round, Seat, Visit }
 import ./pairs { Rules }
 import ./roster { Roster }
 import ./sheet { Mistake }
@@ -10,6 +10,9 @@ pub data Trouble { message: Text }
 
 // The file's rows for a round aren't those that were loaded.
 pub data ChangedElsewhere {}
+
+// The file no longer has these rows of other rounds.
+pub data RowsLost { visits: List<Visit> }
 
 // These files have changed, appeared, gone or become unreadable since they were loaded.
 pub data SourcesChanged { files: List<Text> }
@@ -78,19 +81,25 @@ fn has_changed(folder: Path, source: Source) -> Bool {
 }
 
 // Saves a round, and returns all that the file then holds. Unless `expected` is none, the file has
-// to have those seats for the round, so that someone else's aren't overwritten.
+// to have those seats for the round, so that someone else's aren't overwritten. It also has to have
+// the rows of the other rounds in `known`, apart from those that are `given_up`.
 pub fn save_round(
   folder: Path,
   roster: Roster,
   round: Round,
   seats: [Seat],
   expected: List<Seat>?,
+  known: History,
+  given_up: [Visit],
 ) -> History {
   refuse_broken_link(folder, "rounds.csv")
   var saved = History.new()
   io.update("{folder}/rounds.csv", wait: wait_for_turn, contents => {
     before = rounds_text(contents)
-    found = History.parse(before, roster).seats(round)
+    on_disk = History.parse(before, roster)
+    visits = known.lost_in(on_disk, round)
+    if not Set.of(given_up).has_all(Set.of(visits)) { fail RowsLost { visits } }
+    found = on_disk.seats(round)
     if expected is some(loaded) and found != loaded and found != seats { fail ChangedElsewhere {} }
     after = history.with_round(before, roster, round, seats)
     saved = History.parse(after, roster)
@@ -100,6 +109,7 @@ pub fn save_round(
       io.Error(error) => fail Trouble { message: error.unquoted() }
       Mistake(mistake) => fail trouble_in("rounds.csv", mistake)
       Trouble(trouble) => fail trouble
+      RowsLost(lost) => fail lost
       ChangedElsewhere(changed) => fail changed
     }
   }

@@ -44,10 +44,11 @@ test "a file that's listed in the folder and can't be read is never taken as emp
 
 test "a save doesn't start the rounds afresh if their file can no longer be read" {
   write_files()
-  roster = load("club").roster
+  workshop = load("club")
   obstruct("rounds.csv", each(Obstacle.all))
   before = io.list_names("club")
-  expect save_round("club", roster, 2, [Seat { person: 0, table: 1 }], none) fails Trouble {
+  seats = [Seat { person: 0, table: 1 }]
+  expect save_round("club", workshop.roster, 2, seats, none, workshop.history, []) fails Trouble {
     message,
   } and message.contains("rounds.csv")
 

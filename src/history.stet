@@ -12,6 +12,9 @@ pub type Round = Int where it >= 1
 
 pub data Seat { person: PersonId, table: Table? }
 
+// Someone's row in a round, whatever its table.
+pub data Visit { round: Round, person: PersonId }
+
 pub type History {
   // The seats of those who are on the roster.
   rounds: Map<Round, List<Seat>> = Map(),
@@ -83,6 +86,28 @@ pub fn History.round_numbers(self) -> List<Round> {
 
 // Returns a round's seats in the roster's order, or none at all if it hasn't been saved.
 pub fn History.seats(self, round: Round) -> List<Seat> { @rounds.get(round) else [] }
+
+// Returns the rows that a later reading of the file no longer has, apart from those in this round.
+pub fn History.lost_in(self, later: History, round: Round) -> List<Visit> {
+  claim every number, seats in @rounds {
+    every seat in seats {
+      number == round
+        or later.seats(number).any(other => other.person == seat.person)
+        or result.has(Visit { round: number, person: seat.person })
+    }
+  }
+
+  var lost = List<Visit>()
+  for number, seats in @rounds {
+    if number == round { continue }
+    kept = Set.of(later.seats(number).map(seat => seat.person))
+    for seat in seats {
+      if not kept.has(seat.person) { lost.push(Visit { round: number, person: seat.person }) }
+    }
+  }
+
+  lost
+}
 
 // Returns the table of each person who had one in this round.
 pub fn History.tables_in(self, round: Round) -> Map<PersonId, Table> {

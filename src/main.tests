@@ -237,14 +237,16 @@ test "a save brings in corrections to earlier rounds, and undo keeps them" with 
 
     // Bo turns out to have been absent.
     write_file("club/rounds.csv", first_round.replace("1,1,Bo\n", ""))
-    press(program, "s", "(saved)  4 here  1 repeat")
+    press(program, "s", "Rows have gone from round 1.")
+    press(program, "y", "(saved)  4 here  1 repeat")
     press(program, "u", "1 unplaced  0 repeats")
     quit(program, "qy")
   })
 }
 
-test "copies that save at once needn't ask, if their rounds differ or their seats agree"
+test "copies whose rounds differ or whose seats agree can save at once, and ask only about lost rows"
     with scenarios {
+  (correction, anns_row) = each(("[2s", "1,2,Ann\n"), ("[as", ""))
   scenarios.run(main, autostart: false, () => {
     write_file("club/roster.csv", four_people)
     write_file("club/rounds.csv", first_round)
@@ -253,13 +255,19 @@ test "copies that save at once needn't ask, if their rounds differ or their seat
     // The simulator's own delays could otherwise add up to more than this test waits.
     sim.set_max_delay(5ms)
     simulate(only: [], () => {
-      for position, keys in ["[as", "1212s", "1212s"] { copies[position].type_text(keys) }
+      for position, keys in [correction, "1212s", "1212s"] { copies[position].type_text(keys) }
       wait(1s)
     })
 
+    for program in copies[1..] {
+      if anns_row == "" and screen(program).contains("Rows have gone from round 1.") {
+        press(program, "y", "Saved round")
+      }
+    }
+
     for program in copies { expect shows(program, "Saved round") }
     expect read_file("club/rounds.csv")
-      == first_round.replace("1,1,Ann\n", "") + "2,1,Ann\n2,1,Cy\n2,2,Bo\n2,2,Di\n"
+      == first_round.replace("1,1,Ann\n", anns_row) + "2,1,Ann\n2,1,Cy\n2,2,Bo\n2,2,Di\n"
     for program in copies { quit(program) }
   })
 }

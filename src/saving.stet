@@ -1,17 +1,17 @@
 // Carries out the saves that the leader asks for, so that the view needn't touch the disk.
 import ./app { App, Save }
-import ./folder { ChangedElsewhere, SourcesChanged, Trouble }
+import ./folder { ChangedElsewhere, RowsLost, SourcesChanged, Trouble }
 import ./handout
 import ./history
 
 pub fn carry_out(edit app: App, path: Path) {
   // What's saved is the board that's on the screen, under its own round's number.
-  claim before folder.save_round(_, _, round, recorded, _) {
+  claim before folder.save_round(_, _, round, recorded, _, _, _) {
     round == old app.round and recorded == history.seats_of(old app.board)
   }
 
   // Nothing is written until the roster and the pairs have passed their check.
-  claim before folder.save_round(_, _, _, _, _) { folder.check_sources returned _ }
+  claim before folder.save_round(_, _, _, _, _, _, _) { folder.check_sources returned _ }
   claim before folder.save_lists(_, _, _) { folder.save_round returned _ }
 
   save = app.pending_save.take() else return
@@ -19,10 +19,11 @@ pub fn carry_out(edit app: App, path: Path) {
   seats = history.seats_of(app.board)
   saved = {
     folder.check_sources(path, app.sources, save.ignores)
-    folder.save_round(path, app.roster, app.round, seats, expected)
+    folder.save_round(path, app.roster, app.round, seats, expected, app.history, save.gives_up)
   } catch e {
     match e {
       SourcesChanged(changed) => app.question = :ignore_changes(save, changed.files)
+      RowsLost(lost) => app.question = :accept_loss(save, lost.visits)
       ChangedElsewhere(_) => app.question = :replace(save)
       Trouble(trouble) => app.refuse("Not saved: {trouble.message}")
     }
