@@ -692,3 +692,22 @@ test "tables that are out of sight are counted, and come into view with the high
   screen = press(edit app, "h").text()
   expect screen.contains("tables 7-8 of 8") and screen.contains("Table 8")
 }
+
+const about_unknown = "In earlier rounds, but not on the roster: "
+
+// Returns the notice at the start, with its rows joined up.
+fn unknown_notice(rounds: Str, size: (Int, Int) = (80, 24)) -> Text {
+  var app = started("", rounds)
+  screen = press(edit app, "", size).text().words().list().join(" ")
+  about_unknown + (screen.cut_text(about_unknown).1 else "")
+}
+
+test "a misspelled name comes before a hundred people who have left, and the rest are counted" {
+  former = List.filled_by(100, n => "Former Member{n.zero_pad(3)}")
+  (first, second) = (former.map(name => "1,1,{name}\n").join(""), "2,1,Anne\n2,1,Bo\n")
+  notice = unknown_notice(each(first + second, second + first))
+  expect notice.starts_with(about_unknown + "Anne, Former Member000,")
+  expect notice.ends_with(" and {100 - former.count(name => notice.contains(name))} more")
+  expect unknown_notice("1,1,Former Member000\n" + second)
+    == about_unknown + "Anne, Former Member000"
+}
