@@ -711,3 +711,49 @@ test "a misspelled name comes before a hundred people who have left, and the res
   expect unknown_notice("1,1,Former Member000\n" + second)
     == about_unknown + "Anne, Former Member000"
 }
+
+fn unspaced(text: Str) -> Text { text.words().list().join("") }
+
+test "the names that aren't on the roster come newest first, and each is shown whole or counted" (
+  seed: Int,
+) {
+  var rng = random.new(seed), rows = List<(Int, Text)>()
+  stems: List<Text> = ["Al", "Former Member", "Smith-Jones", "山田太郎", "Long".repeat(30)]
+  for n in 0..=rng.below([3, 30, 300][rng.below(3)]) {
+    name = "{stems[rng.below(stems.size)]}{n}"
+    for _ in 0..=rng.below(3) { rows.push_unique((8 + rng.below(4), name)) }
+  }
+
+  rng.shuffle(edit rows)
+  var names = List<Text>()
+  for round in reverse 8..12 {
+    for (number, name) in rows {
+      if number == round { names.push_unique(name) }
+    }
+  }
+
+  // The very last round opens as it was saved, with an offer that takes a row.
+  has_offer = each(false, true)
+  last = Int.max_value()
+  extra = if has_offer { "1,1,Ann\n1,1,Bo\n{last},1,Ann\n{last},1,Bo\n{last},2,Cy\n" } else { "" }
+  var app = started("", extra + rows.map(((round, name)) => "{round},1,{name}").join("\n"))
+  size = each((80, 24), (120, 40), (47, 9))
+  screen = unspaced(press(edit app, "", size).text())
+  expect screen.contains("Enter:") == has_offer
+
+  endings = List.filled_by(names.size + 1, shown => {
+    rest = if shown < names.size { " and {names.size - shown} more" } else { "" }
+    about_unknown + names[..shown].join(", ") + rest
+  })
+
+  shown = endings.find_where(ending => screen.ends_with(unspaced(ending)))
+  expect shown is not none
+
+  // Neither one more name nor all of them would have fitted.
+  if shown is some(count) and count < names.size {
+    for longer in [endings[count + 1], endings[names.size]] {
+      app.notice = :caution(longer)
+      expect not unspaced(press(edit app, "", size).text()).ends_with(unspaced(longer))
+    }
+  }
+}
