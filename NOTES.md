@@ -106,4 +106,6 @@
   rounds.csv becomes one later, saving is refused. Such a round-N.txt counts as no lists file.
 - A name in rounds.csv that isn't on the roster is pointed out at the start, is kept in the file,
   and counts for nothing. A round that has only such names keeps its number, and opens as a new one.
+- Those names are listed by the highest round that has each, and then by their rows in that round.
+  "and N more" counts all that aren't shown whole.
 - `--tables` can't be more than the number of people on the roster.

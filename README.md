@@ -59,6 +59,10 @@ add columns of your own.
 | pairs.csv | `keep`, `first`, `second` | Two names to keep `together` or `apart`, or a host: `at,Ann,2` gives Ann table 2 every week. |
 | rounds.csv | `round`, `table`, `name` | Someone who came to a round. Saving writes these, and you can type in earlier rounds. |
 
+At the start, a notice lists the names in rounds.csv that aren't on the roster, newest first, since
+any of them may be misspelled. It shows only as many as fit on the screen, which is about ninety
+names of sixteen letters at 80 by 24. If there are others, it ends with "and N more".
+
 Changes to roster.csv and pairs.csv count only after a restart. Until then, every `s` and `p` names
 the files that have changed, and asks before it saves the board as it stands.
 

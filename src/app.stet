@@ -48,7 +48,8 @@ pub type App {
   claim @board.ties.met == opening.meetings_for(@roster.size(), @rules.together, @history, @round)
   claim every meeting in @board.ties.met { @history.have_met_before(@round, meeting.pair) }
 
-pub type Notice = done(Text) | caution(Text) | refused(Text)
+// The view words `unknown_names`, since it lists as many as the screen holds.
+pub type Notice = done(Text) | caution(Text) | refused(Text) | unknown_names
 
 pub data Save {
   // Printing is part of a save, so that what's on paper has been recorded too.
@@ -82,7 +83,7 @@ pub fn App.new(take workshop: Workshop, tables: Count? = none) -> App {
   App {
     roster: Frozen.of(roster),
     rules: Frozen.of(rules),
-    notice: about_unknown(history.unknown_names),
+    notice: if history.unknown_names.is_empty() { none } else { :unknown_names },
     history: Frozen.of(history),
     sources: Frozen.of(sources),
     usual_tables,
@@ -90,11 +91,6 @@ pub fn App.new(take workshop: Workshop, tables: Count? = none) -> App {
     saved_places: board.places,
     board,
   }
-}
-
-fn about_unknown(names: [Text]) -> Notice? {
-  if names.is_empty() { return none }
-  :caution("In earlier rounds, but not on the roster: {names.join(", ")}")
 }
 
 pub fn App.current_lane(self) -> Place { @board.places[@highlighted] }

@@ -18,7 +18,8 @@ pub data Visit { round: Round, person: PersonId }
 pub type History {
   // The seats of those who are on the roster.
   rounds: Map<Round, List<Seat>> = Map(),
-  // These people may have left the workshop, or their names may be misspelled.
+  // These people may have left the workshop, or their names may be misspelled. The newest come
+  // first, by the highest round that has each, and then by their rows in it.
   pub readonly unknown_names: List<Text> = [],
 }
   claim every _, seats in @rounds { seats_nobody_twice(seats) }
@@ -50,7 +51,8 @@ pub fn History.new() -> History { History {} }
 pub fn History.parse(text: Str, roster: Roster) -> History {
   sheet = Sheet.parse(text)
   columns = Columns.of(sheet)
-  var rounds = Map<Round, List<Seat>>(), seen = Set<(Round, Text)>(), unknown = Set<Text>()
+  var rounds = Map<Round, List<Seat>>(), seen = Set<(Round, Text)>()
+  var unknown = List<(Round, Text)>()
   for row in sheet.rows {
     invariant every _, seats in rounds { seats_nobody_twice(seats) }
     invariant every round, seats in rounds {
@@ -68,12 +70,13 @@ pub fn History.parse(text: Str, roster: Roster) -> History {
     edit seats = rounds.get_or_insert(round, [])
     match roster.find(name) {
       some(person) => seats.push(Seat { person, table })
-      none => _ = unknown.add(name)
+      none => unknown.push((round, name))
     }
   }
 
   for _, edit seats in rounds { seats.sort_by(seat => seat.person) }
-  History { rounds, unknown_names: unknown.keys() }
+  unknown.sort_by(((round, _)) => -round)
+  History { rounds, unknown_names: Set.of(unknown.map(((_, name)) => name)).keys() }
 }
 
 // Returns the saved rounds in order, and then the next one, unless the numbers have run out.

@@ -34,7 +34,7 @@ pub fn show(edit app: App) {
     lanes.show(app, marks, grid, side_width, lane_rows)
     about_highlighted(app, marks, columns)
     advice(app, marks, columns)
-    status_line(app, marks, columns)
+    status_line(app, marks, columns, rows)
     handle_keys(edit app, grid)
   })
 
@@ -193,11 +193,13 @@ fn without_swap(app: App) -> Str {
 
 // A long notice covers the rows above it, so that the lanes needn't move. Enter still makes the
 // swap, so the offer is drawn again above the notice.
-fn status_line(app: App, marks: Marks, columns: Size) {
+fn status_line(app: App, marks: Marks, columns: Size, rows: Size) {
+  room = if marks.suggestion is none { rows } else { rows - 1 }
   (text, style) = match app.notice {
     some(:done(text)) => (text, good)
     some(:caution(text)) => (text, warning)
     some(:refused(text)) => (text, alarm)
+    some(:unknown_names) => (fitted_names(app.history.unknown_names, columns, room), warning)
     none => return ui.label(key_summary, style: muted)
   }
 
@@ -206,4 +208,22 @@ fn status_line(app: App, marks: Marks, columns: Size) {
     if marks.suggestion is not none { advice(app, marks, columns) }
     ui.text(text, style: style)
   })
+}
+
+// Returns the notice with as many whole names as there's room for.
+fn fitted_names(names: [Text], columns: Size, rows: Int) -> Text {
+  all = unknown_names(names, names.size)
+  if fits(all, columns, rows) { return all }
+  counts = List.filled_by(names.size - 1, position => position + 1)
+  shown = counts.partition_point(count => fits(unknown_names(names, count), columns, rows))
+  unknown_names(names, shown)
+}
+
+fn unknown_names(names: [Text], shown: Size) -> Text {
+  rest = if shown < names.size { " and {names.size - shown} more" } else { "" }
+  "In earlier rounds, but not on the roster: {names[..shown].join(", ")}{rest}"
+}
+
+fn fits(text: Str, columns: Size, rows: Int) -> Bool {
+  tui.wrap([Run { text }], columns).size <= rows
 }
