@@ -603,6 +603,47 @@ test "r seats the unplaced part of a linked set that's already at two tables" {
   expect app.board.places[..3] == [:at(2), :at(3), :at(1)]
 }
 
+const five_in_a_row = "apart,Ed,Ann\napart,Ann,Cy\napart,Cy,Bo\napart,Bo,Flo\n"
+
+test "b moves people to make room for someone whom f leaves unplaced" {
+  var app = started(five_in_a_row, "")
+  expect status_after(edit app, "f") == "Every table would break a keep-apart rule for Cy."
+  expect status_after(edit app, "ub") == "Moved 3 people. Repeats 0 → 0."
+  expect table_of(app, 1) == "Ann, Bo, Di" and table_of(app, 2) == "Cy, Ed, Flo"
+  expect press(edit app, "u").text().contains("6 unplaced")
+}
+
+test "b makes room among ten people too" {
+  people = "name\nAnn\nBo\nCy\nDi\nEd\nFlo\nGus\nHal\nIvy\nJo"
+  var app = App.new(workshop(people, five_in_a_row))
+  expect press(edit app, "b").text().lines()[0] == "Round 1 (not saved)  10 here  0 repeats"
+  expect app.board.tables.map(number => app.board.head_count(:at(number))) == [5, 5]
+}
+
+test "b moves no host to make room, and names whoever remains unplaced" {
+  var app = started(five_in_a_row + "at,Ann,1\nat,Bo,2", "")
+  expect status_after(edit app, "b").ends_with("A keep-apart rule left Cy unplaced.")
+  expect app.board.members(:unplaced) == [2]
+}
+
+test "b clears a host's table for her, unless whoever is in her way is pinned" {
+  var app = started("at,Ann,1\napart,Ann,Bo", ""), pinned = copy app
+  expect status_after(edit app, "j1b") == "Moved 2 people. Repeats 0 → 0."
+  expect table_of(app, 1) == "Ann, Di, Flo" and table_of(app, 2) == "Bo, Cy, Ed"
+  expect marked(edit app) == "Ann"
+
+  expect status_after(edit pinned, "j1l*b").ends_with("A keep-apart rule left Ann unplaced.")
+  expect pinned.board.places[..2] == [:unplaced, :at(1)] and marked(edit pinned) == "Bo"
+}
+
+test "b seats someone with their linked set, by moving the set or whoever is in the way" {
+  (pin, theirs, other) = each(("l*", 1, 2), ("lj*", 2, 1))
+  rounds = "1,1,Ann\n1,1,Cy\n1,2,Di\n1,2,Ed\n1,2,Flo\n1,,Bo"
+  var app = reopened("Ann,Bo,Cy,Di,Ed,Flo", "together,Ann,Bo\napart,Bo,Cy", rounds)
+  expect not press(edit app, "{pin}b").text().contains("unplaced")
+  expect app.board.places[..3] == [:at(theirs), :at(theirs), :at(other)]
+}
+
 test "the key line fits 80 columns" {
   var app = small_app()
   expect press(edit app, "").text().lines()[23] == key_summary and key_summary.contains("  b ")
