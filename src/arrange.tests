@@ -8,9 +8,15 @@ fn random_roster(edit rng: random.Rng, people: Size) -> Roster {
   Roster.parse("name,experience\n" + rows.join("\n"))
 }
 
-// The first two people have no seats. There are a few links, feuds, hosts and pins, and as in a
-// saved round, the seats may break any of those.
-fn random_board(edit rng: random.Rng, people: Size, tables: Size) -> Board {
+// The first person is absent, and the next few are unplaced. There are a few links, feuds, hosts
+// and pins, and as in a saved round, the seats may break any of those.
+fn random_board(
+  edit rng: random.Rng,
+  people: Size,
+  tables: Size,
+  unplaced: Size = 1,
+  feuds: Size = 3,
+) -> Board {
   var rules = Rules {}, met = List<Meeting>()
   for second in 0..people {
     for first in 0..second {
@@ -18,7 +24,7 @@ fn random_board(edit rng: random.Rng, people: Size, tables: Size) -> Board {
       if rng.below(2) == 0 { met.push(Meeting { pair, times: 1 + rng.below(3) }) }
       match rng.below(2 * people) {
         0 => rules.together.push(pair)
-        1 | 2 | 3 => rules.apart.push(pair)
+        draw if draw <= feuds => rules.apart.push(pair)
         else => {}
       }
     }
@@ -28,10 +34,24 @@ fn random_board(edit rng: random.Rng, people: Size, tables: Size) -> Board {
   var board = Board.new(Ties.new(people, rules, met))
   for number in reverse 1..=tables { board.add_table(number) }
   in_use = 1 + rng.below(tables)
-  seats = List.filled_by(people - 2, _ => Place.at(1 + rng.below(in_use)))
-  board = board.with_places([Place.absent, Place.unplaced] + seats)
-  for _ in 0..rng.below(3) { board.toggle_pin(2 + rng.below(people - 2)) }
+  seats = List.filled_by(people - 1 - unplaced, _ => Place.at(1 + rng.below(in_use)))
+  board = board.with_places([Place.absent] + List.filled(unplaced, Place.unplaced) + seats)
+  for _ in 0..rng.below(3) { board.toggle_pin(1 + unplaced + rng.below(seats.size)) }
   board
+}
+
+// Whether someone who was unplaced has gone where `f` would require: with their linked set if that
+// was at one table, or else to their own table, if they're a host.
+fn is_where_required(board: Board, after: [Place], person: roster.PersonId) -> Bool {
+  everyone = List.filled_by(after.size, each => each)
+  seated =
+    everyone.filter(other => board.are_linked(person, other) and board.places[other] is :at(_))
+  if not seated.is_empty() and seated.all(other => board.places[other] == board.places[seated[0]]) {
+    return after[person] == after[seated[0]]
+  }
+
+  own = board.ties.hosts.get(person) else return true
+  not board.tables.has(own) or after[person] == :at(own)
 }
 
 // A slow model of the ranking. Returns none for seats that `b` may not give.
@@ -39,14 +59,15 @@ fn rank(board: Board, roster: Roster, after: [Place]) -> List<Int>? {
   var clashes = 0, pairs = 0, repeats = 0, pairs_met = 0, pairs_alike = 0, moved = 0
   for one, was in board.places {
     if after[one] != was {
-      if board.is_pinned(one) or was is not :at(_) or after[one] is not :at(_) { return none }
+      if board.is_pinned(one) or was is :absent or after[one] is not :at(_) { return none }
+      if was is :unplaced and not is_where_required(board, after, one) { return none }
       moved += 1
     }
 
     for other in 0..one {
       is_linked = board.are_linked(one, other) and board.places[other] == was
       if is_linked and after[one] != after[other] { return none }
-      if was is :at(_) and after[one] == after[other] {
+      if after[one] is :at(_) and after[one] == after[other] {
         pairs += 1
         if roster.people[one].experience == roster.people[other].experience { pairs_alike += 1 }
       }
@@ -65,20 +86,30 @@ fn rank(board: Board, roster: Roster, after: [Place]) -> List<Int>? {
     pairs_met += 1
   }
 
-  [clashes, pairs, repeats, pairs_met, pairs_alike, moved]
+  unplaced = after.count(place => place is :unplaced)
+  [clashes, unplaced, pairs, repeats, pairs_met, pairs_alike, moved]
 }
 
 fn sit_at_one_table(places: [Place], pair: Pair) -> Bool {
   (places[pair.first], places[pair.second]) is (:at(one), :at(other)) and one == other
 }
 
-// Tries everyone who has a seat at every table.
+// Tries everyone who is here at every table, and in the lane that they're in.
 fn best_rank(board: Board, roster: Roster) -> List<Int>? {
-  (tables, seated) = (board.tables.size, board.places.size - 2)
-  var ranks = List<List<Int>>(), places = copy board.places
-  for code in 0..tables.pow(seated) {
-    for digit in 0..seated {
-      places[2 + digit] = :at(1 + code / tables.pow(digit) % tables)
+  tables = board.tables.map(number => Place.at(number))
+  choices = board.places.map(was => match was {
+    :at(_) => tables
+    :unplaced => tables + [Place.unplaced]
+    :absent => [Place.absent]
+  })
+
+  var boards = 1, ranks = List<List<Int>>(), places = copy board.places
+  for lanes in choices { boards *= lanes.size }
+  for code in 0..boards {
+    var digits = code
+    for person, lanes in choices {
+      places[person] = lanes[digits % lanes.size]
+      digits /= lanes.size
     }
 
     if rank(board, roster, places) is some(found) { ranks.push(found) }
@@ -94,17 +125,67 @@ fn has_a_swap(board: Board) -> Bool {
 }
 
 test "it finds a best board for up to eight people" {
-  (seated, tables, boards) =
+  (here, tables, boards) =
     each((1, 2, 10), (3, 1, 10), (4, 6, 50), (5, 3, 200), (6, 4, 100), (8, 2, 200), (8, 4, 20))
   for seed in 0..boards {
     var rng = random.new(seed)
-    roster = random_roster(edit rng, seated + 2)
-    board = random_board(edit rng, seated + 2, tables)
+    roster = random_roster(edit rng, here + 1)
+    board = random_board(edit rng, here + 1, tables, unplaced: rng.below(min(here, 3)))
     after = arranged(board, roster)
     found = rank(board, roster, after.places)
     expect found is not none and found == best_rank(board, roster)
     expect not has_a_swap(after)
   }
+}
+
+test "it makes the best room for those whom filling has left unplaced" {
+  (here, tables, boards) = each((4, 2, 200), (6, 2, 300), (6, 3, 100), (8, 2, 200), (8, 3, 30))
+  var with_room_made = 0
+  for seed in 0..boards {
+    var rng = random.new(seed)
+    roster = random_roster(edit rng, here + 1)
+    var board = random_board(edit rng, here + 1, tables, unplaced: here / 2, feuds: 3 * tables - 1)
+    fill.seat_unplaced(edit board, roster)
+    if not board.places.has(:unplaced) { continue }
+    after = arranged(board, roster)
+    found = rank(board, roster, after.places)
+    expect found is not none and found == best_rank(board, roster)
+    if after.head_count(:unplaced) < board.head_count(:unplaced) { with_room_made += 1 }
+  }
+
+  expect with_room_made > 0
+}
+
+// Returns a filled board, on which everyone could sit at the table that their number gives them.
+// Each link, keep-apart rule and pin fits that seating.
+fn with_hidden_room(edit rng: random.Rng, roster: Roster, tables: Size) -> Board {
+  var rules = Rules {}
+  for second in 0..roster.size() {
+    for first in 0..second {
+      pair = Pair { first, second }
+      if first % tables == second % tables {
+        if rng.below(4 * roster.size()) == 0 { rules.together.push(pair) }
+      } else if rng.below(roster.size()) < 3 * tables - 2 {
+        rules.apart.push(pair)
+      }
+    }
+  }
+
+  var board = Board.new(Ties.new(roster.size(), rules))
+  for number in 1..=tables { board.add_table(number) }
+  board.move(0, :at(1))
+  board.toggle_pin(0)
+  fill.seat_unplaced(edit board, roster)
+  board
+}
+
+test "it seats everyone on a large board, where that takes a long chain of moves" {
+  (people, tables) = each((12, 2), (30, 2), (30, 3), (40, 4))
+  var rng = random.new(each(0..3))
+  roster = random_roster(edit rng, people)
+  var board = with_hidden_room(edit rng, roster, tables)
+  while not board.places.has(:unplaced) { board = with_hidden_room(edit rng, roster, tables) }
+  expect rank(board, roster, arranged(board, roster).places) is some([0, 0, ..])
 }
 
 test "it leaves a board with nobody seated as it is" {
