@@ -26,6 +26,9 @@
 13. No save or printout ignores a changed roster.csv or pairs.csv without asking.
 14. No save or printout goes ahead without asking if someone on the roster has lost their row in
     another round since rounds.csv was loaded or last saved.
+15. To seat someone, `b` never breaks a keep-apart rule that was being kept, parts linked people, or
+    moves anyone who is pinned.
+16. With at most eight people here, `b` leaves nobody unplaced whom its rules let it seat.
 
 ## Other rules
 - Links chain: if A stays with B and B with C, then A stays with C, even while B is away.
@@ -65,7 +68,10 @@
 - A pin goes along with a move by hand, and ends when its person becomes unplaced or absent. Undo
   covers pins. They aren't saved, aren't unsaved changes, and are gone when a round is opened.
 - `b` goes by the pins and links of the filled board, and may use its empty tables. It counts the
-  people moved and the repeats from that board too, and names those whom filling left unplaced.
+  people moved and the repeats from that board too, and unseats nobody whom filling has seated.
+- Someone whom `b` makes room for counts as moved. If their linked set is at just one table on the
+  filled board, they join it, wherever it ends up. Otherwise a host goes only to her own table, with
+  the unplaced of her set. `b` names only those who remain unplaced.
 - The same files, board and pins always give `b` the same result, and then nobody has a swap on
   offer. One `u` undoes all of it, and a `b` that changes nothing adds no undo step.
 - `r` goes by the round that `[` would open, and looks no further back. Someone who had no table in

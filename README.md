@@ -33,18 +33,20 @@ Linked people stay unplaced if their old tables would part them, as when just on
 time. Seat them with a table's number, or with `f`.
 
 ## Arranging the board
-`b` does what `f` does, and then moves seated people among the tables. It never moves anyone who is
-pinned, parts linked people at a table, or breaks a keep-apart rule that was being kept. It ranks
-boards by these, each only breaking ties in those before:
+`b` does what `f` does, and then moves people among the tables, making room for anyone whom `f`
+couldn't seat. It never moves anyone who is pinned, parts linked people in a lane, or breaks a
+keep-apart rule that was being kept. It ranks boards by these, each only breaking ties in those
+before:
 
 1. Fewest broken keep-apart rules.
-2. Most even tables: fewest pairs who share a table.
-3. Fewest repeats.
-4. Fewest pairs who have met before.
-5. Best mix: fewest pairs of the same experience.
-6. Fewest people moved, counting from the filled board.
+2. Fewest people unplaced.
+3. Most even tables: fewest pairs who share a table.
+4. Fewest repeats.
+5. Fewest pairs who have met before.
+6. Best mix: fewest pairs of the same experience.
+7. Fewest people moved, counting from the filled board.
 
-With at most eight people seated, it finds a best board. With more, it gives the best that it can
+With at most eight people here, it finds a best board. With more, it gives the best that it can
 find, which may not be the best there is, so pressing it again can sometimes do better. It takes
 less than a second for thirty people, and less than ten for two hundred. A thousand can take a
 quarter of a minute, and keys wait until it's done.

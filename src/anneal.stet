@@ -86,7 +86,7 @@ fn Search.wander(edit self, puzzle: Puzzle, heat: F64, work: Int) {
 
 // The weights only steer the search. The best plan goes by the whole order of the costs.
 fn is_taken(change: Cost, heat: F64, edit rng: random.Rng) -> Bool {
-  if heat == 0.0 or change.new_clashes != 0 or change.clashes != 0 or change.pairs != 0 {
+  if heat == 0.0 or change.faults != 0 or change.clashes != 0 or change.pairs != 0 {
     return change <= Cost {}
   }
 

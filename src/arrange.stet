@@ -1,5 +1,5 @@
-// Arranges the seated people. A search proposes where they go, and this module holds it to the
-// rules.
+// Arranges the seated people, and makes room for the unplaced. A search proposes where they go, and
+// this module holds it to the rules.
 import ./anneal
 import ./board { Board, Part, Place, keeps_links }
 import ./exact
@@ -9,13 +9,13 @@ import ./puzzle { Cost, Puzzle }
 import ./roster { Roster }
 import ./swaps { keeps_pins, sit_together }
 
-// For up to this many seated people, every board is tried, however many tables there are.
-const max_seated_for_exact = 8
+// With up to this many people here, every board is tried, however many tables there are.
+const max_here_for_exact = 8
 
-// Nobody loses their seat, and the unplaced and the absent stay so.
-spec fn moves_only_between_tables(before: [Place], after: [Place]) -> Bool {
+// People move only to a table, so nobody loses their seat. The absent stay so.
+spec fn moves_only_to_tables(before: [Place], after: [Place]) -> Bool {
   before.size == after.size and every person, was in before {
-    if was is :at(_) { after[person] is :at(_) } else { after[person] == was }
+    after[person] == was or (was is not :absent and after[person] is :at(_))
   }
 }
 
@@ -23,7 +23,7 @@ pub fn arranged(board: Board, roster: Roster) -> Board {
   claim identical(result.ties, board.ties) and result.tables == board.tables
   claim keeps_links(board.ties.party_of, board.places, result.places)
   claim keeps_pins(board, result.places)
-  claim moves_only_between_tables(board.places, result.places)
+  claim moves_only_to_tables(board.places, result.places)
   claim every person in 0..result.places.size { swaps.best_swap(result, person) is none }
 
   // These two hold because of the checks below.
@@ -34,9 +34,9 @@ pub fn arranged(board: Board, roster: Roster) -> Board {
 
   parts = free_parts(board)
   puzzle = Puzzle.new(board, roster, parts)
-  is_small = board.places.count(place => place is :at(_)) <= max_seated_for_exact
+  is_small = board.places.count(place => place is not :absent) <= max_here_for_exact
   plan = if is_small { exact.best_plan(puzzle) } else { anneal.good_plan(puzzle) }
-  after = with_no_swaps(board.regrouped(parts, puzzle.tables_in(plan)))
+  after = with_no_swaps(board.regrouped(puzzle.tables_in(plan)))
   if after.places != board.places and cost_of(after, roster) >= cost_of(board, roster) {
     panic("the search moves people only for a better board")
   }
@@ -51,7 +51,7 @@ pub fn arranged(board: Board, roster: Roster) -> Board {
 spec fn only_rearranges(before: Board, after: Board) -> Bool {
   identical(after.ties, before.ties)
     and after.tables == before.tables
-    and moves_only_between_tables(before.places, after.places)
+    and moves_only_to_tables(before.places, after.places)
     and keeps_links(before.ties.party_of, before.places, after.places)
     and keeps_pins(before, after.places)
     and ends_no_pin(before, after)
@@ -78,19 +78,18 @@ fn with_no_swaps(take board: Board) -> Board {
   }
 }
 
-// Returns the parts that no pin holds.
+// Returns the seated parts that no pin holds, and then the unplaced ones.
 fn free_parts(board: Board) -> List<Part> {
   claim every person in 0..board.places.size {
-    if board.is_pinned(person) and board.seated_part(person) is some(part) { not result.has(part) }
+    if board.is_pinned(person) { not result.has(board.part_of(person)) }
   }
 
   var parts = List<Part>()
-  for person in 0..board.places.size {
-    if board.seated_part(person) is some(part) and not board.is_held(person) {
-      parts.push_unique(part)
-    }
+  for person, place in board.places {
+    if place is :at(_) and not board.is_held(person) { parts.push_unique(board.part_of(person)) }
   }
 
+  for person in board.members(:unplaced) { parts.push_unique(board.part_of(person)) }
   parts
 }
 
@@ -107,6 +106,7 @@ fn cost_of(board: Board, roster: Roster) -> Cost {
 
   Cost {
     clashes: board.clashes().size,
+    unplaced: board.head_count(:unplaced),
     pairs,
     repeats: board.repeat_count(),
     pairs_met: board.repeats().size,

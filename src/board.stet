@@ -12,8 +12,8 @@ pub type Place = unplaced | at(Table) | absent
 // One party goes from a table to another, and some come back in exchange.
 pub data Swap { from: Table, to: Table, going: Party, coming: List<Party> }
 
-// The members of a party who share a table.
-pub data Part { party: Party, table: Table }
+// The members of a party who share a lane.
+pub data Part { party: Party, lane: Place }
 
 pub type Board {
   pub readonly ties: Frozen<Ties>,
@@ -364,29 +364,26 @@ pub fn Board.swapped(self, swap: Swap) -> Board {
   Board { ..copy self, places: List.filled_by(@places.size, person => @place_after(swap, person)) }
 }
 
-pub fn Board.seated_part(self, person: PersonId) -> Part? {
-  :at(table) = @places[person] else return none
-  Part { party: @ties.party_of[person], table }
+pub fn Board.part_of(self, person: PersonId) -> Part {
+  Part { party: @ties.party_of[person], lane: @places[person] }
 }
 
-// Returns the board with each of these parts at the table that has the same position in `to`.
-pub fn Board.regrouped(self, parts: [Part], to: [Table]) -> Board {
-  require parts.size == to.size and to.all(number => @tables.has(number))
+// Returns the board with each of these parts at its table. But an unplaced part whose party is at
+// just one table joins the others, wherever they go.
+pub fn Board.regrouped(self, to: Map<Part, Table>) -> Board {
+  require to.all((part, number) => part.lane is not :absent and @tables.has(number))
   claim identical(result.ties, @ties) and result.tables == @tables
   claim keeps_links(@ties.party_of, @places, result.places)
 
   // Only those parts move, and only to a table.
   claim every person, was in @places {
-    goes = @seated_part(person) is some(part) and parts.has(part)
-    if goes { result.places[person] is :at(_) } else { result.places[person] == was }
+    if to.has(@part_of(person)) { result.places[person] is :at(_) } else { result.places[person] == was }
   }
 
   places = List.filled_by(@places.size, person => {
-    if @seated_part(person) is some(part) and parts.find(part) is some(position) {
-      Place.at(to[position])
-    } else {
-      @places[person]
-    }
+    var part = @part_of(person)
+    if to.has(part) and @home_table(person) is some(home) { part.lane = :at(home) }
+    if to.get(part) is some(number) { Place.at(number) } else { part.lane }
   })
 
   Board { ..copy self, places }

@@ -8,17 +8,24 @@ pub fn best_plan(puzzle: Puzzle) -> Plan {
   best.plan
 }
 
-// Tries every way to seat this part and the later ones.
+// Tries every way to seat this part and the later ones, or to leave them unplaced if they were.
 fn seat_from(part: PartId, puzzle: Puzzle, edit seating: Seating, edit best: Seating) {
-  // Seating more parts never lowers the cost.
-  if seating.total >= best.total { return }
+  // Seating more parts never lowers the cost, except by leaving fewer unplaced.
+  var at_best = copy seating.total
+  for later in part..puzzle.parts.size {
+    if puzzle.was_unplaced(later) { at_best.unplaced -= puzzle.sizes[later] }
+  }
+
+  if at_best >= best.total { return }
   if part == puzzle.parts.size {
     best = copy seating
     return
   }
 
+  follows = if puzzle.was_unplaced(part) { puzzle.partners[part] } else { none }
   var has_tried_a_spare = false
   for table, is_spare in puzzle.is_spare {
+    if follows is some(partner) and not seating.plan[table].has(partner) { continue }
     if is_spare and seating.plan[table].is_empty() {
       if has_tried_a_spare { continue }
       has_tried_a_spare = true
@@ -28,4 +35,6 @@ fn seat_from(part: PartId, puzzle: Puzzle, edit seating: Seating, edit best: Sea
     seat_from(part + 1, puzzle, edit seating, edit best)
     seating.unseat(puzzle, part, table)
   }
+
+  if puzzle.was_unplaced(part) { seat_from(part + 1, puzzle, edit seating, edit best) }
 }

@@ -475,16 +475,14 @@ test "b mends a host's clash by moving the other person" {
   expect table_of(app, 1) == "Ann" and table_of(app, 2) == "Bo, Cy"
 }
 
-test "b names someone whom filling left unplaced, and leaves them so" {
+test "b names someone for whom there's no room, until another table makes some" {
   var app = reopened("Ann,Bo,Cy", "at,Ann,1\napart,Ann,Bo", "1,1,Bo\n1,1,Cy\n1,,Ann")
   expect press(edit app, "b")
     .text()
     .contains("Found nothing better. A keep-apart rule left Ann unplaced.")
   expect press(edit app, "u").text().contains("nothing to undo")
-  expect press(edit app, "+b")
-    .text()
-    .contains("Moved 1 person. Repeats 0 → 0. A keep-apart rule left Ann")
-  expect app.board.members(:unplaced) == [0]
+  expect status_after(edit app, "+b") == "Moved 2 people. Repeats 0 → 0."
+  expect table_of(app, 1) == "Ann, Cy" and table_of(app, 2) == "Bo"
 }
 
 test "b can be undone when filling was all that it took" {
