@@ -116,8 +116,9 @@ and which swaps the program tries.
 ## What's only tested
 - That every swap that NOTES.md allows is tried, and that tables keep their sizes. A slow model that
   tries every set of people checks these, and another checks each choice that filling makes.
-- That `b` finds a best board for up to eight people, against a model that tries every seating. On
-  larger boards, that it gives the same seats each time, and how long it takes.
+- That `b` finds a best board for up to eight people, against a model that tries every seating, and
+  that those it makes room for go where `f` would require. On larger boards, that it makes room,
+  that it gives the same seats each time, and how long it takes.
 - Reading the files, so that each row becomes its rule or its seat, and counting how often each pair
   has met.
 - Writing the seats into rounds.csv without touching other rounds. The tests include a crash, a
@@ -135,7 +136,7 @@ and which swaps the program tries.
 | In src/ | What it has |
 |-|-|
 | board, ties, swaps, fill | Who sits where, what bears on that, and how to improve it |
-| arrange, puzzle, seating, exact, anneal | The rules that `b` keeps, and its searches |
+| arrange, puzzle, seating, exact, anneal, room | The rules that `b` keeps, and its searches |
 | sheet, roster, pairs, history, handout | The files' formats |
 | folder, saving | Reading and writing the files |
 | app, opening | What the leader can do |

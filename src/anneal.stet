@@ -2,6 +2,7 @@
 // is fixed, and work is counted rather than timed, so a puzzle always gets the same plan.
 import random
 import ./puzzle { Cost, PartId, Plan, Puzzle }
+import ./room
 import ./seating { Exchange, Seating }
 
 // Work is counted in additions of one Cost to another. These keep thirty people well within a
@@ -34,11 +35,15 @@ pub fn good_plan(puzzle: Puzzle) -> Plan {
 
   // If a few moves are all that it takes, this finds them before the others are stirred up.
   search.wander(puzzle, 0.0, work * runs)
+  if search.make_room(puzzle, work * runs) { search.wander(puzzle, 0.0, work * runs) }
   hottest = starting_heat(puzzle)
   for _ in 0..runs {
     search.scramble(puzzle)
     for stage in 0..stages {
       search.wander(puzzle, hottest * (coldest / hottest).pow(F64(stage) / F64(stages - 1)), work)
+
+      // By now the clashes from the scramble have been mended, and there's still time to settle.
+      if stage == 0 { _ = search.make_room(puzzle, work) }
     }
 
     search.wander(puzzle, 0.0, 2 * work)
@@ -59,8 +64,25 @@ fn starting_heat(puzzle: Puzzle) -> F64 {
   0.5 + 0.3 * (F64(all.repeats) / F64(max(all.pairs, 1))).sqrt()
 }
 
-// No heat allows another clash or less even tables, so this is the only way past those.
+// No exchange seats anyone, so this is the only way to do that. Returns whether it did.
+fn Search.make_room(edit self, puzzle: Puzzle, work: Int) -> Bool {
+  if @now.plan.sum(members => members.size) == puzzle.parts.size { return false }
+  roomier = Seating.new(puzzle, room.with_room_made(puzzle, @now.plan, work, edit @rng))
+  if roomier.total >= @now.total { return false }
+  @now = roomier
+  @keep_if_best()
+  true
+}
+
+// No heat allows another clash or less even tables, so this is the only way past those. Each run
+// makes its own room, since whom it seats first may keep others out.
 fn Search.scramble(edit self, puzzle: Puzzle) {
+  for table, members in copy @now.plan {
+    for part in members {
+      if puzzle.was_unplaced(part) { @now.unseat(puzzle, part, table) }
+    }
+  }
+
   for _ in puzzle.parts {
     @draw(puzzle)
     @now.make(puzzle, @exchange)
@@ -77,10 +99,14 @@ fn Search.wander(edit self, puzzle: Puzzle, heat: F64, work: Int) {
     if not is_taken(@now.change_from(puzzle, @exchange), heat, edit @rng) { continue }
     @now.make(puzzle, @exchange)
     left -= 2 * moving * puzzle.parts.size
-    if @now.total < @best_total {
-      @best = @now.plan
-      @best_total = @now.total
-    }
+    @keep_if_best()
+  }
+}
+
+fn Search.keep_if_best(edit self) {
+  if @now.total < @best_total {
+    @best = @now.plan
+    @best_total = @now.total
   }
 }
 
@@ -114,21 +140,27 @@ fn Search.draw(edit self, puzzle: Puzzle) {
   var surplus = 0
   loop {
     if surplus <= 0 {
-      part = pick(here, edit exchange.going, edit @rng) else return
-      surplus += puzzle.sizes[part]
+      people = pick(puzzle, here, edit exchange.going, edit @rng) else return
+      surplus += people
     } else {
-      part = pick(there, edit exchange.coming, edit @rng) else return
-      surplus -= puzzle.sizes[part]
+      people = pick(puzzle, there, edit exchange.coming, edit @rng) else return
+      surplus -= people
     }
 
     if surplus == 0 or @rng.below(8) == 0 { return }
   }
 }
 
-// Adds one of the parts to those picked, and returns it, unless it was there already.
-fn pick(parts: [PartId], edit picked: List<PartId>, edit rng: random.Rng) -> PartId? {
+// Adds one of the parts to those picked, with its partner if that's seated, and returns how many
+// people they are. Returns none if it was picked already.
+fn pick(puzzle: Puzzle, parts: [PartId], edit picked: List<PartId>, edit rng: random.Rng) -> Int? {
   part = try rng.choice(parts)
   if picked.has(part) { return none }
   picked.push(part)
-  part
+  if puzzle.partners[part] is some(partner) and parts.has(partner) {
+    picked.push(partner)
+    return puzzle.sizes[part] + puzzle.sizes[partner]
+  }
+
+  puzzle.sizes[part]
 }

@@ -377,7 +377,11 @@ pub fn Board.regrouped(self, to: Map<Part, Table>) -> Board {
 
   // Only those parts move, and only to a table.
   claim every person, was in @places {
-    if to.has(@part_of(person)) { result.places[person] is :at(_) } else { result.places[person] == was }
+    if to.has(@part_of(person)) {
+      result.places[person] is :at(_)
+    } else {
+      result.places[person] == was
+    }
   }
 
   places = List.filled_by(@places.size, person => {

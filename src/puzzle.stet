@@ -82,7 +82,9 @@ pub fn Puzzle.new(board: Board, roster: Roster, parts: [Part]) -> Puzzle {
     sizes,
     partners,
     tables: board.tables,
-    is_spare: board.tables.map(number => not board.places.has(:at(number)) and not required.has(number)),
+    is_spare: board.tables.map(
+      number => not board.places.has(:at(number)) and not required.has(number)
+    ),
     alone: board.tables.map(number => List.filled_by(parts.size, part => Cost {
       faults: if required[part] is none or required[part] == number { 0 } else { 1 },
       unplaced: if parts[part].lane is :unplaced { -sizes[part] } else { 0 },

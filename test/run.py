@@ -144,9 +144,26 @@ def check_arranging(people, rounds, tables, seconds):
     assert seats_after(b"kbn\rsq") == arranged
 
 
+def check_making_room(people, seconds):
+    """Each is kept apart from the next in a shuffled row, so two tables hold them in just one way."""
+    folder = pathlib.Path(f"row-{people}")
+    row = random.Random(0).sample(make_workshop(folder, people, 3), people)
+    (folder / "pairs.csv").write_text(
+        "keep,first,second\n" + "".join(f"apart,{one},{other}\n" for one, other in zip(row, row[1:]))
+    )
+
+    # If anyone were left unplaced, y would save their blank table, which can't be read as a number.
+    started = seconds_used()
+    type_into(folder, b"bsyq", "--tables", "2")
+    assert seconds_used() - started < seconds
+    assert sorted(tables_by_round(folder)[4].values()) == sorted([sorted(row[::2]), sorted(row[1::2])])
+
+
 check(people=30, rounds=520)
 check(people=1000, rounds=52)
 check_arranging(people=30, rounds=3, tables=6, seconds=1)
 check_arranging(people=30, rounds=520, tables=6, seconds=1)
 check_arranging(people=200, rounds=520, tables=40, seconds=10)
 check_arranging(people=200, rounds=520, tables=2, seconds=10)
+check_making_room(people=30, seconds=1)
+check_making_room(people=200, seconds=10)
