@@ -184,6 +184,61 @@ test "it finds the best fair swap for a linked set of any size" {
   expect after == fewest_repeats(board, 0)
 }
 
+// Returns each set of up to `limit` of the parties, in the order of a dictionary.
+fn sets_of(parties: [Party], limit: Int) -> List<List<Party>> {
+  var sets = List<List<Party>>()
+  if limit == 0 { return sets }
+  for position, party in parties {
+    sets.push([party])
+    for rest in sets_of(parties[position + 1..], limit - 1) { sets.push([party] + rest) }
+  }
+
+  sets
+}
+
+// A slow model for larger tables, which makes each swap that NOTES.md allows. A tie goes to the
+// first table, and then to the first names.
+fn first_best_swap(board: Board, person: PersonId) -> Swap? {
+  :at(from) = board.places[person] else return none
+  everyone = List.filled_by(board.places.size, each => each)
+  was = tally(board, board.places)
+  var fair = List<((Int, Int), Swap)>()
+  for to in board.tables.filter(number => number != from) {
+    parties = Set.of(board.members(:at(to)).map(member => board.ties.party_of[member])).keys()
+    for coming in sets_of(parties, if parties.size > 10 { 3 } else { 10 }) {
+      swap = Swap { from, to, going: board.ties.party_of[person], coming }
+      after = board.swapped(swap)
+      if after.head_count(:at(to)) != board.head_count(:at(to)) { continue }
+      moved = everyone.filter(each => after.places[each] != board.places[each])
+      if moved.any(each => board.is_pinned(each)) { continue }
+      if after.clashes().any(rule => moved.any(each => rule.has(each))) { continue }
+      now = tally(board, after.places)
+      if now.0 < was.0 and now.1 <= was.1 { fair.push((now, swap)) }
+    }
+  }
+
+  fair.min_by(each => each.0).map(each => each.1)
+}
+
+test "at large tables too, it offers the first of the best fair swaps" {
+  linked = each(1..=4)
+  var rng = random.new(each(0..12)), rules = Rules {}, meetings = List<Meeting>()
+  for second in 0..30 {
+    for first in 0..second {
+      if rng.below(3) == 0 { meetings.push(met(first, second, 1 + rng.below(2))) }
+      if rng.below(40) == 0 { rules.apart.push(pair(first, second)) }
+    }
+
+    if 0 < second < linked or (second > linked and rng.below(8) == 0) {
+      rules.together.push(pair(second - 1, second))
+    }
+  }
+
+  var board = seated(List.filled_by(30, _ => [1, 2, 2, 3, 3][rng.below(5)]), meetings, rules)
+  for _ in 0..rng.below(3) { board.toggle_pin(linked + rng.below(20)) }
+  expect best_swap(board, 0)?.swap == first_best_swap(board, 0)
+}
+
 // Nine people at up to three tables, with a few links and clashes, and someone away or unplaced.
 fn random_board(seed: Int) -> Board {
   var rng = random.new(seed), rules = Rules {}, meetings = List<Meeting>()

@@ -3,9 +3,11 @@
 import collections
 import csv
 import fcntl
+import itertools
 import os
 import pathlib
 import pty
+import random
 import select
 import struct
 import subprocess
@@ -81,4 +83,38 @@ def check_set_of_three():
     assert moved == ["P000", "P001", "P002", "P100", "P101", "P102"]
 
 
+def check_shape(tables, set_size, obstacle):
+    """Linked sets fill up to a quarter of the seats, and the highlight starts on one.
+
+    The slowest boards have many swaps that lower the repeats, and a reason to offer none of them.
+    """
+    rng = random.Random(tables)
+    linked = range(0, 50 - set_size + 1, set_size)
+    pairs = [("together", first, first + i) for first in linked for i in range(1, set_size)]
+    others = list(range(50, PEOPLE))
+    if obstacle == "uneven":
+        before = [1] * 50 + [2 + person % (tables - 1) for person in others]
+    else:
+        before = [1 + person * tables // PEOPLE for person in range(PEOPLE)]
+    for _, first, other in pairs:
+        before[other] = before[first]
+
+    rounds = [before]
+    if obstacle == "years":
+        rounds = [rng.sample(before, PEOPLE) for _ in range(520)] + rounds
+    elif obstacle == "acquainted":
+        # Each half has met all of the other and few of its own, so swaps add pairs who have met.
+        across = [[*range(1, 101), *(1 + (i + turn) % 100 for i in range(100))] for turn in range(100)]
+        rounds = across + [[1 + person // 10 for person in range(PEOPLE)]] * 30 + rounds
+    elif obstacle in ("feuds", "uneven"):
+        firsts = sorted({*linked, *others})
+        pairs += [("apart", a, b) for a, b in itertools.combinations(firsts, 2) if (a + b) % 3]
+
+    title = f"sets of {set_size} at {tables} tables, {obstacle}"
+    time_keys(title, make_workshop(pairs, rounds), tables, "rn[yn?\x1b\r*nja+-0fu>]")
+
+
 check_set_of_three()
+for tables, set_size in [(2, 2), (2, 3), (2, 10), (3, 3), (5, 4), (20, 5), (40, 3), (200, 3)]:
+    for obstacle in ["none", "years", "acquainted", "feuds", "uneven"]:
+        check_shape(tables, set_size, obstacle)
