@@ -49,7 +49,8 @@ before:
 With at most eight people here, it finds a best board. With more, it gives the best that it can
 find, which may not be the best there is, so pressing it again can sometimes do better. It takes
 less than a second for thirty people, and less than ten for two hundred. A thousand can take a
-quarter of a minute, and keys wait until it's done.
+quarter of a minute, and keys wait until it's done. For two hundred people, every other key takes
+less than two seconds.
 
 ## The workshop's folder
 Keep these in a spreadsheet, and save them as UTF-8 CSV. Only the roster is required, and you can
@@ -119,6 +120,7 @@ and which swaps the program tries.
 - That `b` finds a best board for up to eight people, against a model that tries every seating, and
   that those it makes room for go where `f` would require. On larger boards, that it makes room,
   that it gives the same seats each time, and how long it takes.
+- How long each key takes for two hundred people. test/keys.py times them on forty shapes of board.
 - Reading the files, so that each row becomes its rule or its seat, and counting how often each pair
   has met.
 - Writing the seats into rounds.csv without touching other rounds. The tests include a crash, a
@@ -135,7 +137,8 @@ and which swaps the program tries.
 ## The code
 | In src/ | What it has |
 |-|-|
-| board, ties, swaps, fill | Who sits where, what bears on that, and how to improve it |
+| board, ties, fill | Who sits where, what bears on that, and how to seat the rest |
+| swaps, tally, choosing | The search for the best swap |
 | arrange, puzzle, seating, exact, anneal, room | The rules that `b` keeps, and its searches |
 | sheet, roster, pairs, history, handout | The files' formats |
 | folder, saving | Reading and writing the files |

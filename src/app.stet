@@ -1,6 +1,6 @@
 // The state of the interface, and what the leader can do to it.
 import ./arrange
-import ./board { Board, Place, keeps_links }
+import ./board { Board, Part, Place, keeps_links }
 import ./fill
 import ./folder { Source, Workshop }
 import ./grid { Count, Direction, Grid, cycle }
@@ -271,9 +271,12 @@ pub fn App.accept_swap(edit self) {
 // Goes through the lanes in order, starting after the highlight.
 pub fn App.highlight_next_swap(edit self) {
   everyone = @in_lane_order()
+
+  // Linked people at one table have the same swaps, which can take a while to go through.
+  var tried = Set<Part>()
   for step in 1..=everyone.size {
     person = cycle(everyone, @highlighted, step)
-    if swaps.best_swap(@board, person) is not none {
+    if tried.add(@board.part_of(person)) and swaps.best_swap(@board, person) is not none {
       @highlighted = person
       return
     }

@@ -1,18 +1,16 @@
 // Finds the swap that does most to bring strangers together.
 import ./board { Board, Place, Swap, Table }
+import ./choosing { Gain, Options, fills_seats }
+import ./grid { Count }
 import ./pairs { Pair, Party }
 import ./roster { PersonId }
+import ./tally { Measure, Tally, is_in_order, leads_to, worth_of }
 import ./ties { Meeting }
 
 // A linked party can swap with several smaller ones. The search for those is exponential, so at a
 // table of more than ten parties there's a limit on how many come.
 const max_parties_searched_fully = 10
 const max_parties_coming = 3
-
-// How much a swap lowers the number of repeat meetings, and of pairs who have met before.
-pub data Gain { repeats: Int, pairs: Int }
-
-Gain is Ordered
 
 pub data Suggestion { swap: Swap, gain: Gain }
 
@@ -35,13 +33,16 @@ spec fn repeated_pairs(met: [Meeting], places: [Place]) -> Int {
 spec fn is_improvement(board: Board, after: [Place]) -> Bool {
   repeat_meetings(board.ties.met, after) < repeat_meetings(board.ties.met, board.places)
     and repeated_pairs(board.ties.met, after) <= repeated_pairs(board.ties.met, board.places)
-    and keeps_pins(board, after)
-    and every pair in board.ties.apart {
-      if sit_together(after, pair) {
-        after[pair.first] == board.places[pair.first]
-          and after[pair.second] == board.places[pair.second]
-      }
+    and keeps_rules(board, after)
+}
+
+spec fn keeps_rules(board: Board, after: [Place]) -> Bool {
+  keeps_pins(board, after) and every pair in board.ties.apart {
+    if sit_together(after, pair) {
+      after[pair.first] == board.places[pair.first]
+        and after[pair.second] == board.places[pair.second]
     }
+  }
 }
 
 // Nobody who is pinned has moved. Those linked to them at their table stay by `keeps_links`.
@@ -56,6 +57,17 @@ spec fn is_no_worse(met: [Meeting], one: [Place], other: [Place]) -> Bool {
   repeat_meetings(met, one) < repeat_meetings(met, other)
     or (repeat_meetings(met, one) == repeat_meetings(met, other)
       and repeated_pairs(met, one) <= repeated_pairs(met, other))
+}
+
+// Whether those who come back fill the seats, and are few enough. `chosen` is their positions among
+// the parties at their table.
+spec fn is_tried(board: Board, swap: Swap, seats: Int, chosen: [Size]) -> Bool {
+  parties = parties_at(board, swap.to)
+  swap.to != swap.from
+    and board.tables.has(swap.to)
+    and fills_seats(sizes_of(board, swap.to, parties), seats, limit_for(parties.size), chosen)
+    and swap.coming.size == chosen.size
+    and every i, position in chosen { parties.get(position) == swap.coming[i] }
 }
 
 pub fn best_swap(board: Board, person: PersonId) -> Suggestion? {
@@ -87,228 +99,299 @@ pub fn best_swap(board: Board, person: PersonId) -> Suggestion? {
   // It moves nobody who is pinned.
   claim if result is some(suggestion) { keeps_pins(board, board.swapped(suggestion.swap).places) }
 
-  // It's offered whenever a candidate would do, and no such candidate is better.
-  claim if board.places[person] is :at(from) {
-    at_stake = board.ties.met.filter(meeting => is_at_stake(board, from, meeting.pair))
-    every swap in candidates(board, person, from, at_stake) {
-      other = board.swapped(swap).places
-      if is_improvement(board, other) {
-        result is some(suggestion)
-          and is_no_worse(board.ties.met, board.swapped(suggestion.swap).places, other)
+  // It's offered whenever a swap that's tried would do, and no such swap is better.
+  claim every swap: Swap {
+    every chosen: List<Size> {
+      if board.places[person] == :at(swap.from)
+          and swap.going == board.ties.party_of[person]
+          and is_tried(board, swap, board.part(person).size, chosen) {
+        other = board.swapped(swap).places
+        if is_improvement(board, other) {
+          result is some(suggestion)
+            and is_no_worse(board.ties.met, board.swapped(suggestion.swap).places, other)
+        }
       }
     }
   }
 
   :at(from) = board.places[person] else return none
-  at_stake = board.ties.met.filter(meeting => is_at_stake(board, from, meeting.pair))
-  swaps = candidates(board, person, from, at_stake)
+  (going, seats) = (board.ties.party_of[person], board.part(person).size)
+  meetings = stakes_by_lane(board, from, going, board.ties.met)
+  all_rules = rules_of(board)
+  rules = stakes_by_lane(board, from, going, all_rules)
   var best: Suggestion? = none
-  for done, swap in swaps {
-    invariant if best is some(leader) { is_fair(board, from, at_stake, leader) }
-    invariant every earlier in swaps[..done] { is_matched(board, at_stake, earlier, best) }
+  for done, to in board.tables {
+    invariant if best is some(leader) { is_fair(board, leader) }
+    invariant every earlier in board.tables[..done] {
+      is_matched(board, from, earlier, going, seats, best)
+    }
 
-    if causes_clash(board, swap) or moves_a_pin(board, swap) { continue }
-    gain = gain_of(board, at_stake, swap)
-    if gain.repeats <= 0 or gain.pairs < 0 { continue }
-    if best is some(leader) and gain <= leader.gain { continue }
-    best = Suggestion { swap, gain }
+    if to == from { continue }
+    swap = Swap { from, to, going, coming: [] }
+    (met_here, rules_here) = (stakes_in(meetings, swap), stakes_in(rules, swap))
+    prove every after: List<Place> {
+      if is_trade(board, swap, after) { are_enough(board, met_here, rules_here, after) }
+    } by {
+      others_add_nothing(board, swap, :repeats, board.ties.met, after)
+      others_add_nothing(board, swap, :pairs, board.ties.met, after)
+      others_add_nothing(board, swap, :faults, all_rules, after)
+      gain_is_exact(board, board.ties.met, after)
+    }
+
+    found = best_with(board, swap, seats, met_here, rules_here) else continue
+    if best is some(leader) and found.gain <= leader.gain { continue }
+    best = found
   }
 
-  prove every swap in swaps { is_exact(board, at_stake, swap, board.swapped(swap).places) } by {
-    gain_is_exact(board, swap, board.swapped(swap).places, board.ties.met)
+  prove every swap: Swap {
+    if swap.from == from and board.tables.has(swap.to) {
+      board.swapped(swap).places == places_after(board, swap)
+    }
   }
 
-  chosen = try best
-  proof gain_is_exact(board, chosen.swap, board.swapped(chosen.swap).places, board.ties.met)
-  chosen
+  best
 }
 
-// A swap with table `from` can't part or join any other pair.
-fn is_at_stake(board: Board, from: Table, pair: Pair) -> Bool {
-  board.share_a_table(pair)
-    or board.places[pair.first] == :at(from)
-    or board.places[pair.second] == :at(from)
-}
-
-fn gain_of(board: Board, meetings: [Meeting], swap: Swap) -> Gain {
-  claim result.repeats == repeats_saved(board, meetings, swap)
-  claim result.pairs == pairs_saved(board, meetings, swap)
-
-  Gain {
-    repeats: meetings.sum(meeting => saving(board, swap, meeting.pair, meeting.times)),
-    pairs: meetings.sum(meeting => saving(board, swap, meeting.pair, 1)),
+// Returns the pairs whom no swap may move to one table, in the form that a Tally takes. Someone who
+// is pinned is paired with themselves.
+fn rules_of(board: Board) -> List<Meeting> {
+  claim every rule in result { rule.pair.is_among(board.places.size) }
+  claim every after: List<Place> {
+    if after.size == board.places.size and keeps_seats(board, after) {
+      (worth_of(board, :faults, result, after) == 0) == keeps_rules(board, after)
+    }
   }
-}
 
-// Returns `weight` if the swap parts this pair, and minus that if it joins them.
-fn saving(board: Board, swap: Swap, pair: Pair, weight: Size) -> Int {
-  before = if board.share_a_table(pair) { weight } else { 0 }
-  after = if will_share_a_table(board, swap, pair) { weight } else { 0 }
-  before - after
-}
-
-fn will_share_a_table(board: Board, swap: Swap, pair: Pair) -> Bool {
-  place = board.place_after(swap, pair.first)
-  place is :at(_) and place == board.place_after(swap, pair.second)
-}
-
-fn causes_clash(board: Board, swap: Swap) -> Bool {
-  board.ties.apart.any(pair => {
-    will_share_a_table(board, swap, pair)
-      and (board.is_moved_by(swap, pair.first) or board.is_moved_by(swap, pair.second))
-  })
-}
-
-fn moves_a_pin(board: Board, swap: Swap) -> Bool {
+  var rules = board.ties.apart.map(pair => Meeting { pair, times: 1 })
   for person in 0..board.places.size {
-    if board.is_moved_by(swap, person) and board.is_pinned(person) { return true }
+    if board.is_pinned(person) {
+      rules.push(Meeting { pair: Pair { first: person, second: person }, times: 1 })
+    }
   }
 
-  false
+  rules
 }
 
-// Returns the ways for this person, and those linked to them at their table, to trade places with
-// as many people from another. It leaves out those that don't lower the repeats, since large tables
-// have too many to work out each one's gain in full.
-fn candidates(board: Board, person: PersonId, from: Table, at_stake: [Meeting]) -> List<Swap> {
-  claim every swap in result { swap.from == from and board.tables.has(swap.to) }
+// Sorts out the pairs that this party's swaps could part, join or move, so that no table's search
+// has to go through another's.
+fn stakes_by_lane(
+  board: Board,
+  from: Table,
+  going: Party,
+  all: [Meeting],
+) -> Map<Place, List<Meeting>> {
+  claim every lane: Place {
+    (result.get(lane) else []) == stakes_at(board, from, going, all, lane)
+  }
 
-  going = board.ties.party_of[person]
-  seats = board.part(person).size
-  repeats = at_stake.filter(meeting => board.share_a_table(meeting.pair))
-  has_repeats = Set.of(repeats.map(meeting => board.places[meeting.pair.first]))
-  prospects = Prospects.of(board, person, at_stake)
-  var swaps = List<Swap>()
-  for to in board.tables {
-    // There's nothing to gain between two tables of strangers.
-    if to == from or not (has_repeats.has(:at(from)) or has_repeats.has(:at(to))) { continue }
-    var sizes = Map<Party, Int>(), by_coming = Map<Party, Int>(), by_going = prospects.left_behind
-    for member in board.members(:at(to)) {
-      party = board.ties.party_of[member]
-      sizes.increment(party)
-      by_going -= prospects.met_before[member]
-      by_coming.get_or_insert(party, 0) += prospects.by_coming[member]
+  var by_lane = Map<Place, List<Meeting>>()
+  for done, stake in all {
+    invariant every lane: Place {
+      (by_lane.get(lane) else []) == stakes_at(board, from, going, all[..done], lane)
     }
 
-    limit = if sizes.size <= max_parties_searched_fully { sizes.size } else { max_parties_coming }
-    for coming in selections(sizes.entry_list(), seats, limit) {
-      saved = by_going + coming.sum(party => by_coming[party])
-      if saved > 0 and saved > prospects.counted_among(:at(to), coming) {
-        swaps.push(Swap { from, to, going, coming })
+    if lane_at_stake(board, from, going, stake.pair) is some(lane) {
+      by_lane.get_or_insert(lane, []).push(stake)
+    }
+  }
+
+  by_lane
+}
+
+// Returns the lane whose swaps could affect the pair. It's the party's own if any swap would.
+fn lane_at_stake(board: Board, from: Table, going: Party, pair: Pair) -> Place? {
+  (first, second, home) = (board.places[pair.first], board.places[pair.second], Place.at(from))
+  if first == home and second == home {
+    party_of = board.ties.party_of
+    return if party_of[pair.first] == going or party_of[pair.second] == going { home } else { none }
+  }
+
+  if first == home { second } else if second == home or second == first { first } else { none }
+}
+
+fn stakes_in(by_lane: Map<Place, List<Meeting>>, swap: Swap) -> List<Meeting> {
+  (by_lane.get(:at(swap.from)) else []) + (by_lane.get(:at(swap.to)) else [])
+}
+
+// Returns the best way to finish a swap that has nobody coming yet.
+fn best_with(
+  board: Board,
+  swap: Swap,
+  seats: Size,
+  meetings: [Meeting],
+  rules: [Meeting],
+) -> Suggestion? {
+  proved require swap.coming.is_empty() and swap.from != swap.to
+  proved require board.tables.has(swap.from) and board.tables.has(swap.to)
+  proved require every after: List<Place> {
+    if is_trade(board, swap, after) { are_enough(board, meetings, rules, after) }
+  }
+
+  claim if result is some(suggestion) { is_fair(board, suggestion) }
+  claim is_matched(board, swap.from, swap.to, swap.going, seats, result)
+
+  // There's nothing to gain among strangers.
+  if not meetings.any(meeting => board.share_a_table(meeting.pair)) { return none }
+
+  parties = parties_at(board, swap.to)
+  positions: List<Size?> = List.filled_by(board.places.size, person => {
+    if board.places[person] == :at(swap.to) {
+      parties.find(board.ties.party_of[person])
+    } else {
+      none
+    }
+  })
+
+  options = Options {
+    sizes: sizes_of(board, swap.to, parties),
+    seats,
+    limit: limit_for(parties.size),
+    repeats: Tally.of(board, swap, parties.size, positions, :repeats, meetings),
+    pairs: Tally.of(board, swap, parties.size, positions, :pairs, meetings),
+    faults: Tally.of(board, swap, parties.size, positions, :faults, rules),
+  }
+
+  prove every other: Swap {
+    every chosen: List<Size> {
+      if is_in_order(chosen, parties.size) and finishes(swap, parties, chosen, other) {
+        after = places_after(board, other)
+        leads_to(board, swap, positions, chosen, after) and is_trade(board, swap, after)
       }
     }
   }
 
-  swaps
+  choice = try options.best()
+  coming = choice.chosen.map(position => parties[position])
+  Suggestion { swap: Swap { ..swap, coming }, gain: choice.gain }
 }
 
-// What each person adds to the repeats that one party's swaps would save.
-type Prospects {
-  // The repeats that those who go have at their own table.
-  left_behind: Int = 0,
-  // For each person at another table, how often they've met those who go.
-  met_before: List<Int>,
-  // For each of those people, the repeats that it saves if they come back in exchange.
-  by_coming: List<Int>,
-  // How much of that a party at a table gets by leaving another.
-  by_parting: Map<(Place, Party, Party), Int> = Map(),
-}
-
-fn Prospects.of(board: Board, person: PersonId, at_stake: [Meeting]) -> Prospects {
-  (from, going) = (board.places[person], board.part(person))
-  zeros = List.filled(board.places.size, 0)
-  var prospects = Prospects { met_before: zeros, by_coming: zeros }
-  for Meeting { pair, times } in at_stake {
-    for (one, other) in [(pair.first, pair.second), (pair.second, pair.first)] {
-      if going.has(one) { continue }
-      if board.places[one] == from {
-        if going.has(other) { prospects.left_behind += times }
-      } else if going.has(other) {
-        prospects.met_before[one] += times
-        prospects.by_coming[one] += times
-      } else if board.places[other] == from {
-        prospects.by_coming[one] -= times
-      } else {
-        prospects.by_coming[one] += times
-        parties = (board.places[one], board.ties.party_of[one], board.ties.party_of[other])
-        prospects.by_parting.get_or_insert(parties, 0) += times
-      }
-    }
+fn parties_at(board: Board, number: Table) -> List<Party> {
+  claim every i in 0..result.size {
+    every j in 0..i { result[j] != result[i] }
   }
 
-  prospects
+  Set.of(board.members(:at(number)).map(member => board.ties.party_of[member])).keys()
 }
 
-// Returns the repeats that aren't saved after all, since these parties come together.
-fn Prospects.counted_among(self, lane: Place, coming: [Party]) -> Int {
-  coming.sum(one => coming.sum(other => @by_parting.get((lane, one, other)) else 0))
+fn sizes_of(board: Board, number: Table, parties: [Party]) -> List<Count> {
+  claim result.size == parties.size
+
+  members = board.members(:at(number))
+  parties.map(party => members.count(member => board.ties.party_of[member] == party))
 }
 
-// Returns each choice of at most `limit` parties whose sizes add up to `seats`.
-fn selections(sizes: [MapEntry<Party, Int>], seats: Int, limit: Int) -> List<List<Party>> {
-  var found = List<List<Party>>()
-  for position, entry in sizes {
-    if entry.value == seats { found.push([entry.key]) }
-    if entry.value < seats and limit > 1 {
-      for rest in selections(sizes[position + 1..], seats - entry.value, limit - 1) {
-        found.push([entry.key] + rest)
-      }
-    }
-  }
-
-  found
+fn limit_for(parties: Size) -> Int {
+  if parties <= max_parties_searched_fully { parties } else { max_parties_coming }
 }
 
 // The rest of this file is the proof of `best_swap`.
-spec fn repeats_saved(board: Board, meetings: [Meeting], swap: Swap) -> Int {
-  meetings.sum(meeting => saving(board, swap, meeting.pair, meeting.times))
+spec fn places_after(board: Board, swap: Swap) -> [Place] {
+  range_list(0, board.places.size).map(person => board.place_after(swap, person))
 }
 
-spec fn pairs_saved(board: Board, meetings: [Meeting], swap: Swap) -> Int {
-  meetings.sum(meeting => saving(board, swap, meeting.pair, 1))
+spec fn finishes(swap: Swap, parties: [Party], chosen: [Size], other: Swap) -> Bool {
+  (other.from, other.to, other.going) == (swap.from, swap.to, swap.going)
+    and other.coming.size == chosen.size
+    and every i, position in chosen { parties.get(position) == other.coming[i] }
 }
 
-spec fn is_fair(board: Board, from: Table, at_stake: [Meeting], suggestion: Suggestion) -> Bool {
-  suggestion.swap.from == from
-    and board.tables.has(suggestion.swap.to)
-    and 0 < suggestion.gain.repeats == repeats_saved(board, at_stake, suggestion.swap)
-    and 0 <= suggestion.gain.pairs == pairs_saved(board, at_stake, suggestion.swap)
-    and not causes_clash(board, suggestion.swap)
-    and not moves_a_pin(board, suggestion.swap)
+spec fn is_fair(board: Board, suggestion: Suggestion) -> Bool {
+  (met, after) = (board.ties.met, places_after(board, suggestion.swap))
+  is_improvement(board, after)
+    and suggestion.gain.repeats == repeat_meetings(met, board.places) - repeat_meetings(met, after)
+    and suggestion.gain.pairs == repeated_pairs(met, board.places) - repeated_pairs(met, after)
 }
 
-// Either the swap won't do, or `best` gains at least as much.
-spec fn is_matched(board: Board, at_stake: [Meeting], swap: Swap, best: Suggestion?) -> Bool {
-  (repeats, pairs_parted) =
-    (repeats_saved(board, at_stake, swap), pairs_saved(board, at_stake, swap))
-  repeats <= 0
-    or pairs_parted < 0
-    or causes_clash(board, swap)
-    or moves_a_pin(board, swap)
-    or (best is some(leader)
-      and (repeats < leader.gain.repeats
-        or (repeats == leader.gain.repeats and pairs_parted <= leader.gain.pairs)))
+// No swap that's tried with this table gains more than `best`.
+spec fn is_matched(
+  board: Board,
+  from: Table,
+  to: Table,
+  going: Party,
+  seats: Int,
+  best: Suggestion?,
+) -> Bool {
+  every swap: Swap {
+    every chosen: List<Size> {
+      (met, after) = (board.ties.met, places_after(board, swap))
+      if (swap.from, swap.to, swap.going) == (from, to, going)
+          and is_tried(board, swap, seats, chosen)
+          and is_improvement(board, after) {
+        best is some(leader)
+          and leader.gain.is_at_least(
+            repeat_meetings(met, board.places) - repeat_meetings(met, after),
+            repeated_pairs(met, board.places) - repeated_pairs(met, after),
+          )
+      }
+    }
+  }
 }
 
-spec fn is_exact(board: Board, at_stake: [Meeting], swap: Swap, after: [Place]) -> Bool {
+spec fn keeps_seats(board: Board, after: [Place]) -> Bool {
+  every person, was in board.places {
+    if was is :at(_) { after.get(person) is some(:at(_)) }
+  }
+}
+
+// Nobody has moved but the party that goes, and some who came back.
+spec fn is_trade(board: Board, swap: Swap, after: [Place]) -> Bool {
+  after.size == board.places.size and every person, was in board.places {
+    after[person] == was
+      or (was == :at(swap.to) and after[person] == :at(swap.from))
+      or (was == :at(swap.from)
+        and after[person] == :at(swap.to)
+        and board.ties.party_of[person] == swap.going)
+  }
+}
+
+// Whether going through just these pairs tells all about the swap.
+spec fn are_enough(board: Board, meetings: [Meeting], rules: [Meeting], after: [Place]) -> Bool {
   met = board.ties.met
-  repeats_saved(board, at_stake, swap)
+  worth_of(board, :repeats, meetings, after)
       == repeat_meetings(met, board.places) - repeat_meetings(met, after)
-    and pairs_saved(board, at_stake, swap)
+    and worth_of(board, :pairs, meetings, after)
       == repeated_pairs(met, board.places) - repeated_pairs(met, after)
+    and (worth_of(board, :faults, rules, after) == 0) == keeps_rules(board, after)
 }
 
-// Looking only at the pairs that are at stake gives the change for the whole board.
-proof fn gain_is_exact(board: Board, swap: Swap, after: [Place], met: [Meeting]) {
+spec fn stakes_at(
+  board: Board,
+  from: Table,
+  going: Party,
+  all: [Meeting],
+  lane: Place,
+) -> [Meeting] {
+  all.filter(stake => lane_at_stake(board, from, going, stake.pair) == lane)
+}
+
+// Only the pairs that are sorted under a swap's two tables add anything to it.
+proof fn others_add_nothing(
+  board: Board,
+  swap: Swap,
+  measure: Measure,
+  all: [Meeting],
+  after: [Place],
+) {
+  require swap.from != swap.to and is_trade(board, swap, after)
+  require every stake in all { stake.pair.is_among(after.size) }
+
+  claim worth_of(board, measure, all, after)
+    == worth_of(board, measure, stakes_at(board, swap.from, swap.going, all, :at(swap.from)), after)
+      + worth_of(board, measure, stakes_at(board, swap.from, swap.going, all, :at(swap.to)), after)
+
+  if all.size > 0 {
+    others_add_nothing(board, swap, measure, all[..all.size - 1], after)
+  }
+}
+
+proof fn gain_is_exact(board: Board, met: [Meeting], after: [Place]) {
   require after.size == board.places.size
-  require every person, place in after { place == board.place_after(swap, person) }
   require every meeting in met { meeting.pair.is_among(after.size) }
 
-  spec at_stake = met.filter(meeting => is_at_stake(board, swap.from, meeting.pair))
-  claim repeats_saved(board, at_stake, swap)
+  claim worth_of(board, :repeats, met, after)
     == repeat_meetings(met, board.places) - repeat_meetings(met, after)
-  claim pairs_saved(board, at_stake, swap)
+  claim worth_of(board, :pairs, met, after)
     == repeated_pairs(met, board.places) - repeated_pairs(met, after)
 
-  if met.size > 0 { gain_is_exact(board, swap, after, met[..met.size - 1]) }
+  if met.size > 0 { gain_is_exact(board, met[..met.size - 1], after) }
 }

@@ -154,17 +154,6 @@ test "it finds the best fair swap whenever there is one, and keeps each table's 
   expect found > 300
 }
 
-test "the swaps that it goes through all lower the repeats" (seed: Int) {
-  board = random_board(seed)
-  for person, place in board.places {
-    :at(from) = place else continue
-    at_stake = board.ties.met.filter(meeting => is_at_stake(board, from, meeting.pair))
-    for swap in candidates(board, person, from, at_stake) {
-      expect board.swapped(swap).repeat_count() < board.repeat_count()
-    }
-  }
-}
-
 test "it finds the best fair swap for a linked set of any size" {
   linked = each(2..=5)
   var rng = random.new(each(0..10)), meetings = List<Meeting>()

@@ -160,6 +160,16 @@ test "n finds the next person with a swap, until nobody has one" {
   expect press(edit app, "\rn").text().contains("no swap to offer for anyone")
 }
 
+test "a linked set of three is offered the first of its best swaps at tables of a hundred" {
+  people = List.filled_by(200, n => "P{n.zero_pad(3)}")
+  rounds = List.filled_by(200, n => "1,{1 + n / 100},{people[n]}").join("\n")
+  rules = "together,P000,P001\ntogether,P000,P002"
+  var app = App.new(workshop("name\n" + people.join("\n"), rules, rounds), 2)
+  expect press(edit app, "r").text().lines()[22]
+    == "Enter: repeats 9897 → 9315, swapping with P100, P101, P102 at table 2"
+  expect press(edit app, "\r").text().contains("200 here  9,315 repeats")
+}
+
 test "a swap that's withheld isn't said not to exist" {
   // Ann could leave Bo, and lower the repeats, but only by joining someone she's kept apart from.
   var app = small_app(rules: "apart,Ann,Di\napart,Ann,Ed", rounds: "1,1,Ann\n1,1,Bo")

@@ -115,6 +115,7 @@ def check_shape(tables, set_size, obstacle):
 
 
 check_set_of_three()
+time_keys("one full table among empty ones", make_workshop([], [[1] * PEOPLE]), PEOPLE, "rn")
 for tables, set_size in [(2, 2), (2, 3), (2, 10), (3, 3), (5, 4), (20, 5), (40, 3), (200, 3)]:
     for obstacle in ["none", "years", "acquainted", "feuds", "uneven"]:
         check_shape(tables, set_size, obstacle)

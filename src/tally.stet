@@ -1,0 +1,178 @@
+// Adds up what a swap would change. A large table has too many sets of parties to go through every
+// pair for each, so this goes through the pairs once, and then each set takes only a few additions.
+import ./board { Board, Place, Swap }
+import ./ties { Meeting }
+
+// The repeats that a swap saves, the pairs who have met that it parts, or the rules that it breaks.
+pub type Measure = repeats | pairs | faults
+
+// Returns what a pair adds to the measure if they end up in these places. A rule is about a pair
+// who mustn't share a table once either has moved.
+pub fn worth(board: Board, measure: Measure, stake: Meeting, first: Place, second: Place) -> Int {
+  (did_share, will_share) = (board.share_a_table(stake.pair), first is :at(_) and first == second)
+  if measure is :faults {
+    have_stayed =
+      first == board.places[stake.pair.first] and second == board.places[stake.pair.second]
+    return if will_share and not have_stayed { 1 } else { 0 }
+  }
+
+  weight = if measure is :repeats { stake.times } else { 1 }
+  (if did_share { weight } else { 0 }) - (if will_share { weight } else { 0 })
+}
+
+pub spec fn worth_of(board: Board, measure: Measure, stakes: [Meeting], after: [Place]) -> Int {
+  stakes.sum(stake => {
+    (first, second) = (after.get(stake.pair.first), after.get(stake.pair.second))
+    worth(board, measure, stake, first else :absent, second else :absent)
+  })
+}
+
+// The parties that could come back in a swap are known by their positions in a list, and a choice
+// of them is in that order.
+pub spec fn is_in_order(chosen: [Size], parties: Int) -> Bool {
+  every i, position in chosen {
+    position < parties and every j in 0..i { chosen[j] < position }
+  }
+}
+
+// Whether these are everyone's places after the swap, if the chosen parties come back.
+pub spec fn leads_to(
+  board: Board,
+  swap: Swap,
+  positions: [Size?],
+  chosen: [Size],
+  after: [Place],
+) -> Bool {
+  after.size == board.places.size and every person, place in after {
+    comes = positions.get(person) is some(some(position)) and chosen.has(position)
+    place == if comes { :at(swap.from) } else { board.place_after(swap, person) }
+  }
+}
+
+pub type Tally {
+  // The total if none of them comes.
+  pub readonly base: Int,
+  // For each party, what it adds if both it and a later one come, or at its own position, if it
+  // comes at all.
+  amounts: List<List<Int>>,
+}
+
+pub spec fn Tally.total(self, chosen: [Size]) -> Int { @base + added_by(@amounts, chosen) }
+
+spec fn added_by(amounts: [List<Int>], chosen: [Size]) -> Int {
+  last = chosen.last() else return 0
+  added_by(amounts, chosen[..chosen.size - 1])
+    + chosen.sum(other => amount_at(amounts, other, last))
+}
+
+spec fn amount_at(amounts: [List<Int>], row: Int, column: Int) -> Int {
+  amounts.get(row)?.get(column) else 0
+}
+
+// The swap has nobody coming yet. `positions` has the party of each person who could.
+pub fn Tally.of(
+  board: Board,
+  swap: Swap,
+  parties: Size,
+  positions: [Size?],
+  measure: Measure,
+  stakes: [Meeting],
+) -> Tally {
+  claim every chosen: List<Size> {
+    every after: List<Place> {
+      if is_in_order(chosen, parties) and leads_to(board, swap, positions, chosen, after) {
+        result.total(chosen) == worth_of(board, measure, stakes, after)
+      }
+    }
+  }
+
+  var tally = Tally { base: 0, amounts: List.filled(parties, List.filled(parties, 0)) }
+  back = Place.at(swap.from)
+  for done, stake in stakes {
+    invariant every chosen: List<Size> {
+      every after: List<Place> {
+        if is_in_order(chosen, parties) and leads_to(board, swap, positions, chosen, after) {
+          tally.total(chosen) == worth_of(board, measure, stakes[..done], after)
+        }
+      }
+    }
+
+    pair = stake.pair
+    (first, second) = (board.place_after(swap, pair.first), board.place_after(swap, pair.second))
+    neither = worth(board, measure, stake, first, second)
+    by_first = worth(board, measure, stake, back, second) - neither
+    by_second = worth(board, measure, stake, first, back) - neither
+    by_both = worth(board, measure, stake, back, back) - neither - by_first - by_second
+    tally.base += neither
+    tally.add(positions[pair.first], positions[pair.first], by_first)
+    tally.add(positions[pair.second], positions[pair.second], by_second)
+    tally.add(positions[pair.first], positions[pair.second], by_both)
+  }
+
+  tally
+}
+
+// Adds an amount that counts if both of these come.
+fn Tally.add(edit self, one: Size?, other: Size?, amount: Int) {
+  claim every chosen: List<Size> {
+    every parties: Int {
+      if is_in_order(chosen, parties) {
+        counts = (one, other) is (some(a), some(b)) and chosen.has(a) and chosen.has(b)
+        @total(chosen) == (old self).total(chosen) + if counts { amount } else { 0 }
+      }
+    }
+  }
+
+  (some(a), some(b)) = (one, other) else return
+  spec before = @amounts
+  @amounts[min(a, b)][max(a, b)] += amount
+  prove every chosen: List<Size> {
+    every parties: Int {
+      if is_in_order(chosen, parties) {
+        added_by(@amounts, chosen)
+          == added_by(before, chosen) + if chosen.has(a) and chosen.has(b) { amount } else { 0 }
+      }
+    }
+  } by {
+    counts_once(before, @amounts, min(a, b), max(a, b), amount, chosen, parties)
+  }
+}
+
+// Returns what it adds if this party comes as well as the earlier ones that are chosen.
+pub fn Tally.added(self, chosen: [Size], position: Size) -> Int {
+  claim @total(chosen + [position]) == @total(chosen) + result
+
+  @amounts[position][position] + chosen.sum(other => @amounts[other][position])
+}
+
+// A change to one amount changes the total of just the choices that have both of its parties.
+proof fn counts_once(
+  before: [List<Int>],
+  after: [List<Int>],
+  low: Size,
+  high: Size,
+  change: Int,
+  chosen: [Size],
+  parties: Int,
+) {
+  require low <= high and is_in_order(chosen, parties)
+  require every row: Int {
+    every column: Int {
+      amount_at(after, row, column)
+        == amount_at(before, row, column) + if row == low and column == high { change } else { 0 }
+    }
+  }
+
+  claim added_by(after, chosen)
+    == added_by(before, chosen) + if chosen.has(low) and chosen.has(high) { change } else { 0 }
+
+  claim every column: Int {
+    chosen.sum(row => amount_at(after, row, column))
+      == chosen.sum(row => amount_at(before, row, column))
+        + if chosen.has(low) and column == high { change } else { 0 }
+  }
+
+  if chosen.size > 0 {
+    counts_once(before, after, low, high, change, chosen[..chosen.size - 1], parties)
+  }
+}
