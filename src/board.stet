@@ -384,13 +384,23 @@ pub fn Board.regrouped(self, to: Map<Part, Table>) -> Board {
     }
   }
 
-  places = List.filled_by(@places.size, person => {
-    var part = @part_of(person)
-    if to.has(part) and @home_table(person) is some(home) { part.lane = :at(home) }
-    if to.get(part) is some(number) { Place.at(number) } else { part.lane }
-  })
+  places = List.filled_by(@places.size, person => @regrouped_place(to, person))
+  prove every one, place in places {
+    every other, other_place in places {
+      if @are_linked(one, other) and place is :at(_) and other_place is :at(_) {
+        place == other_place or sits_apart(@ties.party_of, @places, @ties.party_of[one])
+      }
+    }
+  }
 
   Board { ..copy self, places }
+}
+
+fn Board.regrouped_place(self, to: Map<Part, Table>, person: PersonId) -> Place {
+  part = @part_of(person)
+  number = to.get(part) else return part.lane
+  home = @home_table(person) else return :at(number)
+  :at(to.get(Part { ..part, lane: :at(home) }) else home)
 }
 
 // Does nothing if the board has that table already.

@@ -60,6 +60,8 @@ type Payer = part(PartId) | table(TableId)
 
 // Everyone outside `parts` stays where they are. The unplaced parts come last.
 pub fn Puzzle.new(board: Board, roster: Roster, parts: [Part]) -> Puzzle {
+  claim result.parts == parts
+
   payers = List.filled_by(roster.size(), person => payer_for(board, parts, person))
   sizes: List<Size> =
     List.filled_by(parts.size, part => payers.count(payer => payer == Payer.part(part)))
@@ -152,6 +154,8 @@ pub fn Puzzle.first_plan(self) -> Plan {
 
 // Returns the table that the plan gives each part that it seats.
 pub fn Puzzle.tables_in(self, plan: Plan) -> Map<Part, Table> {
+  claim every part, _ in result { @parts.has(part) }
+
   var numbers = Map<Part, Table>()
   for table, members in plan {
     for part in members { numbers[@parts[part]] = @tables[table] }
