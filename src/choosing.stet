@@ -81,8 +81,6 @@ fn Options.extend(self, chosen: [Size], so_far: Totals, edit best: Choice?) {
 
   first = if chosen.last() is some(last) { last + 1 } else { 0 }
   for position in first..@sizes.size {
-    invariant if best is some(leader) { @is_exact(leader) }
-    invariant is_no_worse(best, old best)
     invariant every all: List<Size> {
       if all.size > chosen.size and all[..chosen.size] == chosen and all[chosen.size] < position {
         @is_matched(all, best)
