@@ -1,11 +1,7 @@
 # Notes
 
 ## Open questions about the spec
-- What should `r` do when last round's seats would part linked people? Its ticket doesn't mention
-  links, and the spec says that they move together, so rule 2 wins and they stay unplaced. That
-  happens if Ann and Bo are linked and unplaced, and only Ann came last time, or they sat apart. It
-  also happens to Bo if Ann has already been given another table. `r` could take Bo to Ann's table
-  instead, but it would then seat someone where they hadn't sat.
+None.
 
 ## Rules that must always hold
 1. Everyone who is here is at exactly one table, or is shown as unplaced.
