@@ -49,8 +49,8 @@ before:
 With at most eight people here, it finds a best board. With more, it gives the best that it can
 find, which may not be the best there is, so pressing it again can sometimes do better. It takes
 less than a second for thirty people, and less than ten for two hundred. A thousand can take a
-quarter of a minute, and keys wait until it's done. For two hundred people, every other key takes
-less than two seconds.
+quarter of a minute, or longer at a few large tables, and keys wait until it's done. For two hundred
+people, every other key takes less than two seconds.
 
 ## The workshop's folder
 Keep these in a spreadsheet, and save them as UTF-8 CSV. Only the roster is required, and you can
@@ -110,6 +110,8 @@ and which swaps the program tries.
   table, and nobody who is absent.
 - Neither a round nor its lists are written unless the check for a changed roster.csv or pairs.csv
   has passed. That the check notices every change, and what the question says, are only tested.
+- Comparing two readings of rounds.csv finds every row that someone on the roster has lost in
+  another round. That a save then asks is only tested.
 - Two people count as having met only if an earlier round has them both at one table. Linked people
   never count. That no meeting is missed, and that a save takes in corrections to earlier rounds,
   are only tested.
@@ -125,8 +127,8 @@ and which swaps the program tries.
   has met.
 - Writing the seats into rounds.csv without touching other rounds. The tests include a crash, a
   power cut, a full disk and several copies saving at once.
-- That a save asks about lost rows, and about each change to the other files. src/saving.tests makes
-  random changes to the folder, even while a question is open.
+- A save's questions about changed files and lost rows. src/saving.tests makes random changes to the
+  folder, even while a question is open.
 - That a save brings the round's lists up to date, or says that it couldn't.
 - That each key does its job. src/saving.tests plays random sittings of moves, absences, pins,
   swaps, arranging, `r`, undo, saving, reopening and restarting. It compares the board, rounds.csv,
