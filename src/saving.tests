@@ -725,3 +725,17 @@ test "each lost row is asked about, even if it goes while another question is op
     meddling.perform(event)
   }
 }
+
+test "one save doesn't ask twice about a change that comes back" {
+  (first, undone, second) = each(
+    (
+      Event.rewrite(:roster, :longer),
+      Event.rewrite(:roster, :usual),
+      Event.rewrite(:pairs, :blank),
+    ),
+    (:drop_row(1, 0), :put_row(1, 0, 1), :drop_row(2, 0)),
+  )
+  var meddling = Meddling.new(:usual)
+  for event in [first, :print, second, undone, :yes, first, :yes] { meddling.perform(event) }
+  expect meddling.app.question is none
+}
