@@ -104,7 +104,8 @@ def check_shape(tables, set_size, obstacle):
         rounds = [rng.sample(before, PEOPLE) for _ in range(520)] + rounds
     elif obstacle == "acquainted":
         # Each half has met all of the other and few of its own, so swaps add pairs who have met.
-        across = [[*range(1, 101), *(1 + (i + turn) % 100 for i in range(100))] for turn in range(100)]
+        half = list(range(1, 101))
+        across = [half + half[turn:] + half[:turn] for turn in range(100)]
         rounds = across + [[1 + person // 10 for person in range(PEOPLE)]] * 30 + rounds
     elif obstacle in ("feuds", "uneven"):
         firsts = sorted({*linked, *others})

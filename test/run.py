@@ -145,18 +145,18 @@ def check_arranging(people, rounds, tables, seconds):
 
 
 def check_making_room(people, seconds):
-    """Each is kept apart from the next in a shuffled row, so two tables hold them in just one way."""
+    """Each is kept apart from the next in a shuffled row, so two tables hold them just one way."""
     folder = pathlib.Path(f"row-{people}")
     row = random.Random(0).sample(make_workshop(folder, people, 3), people)
-    (folder / "pairs.csv").write_text(
-        "keep,first,second\n" + "".join(f"apart,{one},{other}\n" for one, other in zip(row, row[1:]))
-    )
+    rules = "".join(f"apart,{one},{other}\n" for one, other in zip(row, row[1:]))
+    (folder / "pairs.csv").write_text("keep,first,second\n" + rules)
 
     # If anyone were left unplaced, y would save their blank table, which can't be read as a number.
     started = seconds_used()
     type_into(folder, b"bsyq", "--tables", "2")
     assert seconds_used() - started < seconds
-    assert sorted(tables_by_round(folder)[4].values()) == sorted([sorted(row[::2]), sorted(row[1::2])])
+    halves = [sorted(row[::2]), sorted(row[1::2])]
+    assert sorted(tables_by_round(folder)[4].values()) == sorted(halves)
 
 
 check(people=30, rounds=520)
