@@ -68,8 +68,14 @@ fn ask(edit app: App, question: Question) {
 fn go_ahead(edit app: App, question: Question) {
   match question {
     :save_unfinished(save) => app.pending_save = save
-    :ignore_changes(save, files) => app.pending_save = Save { ..save, ignores: save.ignores + files }
-    :accept_loss(save, visits) => app.pending_save = Save { ..save, gives_up: save.gives_up + visits }
+    :ignore_changes(save, files) => app.pending_save = Save {
+      ..save,
+      ignores: save.ignores + files,
+    }
+    :accept_loss(save, visits) => app.pending_save = Save {
+      ..save,
+      gives_up: save.gives_up + visits,
+    }
     :replace(save) => app.pending_save = Save { ..save, replaces: true }
     :quit_unsaved => ui.quit()
     :leave_unsaved(round) => app.open(round)
