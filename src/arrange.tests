@@ -1,12 +1,8 @@
 import random
 import ./board { Place }
+import ./fixtures { are_at_one_table, board_of, random_roster, tables_up_to }
 import ./pairs { Rules }
-import ./ties { Meeting, Ties }
-
-fn random_roster(edit rng: random.Rng, people: Size) -> Roster {
-  rows = List.filled_by(people, person => "Guest {person},{["", "1", "2", "3"][rng.below(4)]}")
-  Roster.parse("name,experience\n" + rows.join("\n"))
-}
+import ./ties { Meeting }
 
 // The first person is absent, and the next few are unplaced. There are a few links, feuds, hosts
 // and pins, and as in a saved round, the seats may break any of those.
@@ -31,8 +27,7 @@ fn random_board(
   }
 
   rules.hosts[rng.below(people)] = 1 + rng.below(tables + 1)
-  var board = Board.new(Ties.new(people, rules, met))
-  for number in reverse 1..=tables { board.add_table(number) }
+  var board = board_of(people, tables_up_to(tables).reversed(), rules, met)
   in_use = 1 + rng.below(tables)
   seats = List.filled_by(people - 1 - unplaced, _ => Place.at(1 + rng.below(in_use)))
   board = board.with_places([Place.absent] + List.filled(unplaced, Place.unplaced) + seats)
@@ -75,23 +70,19 @@ fn rank(board: Board, roster: Roster, after: [Place]) -> List<Int>? {
   }
 
   for pair in board.ties.apart {
-    if not sit_at_one_table(after, pair) { continue }
-    if not sit_at_one_table(board.places, pair) { return none }
+    if not are_at_one_table(after, pair.first, pair.second) { continue }
+    if not are_at_one_table(board.places, pair.first, pair.second) { return none }
     clashes += 1
   }
 
   for meeting in board.ties.met {
-    if not sit_at_one_table(after, meeting.pair) { continue }
+    if not are_at_one_table(after, meeting.pair.first, meeting.pair.second) { continue }
     repeats += meeting.times
     pairs_met += 1
   }
 
   unplaced = after.count(place => place is :unplaced)
   [clashes, unplaced, pairs, repeats, pairs_met, pairs_alike, moved]
-}
-
-fn sit_at_one_table(places: [Place], pair: Pair) -> Bool {
-  (places[pair.first], places[pair.second]) is (:at(one), :at(other)) and one == other
 }
 
 // Tries everyone who is here at every table, and in the lane that they're in.
@@ -171,8 +162,7 @@ fn with_hidden_room(edit rng: random.Rng, roster: Roster, tables: Size) -> Board
     }
   }
 
-  var board = Board.new(Ties.new(roster.size(), rules))
-  for number in 1..=tables { board.add_table(number) }
+  var board = board_of(roster.size(), tables_up_to(tables), rules)
   board.move(0, :at(1))
   board.toggle_pin(0)
   fill.seat_unplaced(edit board, roster)
@@ -189,7 +179,7 @@ test "it seats everyone on a large board, where that takes a long chain of moves
 }
 
 test "it leaves a board with nobody seated as it is" {
-  board = Board.new(Ties.new(1))
+  board = board_of(1, [])
   expect arranged(board, Roster.parse("name\nAnn")).places == [:unplaced]
 }
 
@@ -240,9 +230,7 @@ fn with_hidden_strangers(edit rng: random.Rng) -> Board {
   }
 
   together = [0, 5, 6, 10].map(first => Pair { first, second: first + 1 })
-  var board = Board.new(Ties.new(30, Rules { together }, met))
-  for number in 1..=6 { board.add_table(number) }
-  board
+  board_of(30, tables_up_to(6), Rules { together }, met)
 }
 
 test "it finds the tables of strangers among thirty people" {

@@ -1,10 +1,5 @@
+import ./fixtures { board_of }
 import ./pairs { Rules }
-
-fn board_of(people: Size, tables: [Table], rules: Rules = Rules {}) -> Board {
-  var board = Board.new(Ties.new(people, rules))
-  for number in tables { board.add_table(number) }
-  board
-}
 
 test "people start unplaced, and move between lanes" {
   var board = board_of(3, [1, 2])

@@ -1,14 +1,8 @@
 import random
+import ./fixtures { board_of, random_roster }
 import ./pairs { Rules }
-import ./ties { Meeting, Ties }
 
 const six_people = "name,experience\nAnn,1\nBo,3\nCy,1\nDi,3\nEd,2\nFlo,2"
-
-fn two_tables(rules: Rules = Rules {}, take met: List<Meeting> = []) -> Board {
-  var board = Board.new(Ties.new(6, rules, met))
-  for number in 1..=2 { board.add_table(number) }
-  board
-}
 
 fn filled(take board: Board) -> Board {
   seat_unplaced(edit board, Roster.parse(six_people))
@@ -16,25 +10,27 @@ fn filled(take board: Board) -> Board {
 }
 
 test "it makes even tables of mixed experience" {
-  board = filled(two_tables())
+  board = filled(board_of(6, [1, 2]))
   expect board.members(:at(1)) == [0, 3, 4] and board.members(:at(2)) == [1, 2, 5]
 }
 
 test "strangers matter more than the mix" {
-  board = filled(two_tables(met: [Meeting { pair: Pair { first: 1, second: 2 }, times: 1 }]))
+  board = filled(board_of(6, [1, 2], meetings: [
+    Meeting { pair: Pair { first: 1, second: 2 }, times: 1 },
+  ]))
   expect board.repeat_count() == 0 and board.head_count(:at(1)) == 3
 }
 
 test "people who have a table to join are seated before anyone can get in their way" {
   together = [(0, 1), (3, 4), (4, 5)].map(((first, second)) => Pair { first, second })
-  board = two_tables(Rules { together, apart: [Pair { first: 1, second: 3 }] })
+  board = board_of(6, [1, 2], Rules { together, apart: [Pair { first: 1, second: 3 }] })
     .with_places([:at(1), :unplaced, :at(2), :unplaced, :unplaced, :unplaced])
   expect filled(board).places == [:at(1), :at(1), :at(2), :at(2), :at(2), :at(2)]
 }
 
 test "hosts are seated before anyone with a choice, however full their table" {
   hosts: Map<PersonId, Table> = Map.of_pairs([(2, 1), (3, 1), (4, 1), (5, 1)])
-  board = filled(two_tables(Rules { together: [Pair { first: 0, second: 1 }], hosts }))
+  board = filled(board_of(6, [1, 2], Rules { together: [Pair { first: 0, second: 1 }], hosts }))
   expect board.places == [:at(2), :at(2), :at(1), :at(1), :at(1), :at(1)]
 }
 
@@ -46,7 +42,8 @@ test "a host's linked set goes to her table only if she's unplaced, and it has n
     (Place.unplaced, Place.unplaced, 3, Place.at(1)),
   )
   rules = Rules { together: [Pair { first: 0, second: 1 }], hosts: Map.of_pairs([(1, table)]) }
-  board = filled(two_tables(rules).with_places([ann, bo, :absent, :absent, :absent, :absent]))
+  board =
+    filled(board_of(6, [1, 2], rules).with_places([ann, bo, :absent, :absent, :absent, :absent]))
   expect board.places[..2] == [expected, if bo is :absent { bo } else { expected }]
 }
 
@@ -65,7 +62,7 @@ test "it moves only the unplaced, and leaves someone out only to avoid a clash" 
   apart = feuds
     .map(((first, second)) => Pair { first, second })
     .filter(pair => party_of[pair.first] != party_of[pair.second])
-  var before = two_tables(Rules { together, apart })
+  var before = board_of(6, [1, 2], Rules { together, apart })
   before.move(seated, :at(2))
   before.mark_absent(absent)
 
@@ -172,8 +169,7 @@ fn half_made_board(edit rng: random.Rng) -> Board {
     rules.hosts[host] = party_tables[party_of[host]]
   }
 
-  var board = Board.new(Ties.new(10, rules, met))
-  for _ in 0..4 { board.add_table(1 + rng.below(5)) }
+  var board = board_of(10, List.filled_by(4, _ => 1 + rng.below(5)), rules, met)
   for person in 0..10 {
     match rng.below(8) {
       0 => board.mark_absent(person)
@@ -190,8 +186,7 @@ fn half_made_board(edit rng: random.Rng) -> Board {
 
 test "it takes the emptiest table, then the fewest repeats, then the best mix" (seed: Int) {
   var rng = random.new(seed)
-  rows = List.filled_by(10, person => "Guest {person},{["", "1", "2", "3"][rng.below(4)]}")
-  roster = Roster.parse("name,experience\n" + rows.join("\n"))
+  roster = random_roster(edit rng, 10)
   var board = half_made_board(edit rng)
   expected = filled_slowly(board, roster)
   seat_unplaced(edit board, roster)

@@ -1,26 +1,19 @@
-import ./ties { Ties }
-
-// Deals the people around the tables, so that table 1 has 0, `tables`, 2 * `tables` and so on.
-fn dealt(people: Size, tables: Count) -> Board {
-  var board = Board.new(Ties.new(people))
-  for number in 1..=tables { board.add_table(number) }
-  for person in 0..people { board.move(person, :at(person % tables + 1)) }
-  board
-}
+import ./fixtures { seated }
 
 test "thirty people at six tables fit an ordinary terminal" {
-  expect Grid.fit(dealt(30, 6), 60, 20) == Grid { across: 3, down: 2 }
+  board = seated(List.filled_by(30, person => 1 + person % 6))
+  expect Grid.fit(board, 60, 20) == Grid { across: 3, down: 2 }
 }
 
 test "tables that don't fit are on later pages" {
-  board = dealt(40, 8)
+  board = seated(List.filled_by(40, person => 1 + person % 8))
   grid = Grid.fit(board, 60, 20)
   expect grid.page(board, each(Place.unplaced, Place.at(6))) == (0, 6)
   expect grid.page(board, :at(7)) == (6, 8)
 }
 
 test "the arrows follow the grid" {
-  var board = dealt(12, 6)
+  var board = seated(List.filled_by(12, person => 1 + person % 6))
   grid = Grid { across: 3, down: 2 }
   expect grid.neighbor(board, 0, :down) == 6 and grid.neighbor(board, 6, :down) == 3
   expect grid.neighbor(board, 0, :up) == 9

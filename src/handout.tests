@@ -1,9 +1,8 @@
-import ./ties { Ties }
+import ./fixtures { board_of }
 
 test "each table has a page, the unplaced come last, and the absent are left out" {
   roster = Roster.parse("name\nAnn\nBo\nCy\nDi\nEd")
-  var board = Board.new(Ties.new(5))
-  for number in [3, 2, 1] { board.add_table(number) }
+  var board = board_of(5, [3, 2, 1])
   board.move(0, :at(3))
   board.move(1, :at(1))
   board.move(2, :at(3))

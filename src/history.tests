@@ -1,5 +1,5 @@
+import ./fixtures { board_of }
 import ./sheet { Mistake }
-import ./ties { Ties }
 
 const names: List<Text> = ["Ann", "Bo", "Cy", "Di"]
 
@@ -65,8 +65,7 @@ test "two people have met once for each earlier round at one table" (
 }
 
 fn board_with(attendance: [Attendance; 4]) -> Board {
-  var board = Board.new(Ties.new(4))
-  for number in 1..=2 { board.add_table(number) }
+  var board = board_of(4, [1, 2])
   for person, each in attendance {
     match each {
       :away => board.mark_absent(person)

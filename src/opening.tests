@@ -1,4 +1,5 @@
 import ./board { Place }
+import ./fixtures { reached_from }
 import ./pairs { Pair }
 import ./roster { Roster }
 
@@ -61,18 +62,6 @@ table Spot  | cell: Str | place: Place {
   table_two | "2"       | :at(2)
 }
 
-// A slow model. Returns those whom a chain of links leads to from this person.
-fn chained_to(person: Someone, links: [(Someone, Someone)]) -> List<Someone> {
-  var reached = Set.of([person])
-  for _ in names {
-    for (one, other) in links {
-      if reached.has(one) or reached.has(other) { reached.extend([one, other]) }
-    }
-  }
-
-  reached.keys()
-}
-
 test "a round comes back as it was, with all of its links and keep-apart rules" (
   spots: [Spot; 4],
   links: List<(Someone, Someone)>,
@@ -92,7 +81,7 @@ test "a round comes back as it was, with all of its links and keep-apart rules" 
     == spots.map(spot => if rows.is_empty() { Place.unplaced } else { spot.place })
   expect board.ties.apart == apart
   for one in 0..4 {
-    party = chained_to(one, links)
+    party = reached_from(one, together)
     tables = Set.of(party.map(member => spots[member])).count(spot => spot.place is :at(_))
     expect board.is_split(one) == (tables > 1)
     for other in 0..one { expect board.are_linked(one, other) == party.has(other) }

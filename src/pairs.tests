@@ -1,3 +1,4 @@
+import ./fixtures { reached_from }
 import ./sheet { Mistake }
 
 fn parse(rows: Str) -> Rules {
@@ -51,20 +52,6 @@ test "of two hosts' rows that contradict each other, the later is refused" {
 
 type Someone = Int where 0 <= it < 4
 type Keep = together | apart | at
-
-// A slow model, which spreads out from one person along the links.
-fn reached_from(start: PersonId, links: [Pair]) -> Set<PersonId> {
-  var reached = Set.of([start])
-  for _ in links {
-    for link in links {
-      if reached.has(link.first) or reached.has(link.second) {
-        reached.extend([link.first, link.second])
-      }
-    }
-  }
-
-  reached
-}
 
 // Whether some table would get both of a pair who must be kept apart, or someone gets two tables.
 fn hosts_contradict(rules: Rules, hosts: [(PersonId, Table)]) -> Bool {

@@ -6,6 +6,7 @@ import random
 import system { FakeDisk }
 import extra/term_ui as ui
 import ./board { Place, Table }
+import ./fixtures { are_at_one_table }
 import ./view
 
 with Fs, Disk, FileInfo, FileControl = FakeDisk.new()
@@ -34,10 +35,6 @@ type Model {
   earlier: List<Layout> = [],
   // Where everyone was when the round was opened, or last saved.
   saved: List<Place> = [],
-}
-
-fn are_at_one_table(places: [Place], one: Size, other: Size) -> Bool {
-  places[one] is :at(_) and places[one] == places[other]
 }
 
 fn clashes(places: [Place]) -> List<(Size, Size)> {

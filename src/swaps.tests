@@ -1,22 +1,6 @@
 import random
+import ./fixtures { are_at_one_table, met, pair, seated }
 import ./pairs { Rules }
-import ./ties { Ties }
-
-fn pair(first: PersonId, second: PersonId) -> Pair { Pair { first, second } }
-
-fn met(first: PersonId, second: PersonId, times: Size = 1) -> Meeting {
-  Meeting { pair: pair(first, second), times }
-}
-
-fn seated(tables: [Table], take meetings: List<Meeting>, rules: Rules = Rules {}) -> Board {
-  var board = Board.new(Ties.new(tables.size, rules, meetings))
-  for person, number in tables {
-    board.add_table(number)
-    board.move(person, :at(number))
-  }
-
-  board
-}
 
 fn tables_after_swap(board: Board, person: PersonId) -> List<Int>? {
   suggestion = try best_swap(board, person)
@@ -110,7 +94,8 @@ fn fewest_repeats(board: Board, person: PersonId) -> (Int, Int)? {
     })
 
     clashes = board.ties.apart.any(rule => {
-      are_at_one_table(after, rule) and (going + coming).any(each => rule.has(each))
+      are_at_one_table(after, rule.first, rule.second)
+        and (going + coming).any(each => rule.has(each))
     })
 
     (was, now) = (tally(board, before), tally(board, after))
@@ -120,12 +105,10 @@ fn fewest_repeats(board: Board, person: PersonId) -> (Int, Int)? {
   totals.min()
 }
 
-fn are_at_one_table(places: [Place], pair: Pair) -> Bool {
-  (places[pair.first], places[pair.second]) is (:at(one), :at(other)) and one == other
-}
-
 fn tally(board: Board, places: [Place]) -> (Int, Int) {
-  repeats = board.ties.met.filter(meeting => are_at_one_table(places, meeting.pair))
+  repeats = board.ties.met.filter(
+    meeting => are_at_one_table(places, meeting.pair.first, meeting.pair.second)
+  )
   (repeats.sum(meeting => meeting.times), repeats.size)
 }
 
