@@ -4,10 +4,9 @@ import file_details
 import io
 import random
 import system { FakeDisk }
-import extra/term_ui as ui
 import ./board { Place, Table }
+import ./driver { press, restart, start }
 import ./fixtures { are_at_one_table }
-import ./view
 
 with Fs, Disk, FileInfo, FileControl = FakeDisk.new()
 
@@ -16,7 +15,7 @@ const names: List<Text> = ["Ann", "Bo", "Cy", "Di", "Ed", "Flo"]
 const everyone: List<Size> = [0, 1, 2, 3, 4, 5]
 const chain: List<Size> = [0, 1, 2]
 const feuds: List<(Size, Size)> = [(2, 3), (4, 5)]
-const pairs_file = "keep,first,second\ntogether,Ann,Bo\ntogether,Cy,Bo\napart,Cy,Di\napart,Ed,Flo\n"
+const rules = "together,Ann,Bo\ntogether,Cy,Bo\napart,Cy,Di\napart,Ed,Flo\n"
 
 data Row { round: Int, place: Place, name: Text }
 
@@ -259,8 +258,6 @@ fn place_for(digit: Digit) -> Place {
   if digit == 0 { :unplaced } else { :at(digit) }
 }
 
-fn start_app() -> App { App.new(folder.load("club"), 2) }
-
 // The earlier rounds were typed in by hand, so they may break any rule in pairs.csv.
 fn Sitting.new(past: [[Digit?; 6]]) -> Sitting {
   var model = Model { rows: [Row { round: 1, place: :at(1), name: "Zed" }] }
@@ -272,26 +269,12 @@ fn Sitting.new(past: [[Digit?; 6]]) -> Sitting {
     }
   }
 
-  io.make_folders("club")
-  io.save("club/roster.csv", "name\n" + names.join("\n"))
-  io.save("club/pairs.csv", pairs_file)
-  io.save("club/rounds.csv", "round,table,name\n" + model.rows.map(row => row.line()).join("\n"))
   model.open(model.next_round())
-  Sitting { app: start_app(), model }
+  rounds = model.rows.map(row => row.line()).join("\n")
+  Sitting { app: start(names.join("\n"), rules, rounds), model }
 }
 
-fn screen_after(edit app: App, keys: Str, rows: Size = 24) -> Text {
-  var session = ui.Session.new((80, rows))
-  session.send_keys(keys)
-  session
-    .render((edit provider) => with ui.View = edit provider {
-      view.show(edit app)
-      carry_out(edit app, "club")
-    })
-    .text()
-}
-
-fn Sitting.press(edit self, keys: Str) { @screen = screen_after(edit @app, keys, rows: 8) }
+fn Sitting.press(edit self, keys: Str) { @screen = press(edit @app, keys, (80, 8)) }
 
 // Goes across to this person's lane, and then down it.
 fn Sitting.highlight(edit self, person: Someone) {
@@ -322,7 +305,7 @@ fn Sitting.save(edit self, key: Str, agrees: Bool) {
   expect @screen.contains("Its lists are in") == @model.printed.has(@model.round)
 
   // This is what she'll find next week.
-  var next_week = Sitting { app: start_app(), model: @model }
+  var next_week = Sitting { app: restart(), model: @model }
   next_week.model.open(@model.next_round())
   next_week.compare()
 }
@@ -396,7 +379,7 @@ fn Sitting.perform(edit self, step: Step) {
     :previous_round(agrees) => @go_to("[", round_before, agrees)
     :next_round(agrees) => @go_to("]", rounds.filter(round => round > @model.round).min(), agrees)
     :restart => {
-      @app = start_app()
+      @app = restart()
       @model.open(@model.next_round())
     }
   }
@@ -588,8 +571,8 @@ fn Meddling.new(pairs: Contents) -> Meddling {
   }
 
   write_rows(known)
-  var app = start_app()
-  expect screen_after(edit app, "[[2").contains("Round {open_round} (not saved)")
+  var app = restart(tables: 2)
+  expect press(edit app, "[[2").contains("Round {open_round} (not saved)")
   Meddling { app, at_start: inputs, inputs, known }
 }
 
@@ -643,7 +626,7 @@ fn saved_files() -> List<Text> {
 fn Meddling.go_on(edit self, key: Str) {
   (files, repeats) = (saved_files(), @app.board.repeat_count())
   may_save = @concerns().all(concern => @agreed.has(concern))
-  screen = screen_after(edit @app, key)
+  screen = press(edit @app, key)
   if may_save {
     expect screen.contains("Saved round") and @app.question is none
     @known = rows_on_disk()
@@ -680,7 +663,7 @@ fn Meddling.perform(edit self, event: Event) {
     }
     :no => if not @asked.is_empty() {
       (files, before) = (saved_files(), copy @app)
-      _ = screen_after(edit @app, "n")
+      _ = press(edit @app, "n")
       expect @app.question is none and saved_files() == files
       expect @app.board == before.board and @app.history == before.history
       expect @app.has_unsaved_changes() == before.has_unsaved_changes()
