@@ -1,8 +1,12 @@
 import random
+import system { FakeDisk }
 import ./board { Place }
+import ./driver { mixed_six, names_at, pinned_names, press, start, start_example, status_after }
 import ./fixtures { are_at_one_table, board_of, random_roster, tables_up_to }
 import ./pairs { Rules }
 import ./ties { Meeting }
+
+with Fs, Disk, FileInfo, FileControl = FakeDisk.new()
 
 // The first person is absent, and the next few are unplaced. There are a few links, feuds, hosts
 // and pins, and as in a saved round, the seats may break any of those.
@@ -115,6 +119,45 @@ fn has_a_swap(board: Board) -> Bool {
     .any(swap => swap is not none)
 }
 
+// Returns a filled board, on which everyone could sit at the table that their number gives them.
+// Each link, keep-apart rule and pin fits that seating.
+fn with_hidden_room(edit rng: random.Rng, roster: Roster, tables: Size) -> Board {
+  var rules = Rules {}
+  for second in 0..roster.size() {
+    for first in 0..second {
+      pair = Pair { first, second }
+      if first % tables == second % tables {
+        if rng.below(4 * roster.size()) == 0 { rules.together.push(pair) }
+      } else if rng.below(roster.size()) < 3 * tables - 2 {
+        rules.apart.push(pair)
+      }
+    }
+  }
+
+  var board = board_of(roster.size(), tables_up_to(tables), rules)
+  board.move(0, :at(1))
+  board.toggle_pin(0)
+  fill.seat_unplaced(edit board, roster)
+  board
+}
+
+// Thirty people, of whom the fives in the roster's order are strangers, and most others have met.
+fn with_hidden_strangers(edit rng: random.Rng) -> Board {
+  var met = List<Meeting>()
+  for second in 0..30 {
+    for first in 0..second {
+      if first / 5 != second / 5 and rng.below(4) > 0 {
+        met.push(Meeting { pair: Pair { first, second }, times: 1 + rng.below(3) })
+      }
+    }
+  }
+
+  together = [0, 5, 6, 10].map(first => Pair { first, second: first + 1 })
+  board_of(30, tables_up_to(6), Rules { together }, met)
+}
+
+const five_in_a_row = "apart,Ed,Ann\napart,Ann,Cy\napart,Cy,Bo\napart,Bo,Flo\n"
+
 test "it finds a best board for up to eight people" {
   (here, tables, boards) =
     each((1, 2, 10), (3, 1, 10), (4, 6, 50), (5, 3, 200), (6, 4, 100), (8, 2, 200), (8, 4, 20))
@@ -145,28 +188,6 @@ test "it makes the best room for those whom filling has left unplaced" {
   }
 
   expect with_room_made > 0
-}
-
-// Returns a filled board, on which everyone could sit at the table that their number gives them.
-// Each link, keep-apart rule and pin fits that seating.
-fn with_hidden_room(edit rng: random.Rng, roster: Roster, tables: Size) -> Board {
-  var rules = Rules {}
-  for second in 0..roster.size() {
-    for first in 0..second {
-      pair = Pair { first, second }
-      if first % tables == second % tables {
-        if rng.below(4 * roster.size()) == 0 { rules.together.push(pair) }
-      } else if rng.below(roster.size()) < 3 * tables - 2 {
-        rules.apart.push(pair)
-      }
-    }
-  }
-
-  var board = board_of(roster.size(), tables_up_to(tables), rules)
-  board.move(0, :at(1))
-  board.toggle_pin(0)
-  fill.seat_unplaced(edit board, roster)
-  board
 }
 
 test "it seats everyone on a large board, where that takes a long chain of moves" {
@@ -218,21 +239,6 @@ test "no swap is left on offer, however poor the plan was" (seed: Int) {
     and found <= before
 }
 
-// Thirty people, of whom the fives in the roster's order are strangers, and most others have met.
-fn with_hidden_strangers(edit rng: random.Rng) -> Board {
-  var met = List<Meeting>()
-  for second in 0..30 {
-    for first in 0..second {
-      if first / 5 != second / 5 and rng.below(4) > 0 {
-        met.push(Meeting { pair: Pair { first, second }, times: 1 + rng.below(3) })
-      }
-    }
-  }
-
-  together = [0, 5, 6, 10].map(first => Pair { first, second: first + 1 })
-  board_of(30, tables_up_to(6), Rules { together }, met)
-}
-
 test "it finds the tables of strangers among thirty people" {
   var rng = random.new(each(0..4))
   var board = with_hidden_strangers(edit rng)
@@ -249,4 +255,117 @@ test "it moves just two of thirty people, if that's enough" {
   places.swap(4, 29)
   board = with_hidden_strangers(edit rng).with_places(places)
   expect arranged(board, random_roster(edit rng, 30)).places == best
+}
+
+// The rest of these tests press the keys.
+
+test "b gives the example workshop even, mixed tables of strangers" {
+  var app = start_example()
+  expect press(edit app, "f").contains("Round 4 (not saved)  30 here  8 repeats")
+  screen = press(edit app, "ub")
+  expect screen.lines()[0] == "Round 4 (not saved)  30 here  0 repeats"
+  expect screen.count("○2 ◐2 ●1 = 5") == 5 and screen.count("○2 ◐1 ●2 = 5") == 1
+}
+
+test "b finds what no one swap can, and one u takes it back" {
+  earlier = "1,1,Ann\n1,1,Bo\n1,1,Ed\n2,1,Bo\n2,1,Cy\n3,1,Bo\n3,1,Di\n"
+  last = "4,1,Ann\n4,1,Bo\n4,2,Cy\n4,2,Di\n4,3,Ed\n4,3,Flo"
+  var app = start(rounds: earlier + last, keys: "[")
+  expect press(edit app, "n").contains("no swap to offer for anyone")
+  expect press(edit app, "b").lines().has("Moved 3 people. Repeats 1 → 0.")
+  tables = [1, 2, 3].map(number => names_at(app, number)).sorted().join("; ")
+  expect tables is "Ann, Cy; Bo, Flo; Di, Ed" | "Ann, Di; Bo, Flo; Cy, Ed"
+  expect press(edit app, "b").lines().has("Found nothing better.")
+  expect press(edit app, "u").contains("Round 4 (saved)")
+}
+
+test "b mixes experience around a pin, but not at the cost of a repeat" {
+  (rounds, first, second) = each(
+    ("1,1,Ann\n1,1,Bo\n1,2,Cy\n1,2,Di", "Ann, Di", "Bo, Cy"),
+    ("1,1,Ann\n1,1,Di\n2,1,Ann\n2,1,Bo\n2,2,Cy\n2,2,Di", "Ann, Bo", "Cy, Di"),
+  )
+  var app = start("Ann,1\nBo,1\nCy,3\nDi,3", "apart,Ann,Cy", rounds)
+  expect press(edit app, "[*").contains("(saved)") and pinned_names(edit app) == "Ann"
+  _ = press(edit app, "b")
+  expect names_at(app, 1) == first and names_at(app, 2) == second
+}
+
+test "b fills first, counts from the filled board, and is undone in one step" {
+  rounds = "1,1,Ann\n1,1,Bo\n1,1,Cy\n1,1,Di\n1,2,Ed\n1,,Flo"
+  var app =
+    start("Ann\nBo\nCy\nDi\nEd\nFlo\nGus", "together,Ann,Bo\napart,Cy,Di", rounds, keys: "[")
+  expect press(edit app, "b").contains("Moved 1 person. Repeats 0 → 0.")
+  expect names_at(app, 2) is "Cy, Ed, Flo" | "Di, Ed, Flo" and app.board.members(:absent) == [6]
+  _ = press(edit app, "u")
+  expect app.board.members(:unplaced) == [5] and names_at(app, 1) == "Ann, Bo, Cy, Di"
+}
+
+test "b can be undone when filling was all that it took" {
+  var app = start(mixed_six)
+  expect press(edit app, "b").contains("Found nothing better.")
+  expect not app.board.places.has(:unplaced) and press(edit app, "u").contains("6 unplaced")
+}
+
+test "b goes around a pin that leaves no swap" {
+  var app = start("Ann\nBo\nCy", rounds: "1,1,Ann\n1,1,Bo\n2,1,Ann\n2,1,Bo\n2,2,Cy", keys: "[")
+  expect press(edit app, "").contains("repeats 1 → 0, swapping with Cy")
+  expect press(edit app, "l*n").contains("no swap to offer for anyone")
+  _ = press(edit app, "b")
+  expect names_at(app, 2) is "Ann, Cy" | "Bo, Cy" and pinned_names(edit app) == "Cy"
+  expect press(edit app, "uu").contains("(saved)") and pinned_names(edit app) == ""
+}
+
+test "b mends a host's clash by moving the other person" {
+  var app = start("Ann\nBo\nCy", "at,Ann,1\napart,Ann,Bo", "1,1,Bo\n1,2,Cy\n1,,Ann", keys: "[")
+  expect press(edit app, "f").contains("would break a keep-apart rule for Ann.")
+  expect press(edit app, "1").contains("1 clash") and pinned_names(edit app) == "Ann"
+  expect press(edit app, "b").contains("Moved 1 person.")
+  expect names_at(app, 1) == "Ann" and names_at(app, 2) == "Bo, Cy"
+}
+
+test "b moves people to make room for someone whom f leaves unplaced" {
+  var app = start(rules: five_in_a_row)
+  expect status_after(edit app, "f") == "Every table would break a keep-apart rule for Cy."
+  expect status_after(edit app, "ub") == "Moved 3 people. Repeats 0 → 0."
+  expect names_at(app, 1) == "Ann, Bo, Di" and names_at(app, 2) == "Cy, Ed, Flo"
+  expect press(edit app, "u").contains("6 unplaced")
+}
+
+test "b makes room among ten people too" {
+  people = "Ann\nBo\nCy\nDi\nEd\nFlo\nGus\nHal\nIvy\nJo"
+  var app = start(people, five_in_a_row)
+  expect press(edit app, "b").lines()[0] == "Round 1 (not saved)  10 here  0 repeats"
+  expect app.board.tables.map(number => app.board.head_count(:at(number))) == [5, 5]
+}
+
+test "b names someone for whom there's no room, until another table makes some" {
+  var app = start("Ann\nBo\nCy", "at,Ann,1\napart,Ann,Bo", "1,1,Bo\n1,1,Cy\n1,,Ann", keys: "[")
+  expect press(edit app, "b").contains("Found nothing better. A keep-apart rule left Ann unplaced.")
+  expect press(edit app, "u").contains("nothing to undo")
+  expect status_after(edit app, "+b") == "Moved 2 people. Repeats 0 → 0."
+  expect names_at(app, 1) == "Ann, Cy" and names_at(app, 2) == "Bo"
+}
+
+test "b moves no host to make room, and names whoever remains unplaced" {
+  var app = start(rules: five_in_a_row + "at,Ann,1\nat,Bo,2")
+  expect status_after(edit app, "b").ends_with("A keep-apart rule left Cy unplaced.")
+  expect app.board.members(:unplaced) == [2]
+}
+
+test "b clears a host's table for her, unless whoever is in her way is pinned" {
+  var app = start(rules: "at,Ann,1\napart,Ann,Bo"), pinned = copy app
+  expect status_after(edit app, "j1b") == "Moved 2 people. Repeats 0 → 0."
+  expect names_at(app, 1) == "Ann, Di, Flo" and names_at(app, 2) == "Bo, Cy, Ed"
+  expect pinned_names(edit app) == "Ann"
+
+  expect status_after(edit pinned, "j1l*b").ends_with("A keep-apart rule left Ann unplaced.")
+  expect pinned.board.places[..2] == [:unplaced, :at(1)] and pinned_names(edit pinned) == "Bo"
+}
+
+test "b seats someone with their linked set, by moving the set or whoever is in the way" {
+  (pin, theirs, other) = each(("l*", 1, 2), ("lj*", 2, 1))
+  rounds = "1,1,Ann\n1,1,Cy\n1,2,Di\n1,2,Ed\n1,2,Flo\n1,,Bo"
+  var app = start(rules: "together,Ann,Bo\napart,Bo,Cy", rounds: rounds, keys: "[")
+  expect not press(edit app, "{pin}b").contains("unplaced")
+  expect app.board.places[..3] == [:at(theirs), :at(theirs), :at(other)]
 }

@@ -1,6 +1,10 @@
 import random
+import system { FakeDisk }
+import ./driver { mixed_six, press, start }
 import ./fixtures { board_of, random_roster }
 import ./pairs { Rules }
+
+with Fs, Disk, FileInfo, FileControl = FakeDisk.new()
 
 const six_people = "name,experience\nAnn,1\nBo,3\nCy,1\nDi,3\nEd,2\nFlo,2"
 
@@ -9,74 +13,7 @@ fn filled(take board: Board) -> Board {
   board
 }
 
-test "it makes even tables of mixed experience" {
-  board = filled(board_of(6, [1, 2]))
-  expect board.members(:at(1)) == [0, 3, 4] and board.members(:at(2)) == [1, 2, 5]
-}
-
-test "strangers matter more than the mix" {
-  board = filled(board_of(6, [1, 2], meetings: [
-    Meeting { pair: Pair { first: 1, second: 2 }, times: 1 },
-  ]))
-  expect board.repeat_count() == 0 and board.head_count(:at(1)) == 3
-}
-
-test "people who have a table to join are seated before anyone can get in their way" {
-  together = [(0, 1), (3, 4), (4, 5)].map(((first, second)) => Pair { first, second })
-  board = board_of(6, [1, 2], Rules { together, apart: [Pair { first: 1, second: 3 }] })
-    .with_places([:at(1), :unplaced, :at(2), :unplaced, :unplaced, :unplaced])
-  expect filled(board).places == [:at(1), :at(1), :at(2), :at(2), :at(2), :at(2)]
-}
-
-test "hosts are seated before anyone with a choice, however full their table" {
-  hosts: Map<PersonId, Table> = Map.of_pairs([(2, 1), (3, 1), (4, 1), (5, 1)])
-  board = filled(board_of(6, [1, 2], Rules { together: [Pair { first: 0, second: 1 }], hosts }))
-  expect board.places == [:at(2), :at(2), :at(1), :at(1), :at(1), :at(1)]
-}
-
-test "a host's linked set goes to her table only if she's unplaced, and it has no table to join" {
-  (ann, bo, table, expected) = each(
-    (Place.unplaced, Place.unplaced, 2, Place.at(2)),
-    (Place.at(1), Place.unplaced, 2, Place.at(1)),
-    (Place.unplaced, Place.absent, 2, Place.at(1)),
-    (Place.unplaced, Place.unplaced, 3, Place.at(1)),
-  )
-  rules = Rules { together: [Pair { first: 0, second: 1 }], hosts: Map.of_pairs([(1, table)]) }
-  board =
-    filled(board_of(6, [1, 2], rules).with_places([ann, bo, :absent, :absent, :absent, :absent]))
-  expect board.places[..2] == [expected, if bo is :absent { bo } else { expected }]
-}
-
 type Someone = Int where 0 <= it < 6
-
-test "it moves only the unplaced, and leaves someone out only to avoid a clash" (
-  links: List<(Someone, Someone)>,
-  feuds: List<(Someone, Someone)>,
-  seated: Someone,
-  absent: Someone,
-) {
-  together = links.first_items(2).map(((first, second)) => Pair { first, second })
-  party_of = pairs.parties(6, together)
-
-  // Rules.parse refuses to keep members of one party apart.
-  apart = feuds
-    .map(((first, second)) => Pair { first, second })
-    .filter(pair => party_of[pair.first] != party_of[pair.second])
-  var before = board_of(6, [1, 2], Rules { together, apart })
-  before.move(seated, :at(2))
-  before.mark_absent(absent)
-
-  after = filled(before)
-  expect after.clashes().is_empty()
-  for person, was in before.places {
-    if was is not :unplaced { expect after.places[person] == was }
-    if after.places[person] is :unplaced {
-      var forced = copy after
-      forced.move(person, :at(each(1, 2)))
-      expect not forced.clashes().is_empty()
-    }
-  }
-}
 
 // A slow model. It tries the party at each table, and looks at the board that would result.
 fn filled_slowly(take board: Board, roster: Roster) -> Board {
@@ -184,6 +121,73 @@ fn half_made_board(edit rng: random.Rng) -> Board {
   board.with_places(places)
 }
 
+test "it makes even tables of mixed experience" {
+  board = filled(board_of(6, [1, 2]))
+  expect board.members(:at(1)) == [0, 3, 4] and board.members(:at(2)) == [1, 2, 5]
+}
+
+test "strangers matter more than the mix" {
+  board = filled(board_of(6, [1, 2], meetings: [
+    Meeting { pair: Pair { first: 1, second: 2 }, times: 1 },
+  ]))
+  expect board.repeat_count() == 0 and board.head_count(:at(1)) == 3
+}
+
+test "people who have a table to join are seated before anyone can get in their way" {
+  together = [(0, 1), (3, 4), (4, 5)].map(((first, second)) => Pair { first, second })
+  board = board_of(6, [1, 2], Rules { together, apart: [Pair { first: 1, second: 3 }] })
+    .with_places([:at(1), :unplaced, :at(2), :unplaced, :unplaced, :unplaced])
+  expect filled(board).places == [:at(1), :at(1), :at(2), :at(2), :at(2), :at(2)]
+}
+
+test "hosts are seated before anyone with a choice, however full their table" {
+  hosts: Map<PersonId, Table> = Map.of_pairs([(2, 1), (3, 1), (4, 1), (5, 1)])
+  board = filled(board_of(6, [1, 2], Rules { together: [Pair { first: 0, second: 1 }], hosts }))
+  expect board.places == [:at(2), :at(2), :at(1), :at(1), :at(1), :at(1)]
+}
+
+test "a host's linked set goes to her table only if she's unplaced, and it has no table to join" {
+  (ann, bo, table, expected) = each(
+    (Place.unplaced, Place.unplaced, 2, Place.at(2)),
+    (Place.at(1), Place.unplaced, 2, Place.at(1)),
+    (Place.unplaced, Place.absent, 2, Place.at(1)),
+    (Place.unplaced, Place.unplaced, 3, Place.at(1)),
+  )
+  rules = Rules { together: [Pair { first: 0, second: 1 }], hosts: Map.of_pairs([(1, table)]) }
+  board =
+    filled(board_of(6, [1, 2], rules).with_places([ann, bo, :absent, :absent, :absent, :absent]))
+  expect board.places[..2] == [expected, if bo is :absent { bo } else { expected }]
+}
+
+test "it moves only the unplaced, and leaves someone out only to avoid a clash" (
+  links: List<(Someone, Someone)>,
+  feuds: List<(Someone, Someone)>,
+  seated: Someone,
+  absent: Someone,
+) {
+  together = links.first_items(2).map(((first, second)) => Pair { first, second })
+  party_of = pairs.parties(6, together)
+
+  // Rules.parse refuses to keep members of one party apart.
+  apart = feuds
+    .map(((first, second)) => Pair { first, second })
+    .filter(pair => party_of[pair.first] != party_of[pair.second])
+  var before = board_of(6, [1, 2], Rules { together, apart })
+  before.move(seated, :at(2))
+  before.mark_absent(absent)
+
+  after = filled(before)
+  expect after.clashes().is_empty()
+  for person, was in before.places {
+    if was is not :unplaced { expect after.places[person] == was }
+    if after.places[person] is :unplaced {
+      var forced = copy after
+      forced.move(person, :at(each(1, 2)))
+      expect not forced.clashes().is_empty()
+    }
+  }
+}
+
 test "it takes the emptiest table, then the fewest repeats, then the best mix" (seed: Int) {
   var rng = random.new(seed)
   roster = random_roster(edit rng, 10)
@@ -191,4 +195,11 @@ test "it takes the emptiest table, then the fewest repeats, then the best mix" (
   expected = filled_slowly(board, roster)
   seat_unplaced(edit board, roster)
   expect board.places == expected.places
+}
+
+test "f seats everyone that it can, and names the others" {
+  var app = start(mixed_six, rules: "apart,Ann,Bo\napart,Bo,Cy\napart,Ann,Cy")
+  expect press(edit app, "f").contains("would break a keep-apart rule for Cy")
+  expect app.board.members(:unplaced) == [2]
+  expect press(edit app, "+ff").contains("Nobody is unplaced")
 }
