@@ -11,6 +11,11 @@ const four_people = "name,experience\nAnn,1\nBo,2\nCy,3\nDi,1\n"
 const first_round = "round,table,name\n1,1,Ann\n1,1,Bo\n1,2,Cy\n1,2,Di\n"
 const in_latin_1: List<u8> = concat(["round,table,name\n7,1,Ren", [u8(0xe9)]])
 
+const the_six = "name,experience\nAnn,\nBo,\nCy,\nDi,\nEd,\nFlo,\n"
+
+const two_threes = "round,table,name\n1,1,Ann\n1,1,Bo\n1,1,Cy\n1,2,Di\n1,2,Ed\n1,2,Flo\n"
+const filled_round = "2,1,Ann\n2,1,Cy\n2,1,Ed\n2,2,Bo\n2,2,Di\n2,2,Flo\n"
+
 fn screen(program: HostProcess) -> Text {
   var pane = tui.Pane.new(80, 24, 0)
   _ = pane.push(program.terminal_output().bytes)
@@ -37,6 +42,16 @@ fn start_board(options: Str = "--tables 2") -> HostProcess {
   expect shows(program, "Ann")
   program
 }
+
+fn fill_second_round() -> HostProcess {
+  write_file("club/roster.csv", the_six)
+  write_file("club/rounds.csv", two_threes)
+  program = start_board("")
+  press(program, "f", "Round 2 (not saved)  6 here  2 repeats")
+  program
+}
+
+// Starting and quitting.
 
 test "it shows the roster, and q or Ctrl-C ends it" with scenarios {
   (key, exit_code) = each(("q", 0), ("\x03", 130))
@@ -117,34 +132,6 @@ test "it won't start if the rules or the rounds are a link to a file that's gone
   })
 }
 
-test "a saved round is remembered next week, and someone who was absent has met nobody"
-    with scenarios {
-  scenarios.run(main, autostart: false, () => {
-    write_file("club/roster.csv", four_people)
-    first_week = start_board()
-    press(first_week, "111as", "Round 1 (saved)")
-    quit(first_week)
-    expect read_file("club/rounds.csv") == "round,table,name\n1,1,Ann\n1,1,Bo\n1,1,Cy\n"
-
-    second_week = start_board()
-    press(second_week, "1111", "Round 2 (not saved)  4 here  3 repeats")
-    expect not screen(second_week).contains("has met")
-    quit(second_week, "qy")
-  })
-}
-
-test "someone who turns out to be absent is taken out of the saved round" with scenarios {
-  scenarios.run(main, autostart: false, () => {
-    write_file("club/roster.csv", four_people)
-    program = start_board()
-    press(program, "1122s", "(saved)")
-    expect read_file("club/rounds.csv") == first_round
-    press(program, "as", "(saved)  3 here")
-    expect read_file("club/rounds.csv") == first_round.replace("1,2,Di\n", "")
-    quit(program)
-  })
-}
-
 test "it asks before unsaved work is lost" with scenarios {
   scenarios.run(main, autostart: false, () => {
     write_file("club/roster.csv", four_people)
@@ -177,6 +164,61 @@ test "Ctrl-C asks before unsaved work is lost, even over another question or the
   })
 }
 
+// Saving a round.
+
+test "a saved round is remembered next week, and someone who was absent has met nobody"
+    with scenarios {
+  scenarios.run(main, autostart: false, () => {
+    write_file("club/roster.csv", four_people)
+    first_week = start_board()
+    press(first_week, "111as", "Round 1 (saved)")
+    quit(first_week)
+    expect read_file("club/rounds.csv") == "round,table,name\n1,1,Ann\n1,1,Bo\n1,1,Cy\n"
+
+    second_week = start_board()
+    press(second_week, "1111", "Round 2 (not saved)  4 here  3 repeats")
+    expect not screen(second_week).contains("has met")
+    quit(second_week, "qy")
+  })
+}
+
+test "someone who turns out to be absent is taken out of the saved round" with scenarios {
+  scenarios.run(main, autostart: false, () => {
+    write_file("club/roster.csv", four_people)
+    program = start_board()
+    press(program, "1122s", "(saved)")
+    expect read_file("club/rounds.csv") == first_round
+    press(program, "as", "(saved)  3 here")
+    expect read_file("club/rounds.csv") == first_round.replace("1,2,Di\n", "")
+    quit(program)
+  })
+}
+
+test "several rounds can be made in one sitting, and an earlier one corrected" with scenarios {
+  scenarios.run(main, autostart: false, () => {
+    write_file("club/roster.csv", four_people)
+    program = start_board()
+    press(program, "1122s]1122s", "Round 2 (saved)  4 here  2 repeats")
+    press(program, "[as]", "Round 2 (saved)  4 here  1 repeat")
+    expect read_file("club/rounds.csv")
+      == "round,table,name\n1,1,Bo\n1,2,Cy\n1,2,Di\n2,1,Ann\n2,1,Bo\n2,2,Cy\n2,2,Di\n"
+    quit(program)
+  })
+}
+
+test "r saves nothing, and s then saves its seats as the new round" with scenarios {
+  scenarios.run(main, autostart: false, () => {
+    write_file("club/roster.csv", the_six)
+    write_file("club/rounds.csv", two_threes)
+    program = start_board("")
+    press(program, "a2r", "Seated 4 people as in round 1.")
+    expect read_file("club/rounds.csv") == two_threes
+    press(program, "s", "Saved round 2.")
+    expect read_file("club/rounds.csv") == two_threes + "2,1,Cy\n2,2,Bo\n2,2,Di\n2,2,Ed\n2,2,Flo\n"
+    quit(program)
+  })
+}
+
 test "a save that fails says so, and can be tried again" with scenarios {
   scenarios.run(main, autostart: false, () => {
     write_file("club/roster.csv", four_people)
@@ -200,78 +242,6 @@ test "a save that fails says so, and can be tried again" with scenarios {
   })
 }
 
-test "when two copies save one round at once, the later has to ask" with scenarios {
-  key = each("s", "p")
-  scenarios.run(main, autostart: false, () => {
-    write_file("club/roster.csv", four_people)
-    copies = [start_board(), start_board()]
-    versions = [first_round, "round,table,name\n1,1,Ann\n1,1,Cy\n1,2,Bo\n1,2,Di\n"]
-    copies[0].type_text("1122{key}")
-    copies[1].type_text("1212{key}")
-    wait(1s)
-
-    later = if screen(copies[0]).contains("Saved round 1") { 1 } else { 0 }
-    expect shows(copies[1 - later], "Saved round 1") and shows(copies[later], "Replace round 1?")
-    expect read_file("club/rounds.csv") == versions[1 - later]
-    press(copies[later], "y", "Saved round 1")
-    expect read_file("club/rounds.csv") is some(text)
-      and text.lines().sorted() == versions[later].lines().sorted()
-    lists = read_file("club/round-1.txt")
-    first_table = ["Ann\nBo\n", "Ann\nCy\n"][later]
-    expect if key == "p" {
-      lists is some(pages) and pages.contains(first_table)
-    } else {
-      lists is none
-    }
-
-    for program in copies { quit(program) }
-  })
-}
-
-test "a save brings in corrections to earlier rounds, and undo keeps them" with scenarios {
-  scenarios.run(main, autostart: false, () => {
-    write_file("club/roster.csv", four_people)
-    write_file("club/rounds.csv", first_round)
-    program = start_board()
-    press(program, "1122", "4 here  2 repeats")
-
-    // Bo turns out to have been absent.
-    write_file("club/rounds.csv", first_round.replace("1,1,Bo\n", ""))
-    press(program, "s", "Rows have gone from round 1.")
-    press(program, "y", "(saved)  4 here  1 repeat")
-    press(program, "u", "1 unplaced  0 repeats")
-    quit(program, "qy")
-  })
-}
-
-test "copies whose rounds differ or whose seats agree can save at once, and ask only about lost rows"
-    with scenarios {
-  (correction, anns_row) = each(("[2s", "1,2,Ann\n"), ("[as", ""))
-  scenarios.run(main, autostart: false, () => {
-    write_file("club/roster.csv", four_people)
-    write_file("club/rounds.csv", first_round)
-    copies = [start_board(), start_board(), start_board()]
-
-    // The simulator's own delays could otherwise add up to more than this test waits.
-    sim.set_max_delay(5ms)
-    simulate(only: [], () => {
-      for position, keys in [correction, "1212s", "1212s"] { copies[position].type_text(keys) }
-      wait(1s)
-    })
-
-    for program in copies[1..] {
-      if anns_row == "" and screen(program).contains("Rows have gone from round 1.") {
-        press(program, "y", "Saved round")
-      }
-    }
-
-    for program in copies { expect shows(program, "Saved round") }
-    expect read_file("club/rounds.csv")
-      == first_round.replace("1,1,Ann\n", anns_row) + "2,1,Ann\n2,1,Cy\n2,2,Bo\n2,2,Di\n"
-    for program in copies { quit(program) }
-  })
-}
-
 test "whatever fails during a save, the earlier round is kept and the new one is whole or missing"
     with scenarios {
   scenarios.run(main, autostart: false, () => {
@@ -290,6 +260,8 @@ test "whatever fails during a save, the earlier round is kept and the new one is
     expect kept == both or (kept == first_round and not is_confirmed)
   })
 }
+
+// The lists for the tables.
 
 test "p saves the round and writes its lists" with scenarios {
   scenarios.run(main, autostart: false, () => {
@@ -319,6 +291,18 @@ test "s brings the round's lists up to date, but never creates them" with scenar
   })
 }
 
+test "it says so if the round is saved and its lists can't be" with scenarios {
+  key = each("p", "s")
+  scenarios.run(main, autostart: false, () => {
+    write_file("club/roster.csv", four_people)
+    write_file("club/round-1.txt/in-the-way", "")
+    program = start_board()
+    press(program, "1122{key}", "Saved the round, but not its lists")
+    expect read_file("club/rounds.csv") == first_round
+    quit(program)
+  })
+}
+
 test "whatever fails during a save, the lists have the new seats if it reports no trouble"
     with scenarios {
   scenarios.run(main, autostart: false, () => {
@@ -337,45 +321,7 @@ test "whatever fails during a save, the lists have the new seats if it reports n
   })
 }
 
-test "it says so if the round is saved and its lists can't be" with scenarios {
-  key = each("p", "s")
-  scenarios.run(main, autostart: false, () => {
-    write_file("club/roster.csv", four_people)
-    write_file("club/round-1.txt/in-the-way", "")
-    program = start_board()
-    press(program, "1122{key}", "Saved the round, but not its lists")
-    expect read_file("club/rounds.csv") == first_round
-    quit(program)
-  })
-}
-
-test "several rounds can be made in one sitting, and an earlier one corrected" with scenarios {
-  scenarios.run(main, autostart: false, () => {
-    write_file("club/roster.csv", four_people)
-    program = start_board()
-    press(program, "1122s]1122s", "Round 2 (saved)  4 here  2 repeats")
-    press(program, "[as]", "Round 2 (saved)  4 here  1 repeat")
-    expect read_file("club/rounds.csv")
-      == "round,table,name\n1,1,Bo\n1,2,Cy\n1,2,Di\n2,1,Ann\n2,1,Bo\n2,2,Cy\n2,2,Di\n"
-    quit(program)
-  })
-}
-
-test "r saves nothing, and s then saves its seats as the new round" with scenarios {
-  scenarios.run(main, autostart: false, () => {
-    earlier = "round,table,name\n1,1,Ann\n1,1,Bo\n1,1,Cy\n1,2,Di\n1,2,Ed\n1,2,Flo\n"
-    write_file("club/roster.csv", "name\nAnn\nBo\nCy\nDi\nEd\nFlo\n")
-    write_file("club/rounds.csv", earlier)
-    program = start_board("")
-    press(program, "a2r", "Seated 4 people as in round 1.")
-    expect read_file("club/rounds.csv") == earlier
-    press(program, "s", "Saved round 2.")
-    expect read_file("club/rounds.csv") == earlier + "2,1,Cy\n2,2,Bo\n2,2,Di\n2,2,Ed\n2,2,Flo\n"
-    quit(program)
-  })
-}
-
-const the_six = "name,experience\nAnn,\nBo,\nCy,\nDi,\nEd,\nFlo,\n"
+// Files that change while the program runs.
 
 test "p asks about a rule that was added after the start, which counts after a restart"
     with scenarios {
@@ -420,17 +366,6 @@ test "s asks only while the roster differs from the one that was loaded" with sc
   })
 }
 
-const two_threes = "round,table,name\n1,1,Ann\n1,1,Bo\n1,1,Cy\n1,2,Di\n1,2,Ed\n1,2,Flo\n"
-const filled_round = "2,1,Ann\n2,1,Cy\n2,1,Ed\n2,2,Bo\n2,2,Di\n2,2,Flo\n"
-
-fn fill_second_round() -> HostProcess {
-  write_file("club/roster.csv", the_six)
-  write_file("club/rounds.csv", two_threes)
-  program = start_board("")
-  press(program, "f", "Round 2 (not saved)  6 here  2 repeats")
-  program
-}
-
 test "s asks if rounds.csv has been deleted, until that's accepted or the file is back"
     with scenarios {
   is_put_back = each(false, true)
@@ -464,5 +399,79 @@ test "s asks about a row that's been cut short, but not about a changed table" w
     write_file("club/rounds.csv", two_threes.replace("1,2,Flo", "1,3,Flo"))
     press(program, "ns", "Round 2 (saved)  6 here  1 repeat")
     quit(program)
+  })
+}
+
+test "a save brings in corrections to earlier rounds, and undo keeps them" with scenarios {
+  scenarios.run(main, autostart: false, () => {
+    write_file("club/roster.csv", four_people)
+    write_file("club/rounds.csv", first_round)
+    program = start_board()
+    press(program, "1122", "4 here  2 repeats")
+
+    // Bo turns out to have been absent.
+    write_file("club/rounds.csv", first_round.replace("1,1,Bo\n", ""))
+    press(program, "s", "Rows have gone from round 1.")
+    press(program, "y", "(saved)  4 here  1 repeat")
+    press(program, "u", "1 unplaced  0 repeats")
+    quit(program, "qy")
+  })
+}
+
+// Several copies of the program at once.
+
+test "when two copies save one round at once, the later has to ask" with scenarios {
+  key = each("s", "p")
+  scenarios.run(main, autostart: false, () => {
+    write_file("club/roster.csv", four_people)
+    copies = [start_board(), start_board()]
+    versions = [first_round, "round,table,name\n1,1,Ann\n1,1,Cy\n1,2,Bo\n1,2,Di\n"]
+    copies[0].type_text("1122{key}")
+    copies[1].type_text("1212{key}")
+    wait(1s)
+
+    later = if screen(copies[0]).contains("Saved round 1") { 1 } else { 0 }
+    expect shows(copies[1 - later], "Saved round 1") and shows(copies[later], "Replace round 1?")
+    expect read_file("club/rounds.csv") == versions[1 - later]
+    press(copies[later], "y", "Saved round 1")
+    expect read_file("club/rounds.csv") is some(text)
+      and text.lines().sorted() == versions[later].lines().sorted()
+    lists = read_file("club/round-1.txt")
+    first_table = ["Ann\nBo\n", "Ann\nCy\n"][later]
+    expect if key == "p" {
+      lists is some(pages) and pages.contains(first_table)
+    } else {
+      lists is none
+    }
+
+    for program in copies { quit(program) }
+  })
+}
+
+test "copies whose rounds differ or whose seats agree can save at once, and ask only about lost rows"
+    with scenarios {
+  (correction, anns_row) = each(("[2s", "1,2,Ann\n"), ("[as", ""))
+  scenarios.run(main, autostart: false, () => {
+    write_file("club/roster.csv", four_people)
+    write_file("club/rounds.csv", first_round)
+    copies = [start_board(), start_board(), start_board()]
+
+    // The simulator's own delays could otherwise add up to more than this test waits.
+    sim.set_max_delay(5ms)
+    simulate(only: [], () => {
+      for position, keys in [correction, "1212s", "1212s"] { copies[position].type_text(keys) }
+      wait(1s)
+    })
+
+    for program in copies[1..] {
+      if anns_row == "" and screen(program).contains("Rows have gone from round 1.") {
+        press(program, "y", "Saved round")
+      }
+    }
+
+    for program in copies { expect shows(program, "Saved round") }
+    expect read_file("club/rounds.csv")
+      == first_round.replace("1,1,Ann\n", anns_row) + "2,1,Ann\n2,1,Cy\n2,2,Bo\n2,2,Di\n"
+    for program in copies { quit(program) }
   })
 }
