@@ -5,65 +5,38 @@ It makes a round for thirty people with ten years of weekly rounds behind them, 
 thousand people with one year, and repeats each with `r`. It also times `b`.
 """
 import collections
-import csv
-import fcntl
 import itertools
-import os
-import pathlib
-import pty
 import random
 import resource
-import struct
-import subprocess
-import termios
 import time
 
+from harness import Program, tables_by_round, write_workshop
 
-def make_workshop(folder, people, rounds):
-    names = [f"Guest {number:04}" for number in range(people)]
-    folder.mkdir()
-    (folder / "roster.csv").write_text(
-        "name,experience\n" + "".join(f"{name},{i % 3 + 1}\n" for i, name in enumerate(names))
-    )
-    (folder / "pairs.csv").write_text(
-        f"keep,first,second\ntogether,{names[1]},{names[2]}\napart,{names[3]},{names[4]}\n"
-    )
-    rng = random.Random(people)
-    rows = [
-        f"{number},{seat // 5 + 1},{name}\n"
+
+def guests(people):
+    return [f"Guest {number:04}" for number in range(people)]
+
+
+def usual_pairs(names):
+    return [("together", names[1], names[2]), ("apart", names[3], names[4])]
+
+
+def random_workshop(names, pairs, rounds):
+    """Each earlier round has everyone at random tables of five."""
+    rng = random.Random(len(names))
+    seats = [
+        (number, seat // 5 + 1, name)
         for number in range(1, rounds + 1)
-        for seat, name in enumerate(rng.sample(names, people))
+        for seat, name in enumerate(rng.sample(names, len(names)))
     ]
-    (folder / "rounds.csv").write_text("round,table,name\n" + "".join(rows))
-    return names
+    return write_workshop([(name, i % 3 + 1) for i, name in enumerate(names)], pairs, seats)
 
 
 def type_into(folder, keys, *options):
-    keyboard, terminal = pty.openpty()
-    fcntl.ioctl(terminal, termios.TIOCSWINSZ, struct.pack("4H", 24, 80, 0, 0))
-    command = [os.environ["PROGRAM"], folder, *options]
-    program = subprocess.Popen(command, stdin=terminal, stdout=terminal)
-    os.close(terminal)
-    screen = b""
-    while b"Unplaced" not in screen:
-        screen += os.read(keyboard, 4096)
-
-    os.write(keyboard, keys)
-    try:
-        while os.read(keyboard, 4096):
-            pass
-    except OSError:
-        pass  # On Linux, this is how a read says that the program has closed the terminal.
-    os.close(keyboard)
-    assert program.wait() == 0
-
-
-def tables_by_round(folder):
-    rounds = collections.defaultdict(lambda: collections.defaultdict(list))
-    with open(folder / "rounds.csv", newline="") as file:
-        for row in csv.DictReader(file):
-            rounds[int(row["round"])][int(row["table"])].append(row["name"])
-    return rounds
+    with Program(folder, *options) as program:
+        program.press("", until=b"Unplaced")
+        program.finish(keys)
+        assert program.process.returncode == 0
 
 
 def pairs_at(tables):
@@ -71,8 +44,8 @@ def pairs_at(tables):
 
 
 def check(people, rounds):
-    folder = pathlib.Path(f"workshop-{people}")
-    names = make_workshop(folder, people, rounds)
+    names = guests(people)
+    folder = random_workshop(names, usual_pairs(names), rounds)
     earlier = (folder / "rounds.csv").read_text()
     met = collections.Counter(
         pair for tables in tables_by_round(folder).values() for pair in pairs_at(tables)
@@ -80,9 +53,9 @@ def check(people, rounds):
 
     # Mark the first person absent and seat the others. Then come back to make some swaps, and print.
     started = time.monotonic()
-    type_into(folder, b"afsq")
+    type_into(folder, "afsq")
     first_try = pairs_at(tables_by_round(folder)[rounds + 1])
-    type_into(folder, b"[" + b"n\r" * 10 + b"pq")
+    type_into(folder, "[" + "n\r" * 10 + "pq")
     print(f"{people} people after {rounds} rounds: {time.monotonic() - started:.1f} s")
 
     tables = tables_by_round(folder)[rounds + 1]
@@ -100,27 +73,26 @@ def check(people, rounds):
 
     # The next week, the same person is absent, and the others go back to their tables.
     started = time.monotonic()
-    type_into(folder, b"arsq")
+    type_into(folder, "arsq")
     print(f"r for {people} people: {time.monotonic() - started:.1f} s")
     assert tables_by_round(folder)[rounds + 2] == {
         number: sorted(group) for number, group in tables.items()
     }
 
 
-def seconds_used():
+def seconds_of_ended_programs():
     usage = resource.getrusage(resource.RUSAGE_CHILDREN)
     return usage.ru_utime + usage.ru_stime
 
 
 def check_arranging(people, rounds, tables, seconds):
-    folder = pathlib.Path(f"arranged-{people}-{rounds}-{tables}")
-    names = make_workshop(folder, people, rounds)
-    with open(folder / "pairs.csv", "a") as file:
-        file.write(f"at,{names[5]},2\n")
+    names = guests(people)
+    rules = usual_pairs(names) + [("at", names[5], 2)]
 
-        # Sets of three have the most swaps to go through, and the highlight starts on one.
-        for first in range(0, people - 8, 12):
-            file.writelines(f"together,{names[first]},{names[first + i]}\n" for i in (7, 8))
+    # Sets of three have the most swaps to go through, and the highlight starts on one.
+    for first in range(0, people - 8, 12):
+        rules += [("together", names[first], names[first + i]) for i in (7, 8)]
+    folder = random_workshop(names, rules, rounds)
     earlier = (folder / "rounds.csv").read_text()
 
     def seats_after(keys):
@@ -129,9 +101,9 @@ def check_arranging(people, rounds, tables, seconds):
         return tables_by_round(folder)[rounds + 1]
 
     # A busy machine hardly changes the processor's time. It includes loading and saving.
-    started = seconds_used()
-    arranged = seats_after(b"bsq")
-    used = seconds_used() - started
+    started = seconds_of_ended_programs()
+    arranged = seats_after("bsq")
+    used = seconds_of_ended_programs() - started
     print(f"b for {people} people at {tables} tables after {rounds} rounds: {used:.1f} s")
     assert used < seconds
 
@@ -141,20 +113,19 @@ def check_arranging(people, rounds, tables, seconds):
     assert names[5] in arranged[2]
 
     # Another run, from another highlight, gives the same seats, and leaves no swap to make.
-    assert seats_after(b"kbn\rsq") == arranged
+    assert seats_after("kbn\rsq") == arranged
 
 
 def check_making_room(people, seconds):
     """Each is kept apart from the next in a shuffled row, so two tables hold them just one way."""
-    folder = pathlib.Path(f"row-{people}")
-    row = random.Random(0).sample(make_workshop(folder, people, 3), people)
-    rules = "".join(f"apart,{one},{other}\n" for one, other in zip(row, row[1:]))
-    (folder / "pairs.csv").write_text("keep,first,second\n" + rules)
+    names = guests(people)
+    row = random.Random(0).sample(names, people)
+    folder = random_workshop(names, [("apart", *pair) for pair in zip(row, row[1:])], 3)
 
     # If anyone were left unplaced, y would save their blank table, which can't be read as a number.
-    started = seconds_used()
-    type_into(folder, b"bsyq", "--tables", "2")
-    assert seconds_used() - started < seconds
+    started = seconds_of_ended_programs()
+    type_into(folder, "bsyq", "--tables", "2")
+    assert seconds_of_ended_programs() - started < seconds
     halves = [sorted(row[::2]), sorted(row[1::2])]
     assert sorted(tables_by_round(folder)[4].values()) == sorted(halves)
 
