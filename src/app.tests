@@ -1,8 +1,11 @@
 // Moving people by hand, and going from round to round.
+import io
 import system { FakeDisk }
 import extra/term_ui as ui
 import ./board { Place }
-import ./driver { down, mixed_six, press, press_in, shift_right, start, two_rounds }
+import ./driver {
+  down, mixed_six, press, press_in, shift_left, shift_right, start, status_after, two_rounds,
+}
 
 with Fs, Disk, FileInfo, FileControl = FakeDisk.new()
 
@@ -41,6 +44,15 @@ test "an absent person can't be seated until they've come" {
   expect app.board.places[0] == :at(1)
 }
 
+test "someone who is marked absent at a table stays highlighted, and can't be carried" {
+  var app = start(keys: shift_left), session = ui.Session.new((80, 24))
+  expect app.board.places[0] == :at(2)
+  frame = press_in(edit session, edit app, "a")
+  expect ui.highlighted_text(frame).trim() == "Ann"
+  expect frame.text().lines()[21..23] == ["Ann", "Absent, so they meet nobody in this round."]
+  expect status_after(edit app, "<") == "Ann is absent. Press a if they've come."
+}
+
 test "a goes on to the next unplaced name, as a digit does" {
   var app = start()
   _ = press(edit app, "aa1")
@@ -58,6 +70,23 @@ test "tables come and go, and u takes back each change" {
   expect app.board.tables == [1, 2] and app.board.head_count(:unplaced) == 6
   expect app.highlighted == 0
   expect press(edit app, "--").contains("That's the only table")
+}
+
+test "a table that fills a gap in the numbers is drawn last, printed in order and removed first" {
+  var app = start(rounds: "1,1,Ann\n1,1,Bo\n1,3,Cy\n1,3,Di")
+  screen = press(edit app, "[+")
+  expect screen.lines()[23] == "Added table 2."
+  expect screen.cut_text("Table 3").1 is some(rest) and rest.contains("Table 2")
+
+  _ = press(edit app, "2p")
+  expect io.read_text("club/round-1.txt").split('\x0c').list() == [
+    "Table 1 - Round 1\n=================\n\nBo\n",
+    "Table 2 - Round 1\n=================\n\nAnn\n",
+    "Table 3 - Round 1\n=================\n\nCy\nDi\n",
+  ]
+
+  expect status_after(edit app, "-") == "Removed table 2."
+  expect app.board.places[..4] == [:unplaced, :at(1), :at(3), :at(3)]
 }
 
 test "[ and ] go through the rounds, and ask before losing changes" {

@@ -362,6 +362,15 @@ test "b clears a host's table for her, unless whoever is in her way is pinned" {
   expect pinned.board.places[..2] == [:unplaced, :at(1)] and pinned_names(edit pinned) == "Bo"
 }
 
+test "b makes room for a host and for someone else, whom f names with a reason each" {
+  var app = start(rules: "at,Ann,1\napart,Ann,Bo\napart,Bo,Di\napart,Cy,Di")
+  expect press(edit app, "j12f").lines()[22..].join(" ")
+    == "Sitting at the host's table would break a keep-apart rule for Ann. "
+      + "Every table would break a keep-apart rule for Di."
+  expect status_after(edit app, "b") == "Moved 3 people. Repeats 0 → 0."
+  expect names_at(app, 1) == "Ann, Di, Ed" and names_at(app, 2) == "Bo, Cy, Flo"
+}
+
 test "b seats someone with their linked set, by moving the set or whoever is in the way" {
   (pin, theirs, other) = each(("l*", 1, 2), ("lj*", 2, 1))
   rounds = "1,1,Ann\n1,1,Cy\n1,2,Di\n1,2,Ed\n1,2,Flo\n1,,Bo"

@@ -17,6 +17,14 @@ test "? explains the keys and marks, on one screen" {
   expect not app.has_unsaved_changes()
 }
 
+test "Enter, ? and q close the help, and do nothing else" {
+  var app = start(), session = ui.Session.new((80, 24))
+  expect press_in(edit session, edit app, "1?").text().contains("Keys and marks")
+  screen = press_in(edit session, edit app, each("\r", "?", "q")).text()
+  expect not screen.contains("Keys and marks") and screen.contains("5 unplaced")
+  expect not session.has_quit() and app.question is none and app.notice is none
+}
+
 test "it asks before saving a round with a clash, or with someone unplaced" {
   var app = start(rules: "apart,Ann,Bo")
   screen = press(edit app, "11122s")

@@ -10,9 +10,7 @@ import server/scenarios {
 const four_people = "name,experience\nAnn,1\nBo,2\nCy,3\nDi,1\n"
 const first_round = "round,table,name\n1,1,Ann\n1,1,Bo\n1,2,Cy\n1,2,Di\n"
 const in_latin_1: List<u8> = concat(["round,table,name\n7,1,Ren", [u8(0xe9)]])
-
 const the_six = "name,experience\nAnn,\nBo,\nCy,\nDi,\nEd,\nFlo,\n"
-
 const two_threes = "round,table,name\n1,1,Ann\n1,1,Bo\n1,1,Cy\n1,2,Di\n1,2,Ed\n1,2,Flo\n"
 const filled_round = "2,1,Ann\n2,1,Cy\n2,1,Ed\n2,2,Bo\n2,2,Di\n2,2,Flo\n"
 
@@ -398,6 +396,33 @@ test "s asks about a row that's been cut short, but not about a changed table" w
     press(program, "s", "round 1")
     write_file("club/rounds.csv", two_threes.replace("1,2,Flo", "1,3,Flo"))
     press(program, "ns", "Round 2 (saved)  6 here  1 repeat")
+    quit(program)
+  })
+}
+
+test "a save asks its four questions in order, and asks them all again after a no" with scenarios {
+  scenarios.run(main, autostart: false, () => {
+    write_file("club/roster.csv", the_six)
+    write_file("club/rounds.csv", two_threes)
+    program = start_board("")
+    press(program, "1", "5 unplaced")
+    edited = two_threes.replace("1,2,Flo", "2,2,Bo")
+    write_file("club/roster.csv", the_six + "Gus,\n")
+    write_file("club/pairs.csv", "keep,first,second\n")
+    write_file("club/rounds.csv", edited)
+    for (answer, outcome) in [("n", "q quit"), ("y", "Saved round 2.")] {
+      press(program, "s", "Save it as it is?")
+      press(program, "y", "Save the board as it stands?")
+      expect shows(program, "roster.csv") and shows(program, "pairs.csv")
+      press(program, "y", "Save without the lost rows?")
+      press(program, "y", "Replace round 2?")
+      press(program, answer, outcome)
+      expect becomes_true(1s, () => not screen(program).contains("y yes"))
+      if answer == "n" { expect read_file("club/rounds.csv") == edited }
+    }
+
+    expect read_file("club/rounds.csv")
+      == edited.replace("2,2,Bo", "2,,Bo") + "2,1,Ann\n2,,Cy\n2,,Di\n2,,Ed\n2,,Flo\n"
     quit(program)
   })
 }
