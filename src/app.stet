@@ -4,10 +4,11 @@ import ./board { Board, Part, Place, keeps_links }
 import ./fill
 import ./folder { Source, Workshop }
 import ./grid { Count, Direction, Grid, cycle }
-import ./history { History, Round, Seat, Visit }
+import ./history { History, Round, Seat }
 import ./opening
 import ./pairs { Rules }
 import ./roster { PersonId, Roster }
+import ./saving { Concern, Save }
 import ./swaps { Suggestion }
 
 const usual_table_size = 5
@@ -51,25 +52,8 @@ pub type App {
 // The view words `unknown_names`, since it lists as many as the screen holds.
 pub type Notice = done(Text) | caution(Text) | refused(Text) | unknown_names
 
-pub data Save {
-  // Printing is part of a save, so that what's on paper has been recorded too.
-  prints: Bool = false,
-  // The leader has agreed to overwrite someone else's version of the round.
-  replaces: Bool = false,
-  // The files whose changes the leader has agreed to do without.
-  ignores: List<Text> = [],
-  // The rows of other rounds whose loss the leader has accepted.
-  gives_up: List<Visit> = [],
-}
-
 // Each of these is answered with yes or no.
-pub type Question =
-  | save_unfinished(Save)
-  | ignore_changes(Save, files: List<Text>)
-  | accept_loss(Save, visits: List<Visit>)
-  | replace(Save)
-  | quit_unsaved
-  | leave_unsaved(Round)
+pub type Question = save_anyway(Save, List<Concern>) | quit_unsaved | leave_unsaved(Round)
 
 type Snapshot { board: Board, highlighted: PersonId }
 
@@ -306,14 +290,6 @@ pub fn App.undo(edit self) {
 }
 
 pub fn App.has_unsaved_changes(self) -> Bool { @board.places != @saved_places }
-
-pub fn App.ask_to_save(edit self, save: Save) {
-  if @board.places.has(:unplaced) or not @board.clashes().is_empty() {
-    @question = :save_unfinished(save)
-  } else {
-    @pending_save = save
-  }
-}
 
 // The file may have corrections to earlier rounds, from a spreadsheet or another copy.
 pub fn App.mark_saved(edit self, take now_saved: History) {

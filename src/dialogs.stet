@@ -1,9 +1,9 @@
 // The help and the questions, which appear over the board.
 import extra/term_ui as ui
 import extra/tui { Key, Style }
-import ./app { App, Question, Save }
-import ./history { Visit }
+import ./app { App, Question }
 import ./lanes { muted }
+import ./saving { Concern }
 
 const max_rounds_named = 5
 
@@ -67,16 +67,7 @@ fn ask(edit app: App, question: Question) {
 
 fn go_ahead(edit app: App, question: Question) {
   match question {
-    :save_unfinished(save) => app.pending_save = save
-    :ignore_changes(save, files) => app.pending_save = Save {
-      ..save,
-      ignores: save.ignores + files,
-    }
-    :accept_loss(save, visits) => app.pending_save = Save {
-      ..save,
-      gives_up: save.gives_up + visits,
-    }
-    :replace(save) => app.pending_save = Save { ..save, replaces: true }
+    :save_anyway(save, concerns) => app.pending_save = save.agreeing_to(concerns)
     :quit_unsaved => ui.quit()
     :leave_unsaved(round) => app.open(round)
   }
@@ -84,27 +75,38 @@ fn go_ahead(edit app: App, question: Question) {
 
 fn wording(app: App, question: Question) -> (Text, Text) {
   match question {
-    :save_unfinished(_) => ("Save it as it is?", loose_ends(app))
-    :ignore_changes(_, files) => (
-      "Save the board as it stands?",
-      "Changed since the start: {files.join(", ")}.\nChanges count only after a restart.",
-    )
-    :accept_loss(_, visits) => (
-      "Save without the lost rows?",
-      "Rows have gone from {rounds_of(visits)}.\nThey're no longer in rounds.csv.",
-    )
-    :replace(_) => (
-      "Replace round {app.round}?",
-      "Another version of this round has been saved in rounds.csv since you opened it.",
-    )
+    :save_anyway(_, concerns) => about_concerns(app, concerns)
     :quit_unsaved => ("Quit without saving?", "Your changes to round {app.round} will be lost.")
     :leave_unsaved(round) =>
       ("Go to round {round} without saving?", "Your changes to round {app.round} will be lost.")
   }
 }
 
-fn rounds_of(visits: [Visit]) -> Text {
-  rounds = Set.of(visits.map(visit => visit.round)).keys().sorted()
+fn about_concerns(app: App, concerns: [Concern]) -> (Text, Text) {
+  match concerns[0] {
+    :unfinished => ("Save it as it is?", loose_ends(app))
+    :changed_file(_) => (
+      "Save the board as it stands?",
+      "Changed since the start: {files_in(concerns)}.\nChanges count only after a restart.",
+    )
+    :lost_row(_) => (
+      "Save without the lost rows?",
+      "Rows have gone from {rounds_in(concerns)}.\nThey're no longer in rounds.csv.",
+    )
+    :other_version => (
+      "Replace round {app.round}?",
+      "Another version of this round has been saved in rounds.csv since you opened it.",
+    )
+  }
+}
+
+fn files_in(concerns: [Concern]) -> Text {
+  concerns.filter_map(each => if each is :changed_file(file) { file } else { none }).join(", ")
+}
+
+fn rounds_in(concerns: [Concern]) -> Text {
+  lost = concerns.filter_map(each => if each is :lost_row(visit) { visit.round } else { none })
+  rounds = Set.of(lost).keys().sorted()
   if rounds.size > max_rounds_named { return "{rounds.size} rounds" }
   numbers = rounds.map(round => "{round}").join(", ")
   if rounds.size == 1 { "round {numbers}" } else { "rounds {numbers}" }

@@ -1,6 +1,6 @@
 // The files in a workshop's folder. No other module reads or writes any.
 import io
-import ./history { History, Round, Seat, Visit }
+import ./history { History, Round, Seat }
 import ./pairs { Rules }
 import ./roster { Roster }
 import ./sheet { Mistake }
@@ -8,30 +8,23 @@ import ./sheet { Mistake }
 // Why a file couldn't be used, in words for the leader.
 pub data Trouble { message: Text }
 
-// The file's rows for a round aren't those that were loaded.
-pub data ChangedElsewhere {}
-
-// The file no longer has these rows of other rounds.
-pub data RowsLost { visits: List<Visit> }
-
-// These files have changed, appeared, gone or become unreadable since they were loaded.
-pub data SourcesChanged { files: List<Text> }
-
 // How long a save waits for another copy of the program to finish its own.
 const wait_for_turn = 5s
 
 // A file that's read only at the start, and what it held then. The text is none if it was missing.
 pub data Source { file: Text, text: Text? }
 
-pub data Workshop { roster: Roster, rules: Rules, history: History, sources: List<Source> = [] }
+pub data Workshop { roster: Roster, rules: Rules, history: History, sources: List<Source> }
 
 pub fn load(folder: Path) -> Workshop {
   roster_text = read(folder, "roster.csv")
   roster = parse_roster(roster_text)
   pairs_text = read(folder, "pairs.csv")
+  rules = parse_rules(pairs_text, roster)
+  rounds_text = read(folder, "rounds.csv")
   Workshop {
-    rules: parse_rules(pairs_text, roster),
-    history: parse_history(read(folder, "rounds.csv"), roster),
+    rules,
+    history: parse_history(unless_blank(rounds_text) else history.empty_file, roster),
     roster,
     sources: [
       Source { file: "roster.csv", text: roster_text },
@@ -48,8 +41,7 @@ fn parse_roster(contents: Text?) -> Roster {
   Roster.parse(text) catch e { fail trouble_in("roster.csv", e) }
 }
 
-fn parse_history(contents: Text?, roster: Roster) -> History {
-  text = unless_blank(contents) else return History.new()
+fn parse_history(text: Str, roster: Roster) -> History {
   History.parse(text, roster) catch e { fail trouble_in("rounds.csv", e) }
 }
 
@@ -63,10 +55,9 @@ fn unless_blank(contents: Text?) -> Str? {
   if text.is_blank() { none } else { text }
 }
 
-// Fails with all of the files that have changed, unless each of them is to be ignored.
-pub fn check_sources(folder: Path, sources: [Source], ignored: [Text]) {
-  files = sources.filter(source => has_changed(folder, source)).map(source => source.file)
-  if not files.all(file => ignored.has(file)) { fail SourcesChanged { files } }
+// Returns the files that have changed, appeared, gone or become unreadable since they were loaded.
+pub fn changed_files(folder: Path, sources: [Source]) -> List<Text> {
+  sources.filter(source => has_changed(folder, source)).map(source => source.file)
 }
 
 // A file that can't be read has changed, since the program wouldn't have started with it. So has a
@@ -80,38 +71,28 @@ fn has_changed(folder: Path, source: Source) -> Bool {
   }
 }
 
-// Saves a round, and returns all that the file then holds. Unless `expected` is none, the file has
-// to have those seats for the round, so that someone else's aren't overwritten. It also has to have
-// the rows of the other rounds in `known`, apart from those that are `given_up`.
-pub fn save_round(
+// Saves a round, and returns all that the file then holds. `check` is shown what it holds now, and
+// can fail to stop the save.
+pub fn save_round<E>(
   folder: Path,
   roster: Roster,
   round: Round,
   seats: [Seat],
-  expected: List<Seat>?,
-  known: History,
-  given_up: [Visit],
+  check: fn(History) fails E,
 ) -> History {
   refuse_broken_link(folder, "rounds.csv")
   var saved = History.new()
   io.update("{folder}/rounds.csv", wait: wait_for_turn, contents => {
-    before = rounds_text(contents)
-    on_disk = History.parse(before, roster)
-    visits = known.lost_in(on_disk, round)
-    if not Set.of(given_up).has_all(Set.of(visits)) { fail RowsLost { visits } }
-    found = on_disk.seats(round)
-    if expected is some(loaded) and found != loaded and found != seats { fail ChangedElsewhere {} }
-    after = history.with_round(before, roster, round, seats)
-    saved = History.parse(after, roster)
-    after.into_bytes()
-  }) catch e {
-    match e {
-      io.Error(error) => fail Trouble { message: error.unquoted() }
-      Mistake(mistake) => fail trouble_in("rounds.csv", mistake)
-      Trouble(trouble) => fail trouble
-      RowsLost(lost) => fail lost
-      ChangedElsewhere(changed) => fail changed
+    before = decode_rounds(contents)
+    check(parse_history(before, roster))
+    after = history.with_round(before, roster, round, seats) catch e {
+      fail trouble_in("rounds.csv", e)
     }
+
+    saved = parse_history(after, roster)
+    after.into_bytes()
+  }) catch io.Error(error) {
+    fail Trouble { message: error.unquoted() }
   }
 
   saved
@@ -129,7 +110,7 @@ pub fn save_lists(folder: Path, round: Round, lists: Str) {
   io.save("{folder}/{lists_file(round)}", lists) catch e { fail Trouble { message: e.unquoted() } }
 }
 
-fn rounds_text(contents: [u8]?) -> Str {
+fn decode_rounds(contents: [u8]?) -> Str {
   bytes = contents else return history.empty_file
   text = bytes.utf8() else fail Trouble { message: "rounds.csv isn't UTF-8 text" }
   if text.is_blank() { history.empty_file } else { text }

@@ -48,9 +48,8 @@ test "a save doesn't start the rounds afresh if their file can no longer be read
   obstruct("rounds.csv", each(Obstacle.all))
   before = io.list_names("club")
   seats = [Seat { person: 0, table: 1 }]
-  expect save_round("club", workshop.roster, 2, seats, none, workshop.history, []) fails Trouble {
-    message,
-  } and message.contains("rounds.csv")
+  expect save_round("club", workshop.roster, 2, seats, _ => {}) fails Trouble { message }
+    and message.contains("rounds.csv")
 
   expect io.list_names("club") == before
 }

@@ -19,7 +19,7 @@ claim never uses folder.save_lists except [saving.carry_out]
 
 claim never uses files except [
   folder.load,
-  folder.check_sources,
+  folder.changed_files,
   folder.save_round,
   folder.has_lists,
   folder.save_lists,

@@ -31,7 +31,7 @@ fn rewrite(input: Input, contents: Contents) {
 }
 
 // Something that no save may pass over until the leader has agreed to it.
-type Concern = changed(Input) | lost(round: Int, name: Text) | replaced
+type Difference = changed(Input) | lost(round: Int, name: Text) | replaced
 
 // Round 7 is the one that's open. Di isn't on the roster that was loaded.
 type SomeRound = Int where 1 <= it <= 8
@@ -75,8 +75,8 @@ type Meddling {
   // What rounds.csv had when it was loaded, or last saved.
   known: List<Row>,
   // What the open question is about, and what she has agreed to since she pressed s or p.
-  asked: List<Concern> = [],
-  agreed: List<Concern> = [],
+  asked: List<Difference> = [],
+  agreed: List<Difference> = [],
 }
 
 fn Meddling.new(pairs: Contents) -> Meddling {
@@ -96,29 +96,30 @@ fn Meddling.new(pairs: Contents) -> Meddling {
   Meddling { app, at_start: inputs, inputs, known }
 }
 
-fn Meddling.concerns(self) -> List<Concern> {
+fn Meddling.differences(self) -> List<Difference> {
   changed = Input.all.filter(input => @inputs[Int(input)] != @at_start[Int(input)])
-  var concerns = changed.map(input => Concern.changed(input))
+  var differences = changed.map(input => Difference.changed(input))
   rows = rows_on_disk()
   for row in @known {
     is_there = rows.any(other => other.round == row.round and other.name == row.name)
     if not is_there and row.round != open_round and row.name != "Di" {
-      concerns.push(:lost(row.round, row.name))
+      differences.push(:lost(row.round, row.name))
     }
   }
 
   if open_seats(rows) != open_seats(@known) and open_seats(rows) != @app.board.places {
-    concerns.push(:replaced)
+    differences.push(:replaced)
   }
 
-  concerns
+  differences
 }
 
-// Returns the concerns that the question is about. It has to name all of the kind that it raises.
-fn Meddling.raised_by(self, screen: Str) -> List<Concern> {
-  if screen.contains("Replace round") { return @concerns().filter(each => each is :replaced) }
+// Returns the differences that the question is about. It has to name all of the kind that it
+// raises.
+fn Meddling.raised_by(self, screen: Str) -> List<Difference> {
+  if screen.contains("Replace round") { return @differences().filter(each => each is :replaced) }
   if screen.contains("only after a restart") {
-    changed = @concerns().filter(each => each is :changed(_))
+    changed = @differences().filter(each => each is :changed(_))
     for input in Input.all {
       expect screen.contains(input.file) == changed.has(:changed(input))
     }
@@ -126,7 +127,7 @@ fn Meddling.raised_by(self, screen: Str) -> List<Concern> {
     return changed
   }
 
-  lost = @concerns().filter_map(each => if each is :lost(round, _) { round } else { none })
+  lost = @differences().filter_map(each => if each is :lost(round, _) { round } else { none })
   rounds = Set.of(lost).keys().sorted().map(round => "{round}")
   expect screen.contains(match rounds.size {
     1 => "from round {rounds[0]}."
@@ -134,7 +135,7 @@ fn Meddling.raised_by(self, screen: Str) -> List<Concern> {
     else => "from {rounds.size} rounds."
   })
 
-  @concerns().filter(each => each is :lost(_, _))
+  @differences().filter(each => each is :lost(_, _))
 }
 
 fn saved_files() -> List<Text> {
@@ -145,7 +146,7 @@ fn saved_files() -> List<Text> {
 // Presses a key that saves, unless there's something to ask about.
 fn Meddling.go_on(edit self, key: Str) {
   (files, repeats) = (saved_files(), @app.board.repeat_count())
-  may_save = @concerns().all(concern => @agreed.has(concern))
+  may_save = @differences().all(difference => @agreed.has(difference))
   screen = press(edit @app, key)
   if may_save {
     expect screen.contains("Saved round") and @app.question is none
@@ -156,7 +157,7 @@ fn Meddling.go_on(edit self, key: Str) {
     expect screen.contains("y yes") and saved_files() == files
     expect @app.board.repeat_count() == repeats
     @asked = @raised_by(screen)
-    expect @asked.any(concern => not @agreed.has(concern))
+    expect @asked.any(difference => not @agreed.has(difference))
   }
 }
 

@@ -1,12 +1,13 @@
 // What the screen shows, and what each key does.
 import extra/term_ui as ui
 import extra/tui { Key, Run, Style }
-import ./app { App, Save }
+import ./app { App }
 import ./dialogs
 import ./grid { Direction, Grid, narrow_lane }
 import ./lanes { Marks, alarm, good, muted, repeat_style, warning }
 import ./pairs
 import ./roster { NameLength }
+import ./saving { Save }
 import ./swaps { Suggestion }
 
 // The rows above and below the lanes.
@@ -78,8 +79,8 @@ fn handle_keys(edit app: App, grid: Grid) {
   if ui.is_pressed(:char('u')) { app.undo() }
   if ui.is_pressed(:char('[')) { app.previous_round() }
   if ui.is_pressed(:char(']')) { app.next_round() }
-  if ui.is_pressed(:char('s')) { app.ask_to_save(Save {}) }
-  if ui.is_pressed(:char('p')) { app.ask_to_save(Save { prints: true }) }
+  if ui.is_pressed(:char('s')) { app.pending_save = Save {} }
+  if ui.is_pressed(:char('p')) { app.pending_save = Save { prints: true } }
   if ui.is_pressed(:char('?')) { app.is_showing_help = true }
   if ui.is_pressed(:char('q')) {
     if app.has_unsaved_changes() { app.question = :quit_unsaved } else { ui.quit() }
