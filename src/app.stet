@@ -1,9 +1,9 @@
 // The state of the interface, and what the leader can do to it.
 import ./arrange
-import ./board { Board, Part, Place, keeps_links }
+import ./board { Board, Count, Part, Place, keeps_links }
 import ./fill
 import ./folder { Source, Workshop }
-import ./grid { Count, Direction, Grid, cycle }
+import ./grid { Direction, Grid, cycle }
 import ./history { History, Round, Seat }
 import ./opening
 import ./pairs { Rules }

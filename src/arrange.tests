@@ -8,14 +8,14 @@ import ./ties { Meeting }
 
 with Fs, Disk, FileInfo, FileControl = FakeDisk.new()
 
-// The first person is absent, and the next few are unplaced. There are a few links, feuds, hosts
-// and pins, and as in a saved round, the seats may break any of those.
+// The first person is absent, and the next few are unplaced. There are a few links, keep-apart
+// rules, hosts and pins, and as in a saved round, the seats may break any of those.
 fn random_board(
   edit rng: random.Rng,
   people: Size,
   tables: Size,
   unplaced: Size = 1,
-  feuds: Size = 3,
+  apart_odds: Size = 3,
 ) -> Board {
   var rules = Rules {}, met = List<Meeting>()
   for second in 0..people {
@@ -24,7 +24,7 @@ fn random_board(
       if rng.below(2) == 0 { met.push(Meeting { pair, times: 1 + rng.below(3) }) }
       match rng.below(2 * people) {
         0 => rules.together.push(pair)
-        draw if draw <= feuds => rules.apart.push(pair)
+        draw if draw <= apart_odds => rules.apart.push(pair)
         else => {}
       }
     }
@@ -178,7 +178,8 @@ test "it makes the best room for those whom filling has left unplaced" {
   for seed in 0..boards {
     var rng = random.new(seed)
     roster = random_roster(edit rng, here + 1)
-    var board = random_board(edit rng, here + 1, tables, unplaced: here / 2, feuds: 3 * tables - 1)
+    var board =
+      random_board(edit rng, here + 1, tables, unplaced: here / 2, apart_odds: 3 * tables - 1)
     fill.seat_unplaced(edit board, roster)
     if not board.places.has(:unplaced) { continue }
     after = arranged(board, roster)

@@ -6,6 +6,9 @@ import ./ties { Meeting, Ties }
 // The number on a table.
 pub type Table = Int where it >= 1
 
+// How many tables or people there are, where there has to be at least one.
+pub type Count = Int where it >= 1
+
 // Each place is a lane on the screen.
 pub type Place = unplaced | at(Table) | absent
 
@@ -157,8 +160,12 @@ pub fn Board.home_table(self, person: PersonId) -> Table? {
   if @party_tables(person) is [number] { number } else { none }
 }
 
+pub fn Board.part_of(self, person: PersonId) -> Part {
+  Part { party: @ties.party_of[person], lane: @places[person] }
+}
+
 // Returns the members of this person's party who are in their lane.
-pub fn Board.part(self, person: PersonId) -> List<PersonId> {
+pub fn Board.part_members(self, person: PersonId) -> List<PersonId> {
   claim every other in result { other < @places.size }
   claim every other in 0..@places.size {
     result.has(other) == (@are_linked(person, other) and @places[other] == @places[person])
@@ -204,14 +211,16 @@ pub fn Board.is_hosting(self, person: PersonId) -> Bool {
 // Returns the tables of the hosts in this person's part, leaving out any that aren't on the board.
 // pairs.csv can't give one party two different tables.
 pub fn Board.host_tables(self, person: PersonId) -> List<Table> {
-  @part(person).filter_map(member => @ties.hosts.get(member)).filter(number => @tables.has(number))
+  @part_members(person)
+    .filter_map(member => @ties.hosts.get(member))
+    .filter(number => @tables.has(number))
 }
 
 pub fn Board.is_pinned(self, person: PersonId) -> Bool { @pins.has(person) or @is_hosting(person) }
 
 // A pin holds its person, and those linked to them at their table.
 pub fn Board.is_held(self, person: PersonId) -> Bool {
-  @part(person).any(member => @is_pinned(member))
+  @part_members(person).any(member => @is_pinned(member))
 }
 
 pub fn Board.toggle_pin(edit self, person: PersonId) {
@@ -304,7 +313,7 @@ pub fn Board.seat_at(edit self, wanted: Map<PersonId, Table>) {
 fn Board.can_seat(self, person: PersonId, number: Table, wanted: Map<PersonId, Table>) -> Bool {
   if @places[person] is not :unplaced or not @tables.has(number) { return false }
   if @home_table(person) is some(home) and home != number { return false }
-  @part(person).all(member => wanted.get(member) == number)
+  @part_members(person).all(member => wanted.get(member) == number)
 }
 
 fn unpin_the_unseated(edit pins: List<PersonId>, places: [Place]) {
@@ -362,10 +371,6 @@ pub fn Board.swapped(self, swap: Swap) -> Board {
   }
 
   Board { ..copy self, places: List.filled_by(@places.size, person => @place_after(swap, person)) }
-}
-
-pub fn Board.part_of(self, person: PersonId) -> Part {
-  Part { party: @ties.party_of[person], lane: @places[person] }
 }
 
 // Returns the board with each of these parts at its table. But an unplaced part whose party is at

@@ -1,5 +1,5 @@
 // Chooses who comes back from one table, by trying each set of its parties that fills the seats.
-import ./grid { Count }
+import ./board { Count }
 import ./tally { Tally, is_in_order }
 
 // How much a swap lowers the number of repeat meetings, and of pairs who have met before.

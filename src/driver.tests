@@ -4,8 +4,8 @@ import io
 import extra/term_ui as ui
 import extra/tui
 import ./app { App }
+import ./board { Count }
 import ./folder
-import ./grid { Count }
 import ./saving
 import ./view
 

@@ -5,10 +5,10 @@ import ./roster { PersonId, Roster }
 import ./swaps { sit_together }
 import ./ties { Meeting, Ties }
 
-// What it would cost to seat a party at a table, with the most important thing first.
-data Cost { head_count: Size, repeats: Size = 0, same_experience: Size = 0 }
+// What counts against seating a party at a table, with the most important thing first.
+data Drawbacks { head_count: Size, repeats: Size = 0, same_experience: Size = 0 }
 
-Cost is Ordered
+Drawbacks is Ordered
 
 // These say what the claims mean. This one is whether seating the person's party at the table would
 // bring the pair together.
@@ -106,7 +106,7 @@ pub fn seat_unplaced(edit board: Board, roster: Roster) {
   // Those who are hardest to seat go first, while there's the most choice.
   waiting = board.members(:unplaced).sorted_by(person => {
     choice = Int(choice_for(board, person))
-    (choice, -board.part(person).size, -board.ties.apart.count(pair => pair.has(person)))
+    (choice, -board.part_members(person).size, -board.ties.apart.count(pair => pair.has(person)))
   })
 
   for person in waiting {
@@ -148,7 +148,7 @@ fn best_table(board: Board, roster: Roster, person: PersonId) -> Table? {
     }
   }
 
-  party = board.part(person)
+  party = board.part_members(person)
   prove every pair: Pair {
     every number: Table {
       if pair.is_among(board.places.size) {
@@ -158,28 +158,30 @@ fn best_table(board: Board, roster: Roster, person: PersonId) -> Table? {
     }
   }
 
-  var costs = Map<Place, Cost>()
+  var by_lane = Map<Place, Drawbacks>()
   for other, place in board.places {
     invariant every number: Table {
-      so_far = costs.get(:at(number)) else Cost { head_count: 0 }
+      so_far = by_lane.get(:at(number)) else Drawbacks { head_count: 0 }
       so_far.head_count == heads_at(board.places[..other], number) and so_far.repeats == 0
     }
 
-    edit cost = costs.get_or_insert(place, Cost { head_count: 0 })
-    cost.head_count += 1
+    edit drawbacks = by_lane.get_or_insert(place, Drawbacks { head_count: 0 })
+    drawbacks.head_count += 1
     experience = roster.people[other].experience
-    cost.same_experience += party.count(member => roster.people[member].experience == experience)
+    drawbacks.same_experience += party.count(
+      member => roster.people[member].experience == experience
+    )
   }
 
   for done, meeting in board.ties.met {
     invariant every number: Table {
-      so_far = costs.get(:at(number)) else Cost { head_count: 0 }
+      so_far = by_lane.get(:at(number)) else Drawbacks { head_count: 0 }
       so_far.head_count == heads_at(board.places, number)
         and so_far.repeats == repeats_at(board, board.ties.met[..done], person, number)
     }
 
     if place_of_outsider(board, party, meeting.pair) is some(place) {
-      costs[place].repeats += meeting.times
+      by_lane[place].repeats += meeting.times
     }
   }
 
@@ -194,7 +196,7 @@ fn best_table(board: Board, roster: Roster, person: PersonId) -> Table? {
     is_theirs and not barred.has(:at(number))
   })
 
-  allowed.min_by(number => costs.get(:at(number)) else Cost { head_count: 0 })
+  allowed.min_by(number => by_lane.get(:at(number)) else Drawbacks { head_count: 0 })
 }
 
 // If one of the pair is in the party, returns where the other is.

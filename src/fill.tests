@@ -21,9 +21,9 @@ fn filled_slowly(take board: Board, roster: Roster) -> Board {
   in_turn = everyone.sorted_by(person => {
     linked =
       everyone.count(other => board.are_linked(person, other) and board.places[other] is :unplaced)
-    feuds = board.ties.apart.count(pair => pair.first == person or pair.second == person)
+    apart = board.ties.apart.count(pair => pair.first == person or pair.second == person)
     joins = tables_of_set(board, person).size == 1
-    (not joins, joins or table_of_host(board, person) is none, -linked, -feuds, person)
+    (not joins, joins or table_of_host(board, person) is none, -linked, -apart, person)
   })
 
   for person in in_turn {
@@ -82,22 +82,22 @@ fn pairs_alike(board: Board, roster: Roster) -> Int {
   count
 }
 
-// Ten people and up to four tables, with a few links, feuds and hosts, and some seated or away
-// already.
+// Ten people and up to four tables, with a few links, keep-apart rules and hosts, and some seated
+// or away already.
 fn half_made_board(edit rng: random.Rng) -> Board {
-  var rules = Rules {}, met = List<Meeting>(), feuds = List<Pair>()
+  var rules = Rules {}, met = List<Meeting>(), apart = List<Pair>()
   for second in 0..10 {
     for first in 0..second {
       pair = Pair { first, second }
       if rng.below(3) == 0 { met.push(Meeting { pair, times: 1 + rng.below(3) }) }
       if rng.below(20) == 0 { rules.together.push(pair) }
-      if rng.below(12) == 0 { feuds.push(pair) }
+      if rng.below(12) == 0 { apart.push(pair) }
     }
   }
 
   // Rules.parse refuses to keep members of one party apart.
   party_of = pairs.parties(10, rules.together)
-  rules.apart = feuds.filter(pair => party_of[pair.first] != party_of[pair.second])
+  rules.apart = apart.filter(pair => party_of[pair.first] != party_of[pair.second])
 
   // It also refuses to give one party two tables.
   party_tables = List.filled_by(10, _ => 1 + rng.below(5))
@@ -161,7 +161,7 @@ test "a host's linked set goes to her table only if she's unplaced, and it has n
 
 test "it moves only the unplaced, and leaves someone out only to avoid a clash" (
   links: List<(Someone, Someone)>,
-  feuds: List<(Someone, Someone)>,
+  kept_apart: List<(Someone, Someone)>,
   seated: Someone,
   absent: Someone,
 ) {
@@ -169,7 +169,7 @@ test "it moves only the unplaced, and leaves someone out only to avoid a clash" 
   party_of = pairs.parties(6, together)
 
   // Rules.parse refuses to keep members of one party apart.
-  apart = feuds
+  apart = kept_apart
     .map(((first, second)) => Pair { first, second })
     .filter(pair => party_of[pair.first] != party_of[pair.second])
   var before = board_of(6, [1, 2], Rules { together, apart })

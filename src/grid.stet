@@ -1,6 +1,6 @@
 // How the lanes are laid out, and where the arrow keys lead. The tables form a grid, and Unplaced
 // and Absent are in a column to its left.
-import ./board { Board, Place }
+import ./board { Board, Count, Place }
 import ./roster { PersonId }
 
 pub const narrow_lane = 20
@@ -9,8 +9,6 @@ const wide_lane = 28
 // The rows that a table needs besides its names: two borders, the mix, and some repeated pairs.
 const fewest_extra_rows = 4
 const ample_extra_rows = 7
-
-pub type Count = Int where it >= 1
 
 // How many tables fit on the screen, in each direction.
 pub data Grid { across: Count, down: Count }

@@ -8,8 +8,8 @@ import system
 import terminal
 import extra/term_ui as ui
 import ./app { App }
+import ./board { Count }
 import ./folder
-import ./grid
 import ./saving
 import ./view
 
@@ -28,7 +28,7 @@ claim never uses files except [
 // Divides the people in FOLDER/roster.csv into tables.
 data Options {
   folder: cli.File,
-  tables: grid.Count?,  // start with N tables
+  tables: Count?,  // start with N tables
 }
 
 Options is cli.Cli { folder as "FOLDER" }

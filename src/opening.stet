@@ -1,6 +1,5 @@
 // Sets up the board for a round, whether it's new or saved.
-import ./board { Board, Place, Table }
-import ./grid { Count }
+import ./board { Board, Count, Place, Table }
 import ./history { History, Round, Seat }
 import ./pairs { Pair, Rules, are_chained }
 import ./ties { Meeting, Ties }

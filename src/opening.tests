@@ -65,7 +65,7 @@ table Spot  | cell: Str | place: Place {
 test "a round comes back as it was, with all of its links and keep-apart rules" (
   spots: [Spot; 4],
   links: List<(Someone, Someone)>,
-  feuds: List<(Someone, Someone)>,
+  kept_apart: List<(Someone, Someone)>,
 ) {
   var rows = ""
   for person, spot in spots {
@@ -73,7 +73,7 @@ test "a round comes back as it was, with all of its links and keep-apart rules" 
   }
 
   together = links.map(((first, second)) => Pair { first, second })
-  apart = feuds.map(((first, second)) => Pair { first, second })
+  apart = kept_apart.map(((first, second)) => Pair { first, second })
   board = open(rows, 1, Rules { together, apart })
 
   // With no rows at all, it's a new round.

@@ -6,7 +6,7 @@ import ./puzzle { PartId, Plan, Puzzle, TableId }
 
 type Room {
   // For each part, those that it must be kept apart from.
-  foes: List<List<PartId>>,
+  kept_apart: List<List<PartId>>,
   // Where each part was before this chain of moves, and where it is now.
   was: List<TableId?>,
   now: List<TableId?>,
@@ -23,8 +23,8 @@ data Opening { table: TableId, in_the_way: List<PartId> }
 pub fn with_room_made(puzzle: Puzzle, plan: Plan, work: Int, edit rng: random.Rng) -> Plan {
   parts: List<PartId> = List.filled_by(puzzle.parts.size, part => part)
   was: List<TableId?> = parts.map(part => plan.find_where(members => members.has(part)))
-  foes = puzzle.together.map(costs => parts.filter(other => costs[other].clashes > 0))
-  var room = Room { foes, was, now: was, has_moved: List.filled(parts.size, false) }
+  kept_apart = puzzle.together.map(costs => parts.filter(other => costs[other].clashes > 0))
+  var room = Room { kept_apart, was, now: was, has_moved: List.filled(parts.size, false) }
   var waiting = parts.filter(part => was[part] is none)
   rng.shuffle(edit waiting)
   for part in waiting.sorted_by(part => -puzzle.sizes[part]) {
@@ -43,7 +43,7 @@ fn Room.seat_all(edit self, puzzle: Puzzle, homeless: [PartId]) -> Bool {
   // The part with the least choice goes first, so that a dead end shows early.
   choices = homeless.map(part => (part, @openings(puzzle, part)))
   (part, openings) = choices.min_by(choice => choice.1.size) else return true
-  @work -= homeless.sum(each => puzzle.tables.size * (1 + @foes[each].size))
+  @work -= homeless.sum(each => puzzle.tables.size * (1 + @kept_apart[each].size))
   others = homeless.filter(other => other != part)
   @has_moved[part] = true
   for opening in openings.sorted_by(opening => opening.in_the_way.size) {
@@ -64,8 +64,8 @@ fn Room.openings(self, puzzle: Puzzle, part: PartId) -> List<Opening> {
   var openings = List<Opening>()
   for table, costs in puzzle.alone {
     if @was[part] != table and (costs[part].faults > 0 or costs[part].clashes > 0) { continue }
-    var in_the_way = @foes[part].filter(foe => {
-      @now[foe] == table and (@was[foe] is none or @was[foe] != @was[part])
+    var in_the_way = @kept_apart[part].filter(other => {
+      @now[other] == table and (@was[other] is none or @was[other] != @was[part])
     })
 
     if puzzle.partners[part] is some(partner)

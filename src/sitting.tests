@@ -15,7 +15,7 @@ with Fs, Disk, FileInfo, FileControl = FakeDisk.new()
 const names: List<Text> = ["Ann", "Bo", "Cy", "Di", "Ed", "Flo"]
 const everyone: List<Size> = [0, 1, 2, 3, 4, 5]
 const chain: List<Size> = [0, 1, 2]
-const feuds: List<(Size, Size)> = [(2, 3), (4, 5)]
+const kept_apart: List<(Size, Size)> = [(2, 3), (4, 5)]
 const rules = "together,Ann,Bo\ntogether,Cy,Bo\napart,Cy,Di\napart,Ed,Flo\n"
 
 data Layout { places: List<Place> = [], tables: List<Table> = [], pins: List<Size> = [] }
@@ -32,7 +32,7 @@ type Model {
 }
 
 fn clashes(places: [Place]) -> List<(Size, Size)> {
-  feuds.filter(((one, other)) => are_at_one_table(places, one, other))
+  kept_apart.filter(((one, other)) => are_at_one_table(places, one, other))
 }
 
 fn chain_tables(places: [Place]) -> List<Place> {
@@ -187,7 +187,7 @@ fn Model.accept(edit self, places: [Place]) {
   }
 
   expect chain_tables(places).size < 2 or chain_tables(@now.places).size >= 2
-  expect clashes(places).all(feud => clashes(@now.places).has(feud))
+  expect clashes(places).all(clash => clashes(@now.places).has(clash))
   @rearrange(places)
 }
 

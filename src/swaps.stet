@@ -1,7 +1,6 @@
 // Finds the swap that does most to bring strangers together.
-import ./board { Board, Place, Swap, Table }
+import ./board { Board, Count, Place, Swap, Table }
 import ./choosing { Gain, Options, fills_seats }
-import ./grid { Count }
 import ./pairs { Pair, Party }
 import ./roster { PersonId }
 import ./tally { Measure, Tally, is_in_order, leads_to, worth_of }
@@ -104,7 +103,7 @@ pub fn best_swap(board: Board, person: PersonId) -> Suggestion? {
     every chosen: List<Size> {
       if board.places[person] == :at(swap.from)
           and swap.going == board.ties.party_of[person]
-          and is_tried(board, swap, board.part(person).size, chosen) {
+          and is_tried(board, swap, board.part_members(person).size, chosen) {
         other = board.swapped(swap).places
         if is_improvement(board, other) {
           result is some(suggestion)
@@ -115,7 +114,7 @@ pub fn best_swap(board: Board, person: PersonId) -> Suggestion? {
   }
 
   :at(from) = board.places[person] else return none
-  (going, seats) = (board.ties.party_of[person], board.part(person).size)
+  (going, seats) = (board.ties.party_of[person], board.part_members(person).size)
   meetings = stakes_by_lane(board, from, going, board.ties.met)
   all_rules = rules_of(board)
   rules = stakes_by_lane(board, from, going, all_rules)
