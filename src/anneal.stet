@@ -57,7 +57,7 @@ pub fn good_plan(puzzle: Puzzle) -> Plan {
 // The more often people have met, the more an exchange changes the repeats by.
 fn starting_heat(puzzle: Puzzle) -> F64 {
   var all = Cost {}
-  for row in puzzle.together {
+  for row in puzzle.sharing_costs {
     for cost in row { all.add(cost) }
   }
 
@@ -151,15 +151,15 @@ fn Search.draw(edit self, puzzle: Puzzle) {
   }
 }
 
-// Adds one of the parts to those picked, with its partner if that's seated, and returns how many
-// people they are. Returns none if it was picked already.
+// Adds one of the parts to those picked, with any seated part that it's bonded to, and returns how
+// many people they are. Returns none if it was picked already.
 fn pick(puzzle: Puzzle, parts: [PartId], edit picked: List<PartId>, edit rng: random.Rng) -> Int? {
   part = try rng.choice(parts)
   if picked.has(part) { return none }
   picked.push(part)
-  if puzzle.partners[part] is some(partner) and parts.has(partner) {
-    picked.push(partner)
-    return puzzle.sizes[part] + puzzle.sizes[partner]
+  if puzzle.bonded_to[part] is some(bonded) and parts.has(bonded) {
+    picked.push(bonded)
+    return puzzle.sizes[part] + puzzle.sizes[bonded]
   }
 
   puzzle.sizes[part]

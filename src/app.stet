@@ -7,6 +7,7 @@ import ./grid { Direction, Grid, cycle }
 import ./history { History, Round, Seat }
 import ./opening
 import ./pairs { Rules }
+import ./requirement { Requirement }
 import ./roster { PersonId, Roster }
 import ./saving { Concern, Save }
 import ./swaps { Suggestion }
@@ -159,15 +160,15 @@ pub fn App.fill_tables(edit self) {
   fill.seat_unplaced(edit @board, @roster)
   left = @board.members(:unplaced)
   if left.is_empty() { return }
-  reasons = left.group_by(person => fill.choice_for(@board, person)).map((choice, people) => {
-    seating = match choice {
-      :party_table => "Joining their linked set"
-      :host_table => "Sitting at the host's table"
+  reasons = left
+    .group_by(person => match Requirement.of(@board, person) {
+      :party_table(_) => "Joining their linked set"
+      :host_table(_) => "Sitting at the host's table"
       :any_table => "Every table"
-    }
-
-    "{seating} would break a keep-apart rule for {@roster.names(people)}."
-  })
+    })
+    .map((seating, people) => {
+      "{seating} would break a keep-apart rule for {@roster.names(people)}."
+    })
 
   @notice = :caution(reasons.join(" "))
 }

@@ -208,14 +208,6 @@ pub fn Board.is_hosting(self, person: PersonId) -> Bool {
   @ties.hosts.get(person) is some(number) and @places[person] == :at(number)
 }
 
-// Returns the tables of the hosts in this person's part, leaving out any that aren't on the board.
-// pairs.csv can't give one party two different tables.
-pub fn Board.host_tables(self, person: PersonId) -> List<Table> {
-  @part_members(person)
-    .filter_map(member => @ties.hosts.get(member))
-    .filter(number => @tables.has(number))
-}
-
 pub fn Board.is_pinned(self, person: PersonId) -> Bool { @pins.has(person) or @is_hosting(person) }
 
 // A pin holds its person, and those linked to them at their table.

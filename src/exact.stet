@@ -22,10 +22,10 @@ fn seat_from(part: PartId, puzzle: Puzzle, edit seating: Seating, edit best: Sea
     return
   }
 
-  follows = if puzzle.was_unplaced(part) { puzzle.partners[part] } else { none }
+  follows = if puzzle.was_unplaced(part) { puzzle.bonded_to[part] } else { none }
   var has_tried_a_spare = false
   for table, is_spare in puzzle.is_spare {
-    if follows is some(partner) and not seating.plan[table].has(partner) { continue }
+    if follows is some(bonded) and not seating.plan[table].has(bonded) { continue }
     if is_spare and seating.plan[table].is_empty() {
       if has_tried_a_spare { continue }
       has_tried_a_spare = true

@@ -1,6 +1,7 @@
 // Seats the unplaced people, to give the leader a start.
 import ./board { Board, Place, Table, keeps_links, sits_apart, sits_at }
 import ./pairs { Pair }
+import ./requirement { Requirement }
 import ./roster { PersonId, Roster }
 import ./swaps { sit_together }
 import ./ties { Meeting, Ties }
@@ -87,14 +88,6 @@ spec fn adds_no_clash(ties: Ties, before: [Place], after: [Place]) -> Bool {
   }
 }
 
-// Where an unplaced person may sit. Those with no choice come first.
-pub type Choice = party_table | host_table | any_table
-
-pub fn choice_for(board: Board, person: PersonId) -> Choice {
-  if board.home_table(person) is not none { return :party_table }
-  if board.host_tables(person).is_empty() { :any_table } else { :host_table }
-}
-
 // People who would clash at every table that they may sit at are left unplaced.
 pub fn seat_unplaced(edit board: Board, roster: Roster) {
   claim identical(board.ties, old board.ties)
@@ -105,8 +98,8 @@ pub fn seat_unplaced(edit board: Board, roster: Roster) {
 
   // Those who are hardest to seat go first, while there's the most choice.
   waiting = board.members(:unplaced).sorted_by(person => {
-    choice = Int(choice_for(board, person))
-    (choice, -board.part_members(person).size, -board.ties.apart.count(pair => pair.has(person)))
+    turn = turn_for(Requirement.of(board, person))
+    (turn, -board.part_members(person).size, -board.ties.apart.count(pair => pair.has(person)))
   })
 
   for person in waiting {
@@ -129,6 +122,12 @@ pub fn seat_unplaced(edit board: Board, roster: Roster) {
       prove adds_no_clash(board.ties, before.places, board.places)
     }
   }
+}
+
+table turn_for(requirement: Requirement) -> Int {
+  :party_table(_) => 1
+  :host_table(_)  => 2
+  :any_table      => 3
 }
 
 fn best_table(board: Board, roster: Roster, person: PersonId) -> Table? {
@@ -190,12 +189,8 @@ fn best_table(board: Board, roster: Roster, person: PersonId) -> Table? {
     barred.has(:at(number)) == would_clash(board, person, number)
   }
 
-  (home, hosted) = (board.home_table(person), board.host_tables(person))
-  allowed = board.tables.filter(number => {
-    is_theirs = if home is none { hosted.all(own => own == number) } else { home == number }
-    is_theirs and not barred.has(:at(number))
-  })
-
+  required = Requirement.of(board, person)
+  allowed = board.tables.filter(number => required.allows(number) and not barred.has(:at(number)))
   allowed.min_by(number => by_lane.get(:at(number)) else Drawbacks { head_count: 0 })
 }
 

@@ -23,7 +23,7 @@ data Opening { table: TableId, in_the_way: List<PartId> }
 pub fn with_room_made(puzzle: Puzzle, plan: Plan, work: Int, edit rng: random.Rng) -> Plan {
   parts: List<PartId> = List.filled_by(puzzle.parts.size, part => part)
   was: List<TableId?> = parts.map(part => plan.find_where(members => members.has(part)))
-  kept_apart = puzzle.together.map(costs => parts.filter(other => costs[other].clashes > 0))
+  kept_apart = puzzle.sharing_costs.map(costs => parts.filter(other => costs[other].clashes > 0))
   var room = Room { kept_apart, was, now: was, has_moved: List.filled(parts.size, false) }
   var waiting = parts.filter(part => was[part] is none)
   rng.shuffle(edit waiting)
@@ -62,16 +62,14 @@ fn Room.seat_all(edit self, puzzle: Puzzle, homeless: [PartId]) -> Bool {
 // A clash that's there already may stay, so it's in nobody's way.
 fn Room.openings(self, puzzle: Puzzle, part: PartId) -> List<Opening> {
   var openings = List<Opening>()
-  for table, costs in puzzle.alone {
+  for table, costs in puzzle.table_costs {
     if @was[part] != table and (costs[part].faults > 0 or costs[part].clashes > 0) { continue }
     var in_the_way = @kept_apart[part].filter(other => {
       @now[other] == table and (@was[other] is none or @was[other] != @was[part])
     })
 
-    if puzzle.partners[part] is some(partner)
-        and @now[partner] is some(theirs)
-        and theirs != table {
-      in_the_way.push(partner)
+    if puzzle.bonded_to[part] is some(bonded) and @now[bonded] is some(theirs) and theirs != table {
+      in_the_way.push(bonded)
     }
 
     if not in_the_way.any(other => @has_moved[other]) {

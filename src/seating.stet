@@ -20,7 +20,7 @@ pub type Seating {
 pub fn Seating.new(puzzle: Puzzle, plan: Plan) -> Seating {
   var seating = Seating {
     plan: List.filled(puzzle.tables.size, List<PartId>()),
-    costs: puzzle.alone,
+    costs: puzzle.table_costs,
   }
 
   for table, members in plan {
@@ -33,13 +33,13 @@ pub fn Seating.new(puzzle: Puzzle, plan: Plan) -> Seating {
 pub fn Seating.seat(edit self, puzzle: Puzzle, part: PartId, table: TableId) {
   @plan[table].push(part)
   @total.add(@costs[table][part])
-  add_each(edit @costs[table], puzzle.together[part], 1)
+  add_each(edit @costs[table], puzzle.sharing_costs[part], 1)
 }
 
 pub fn Seating.unseat(edit self, puzzle: Puzzle, part: PartId, table: TableId) {
   @plan[table].retain(other => other != part)
   @total.add(@costs[table][part], -1)
-  add_each(edit @costs[table], puzzle.together[part], -1)
+  add_each(edit @costs[table], puzzle.sharing_costs[part], -1)
 }
 
 fn add_each(edit costs: [Cost], others: [Cost], times: Int) {
@@ -68,8 +68,8 @@ fn Seating.add_side(
   for part in parts {
     change.add(@costs[to][part])
     change.add(@costs[from][part], -1)
-    for beside in parts { change.add(puzzle.together[part][beside]) }
-    for other in others { change.add(puzzle.together[part][other], -1) }
+    for beside in parts { change.add(puzzle.sharing_costs[part][beside]) }
+    for other in others { change.add(puzzle.sharing_costs[part][other], -1) }
   }
 }
 
