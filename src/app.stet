@@ -1,6 +1,7 @@
 // The state of the interface, and what the leader can do to it.
 import ./arrange
-import ./board { Board, Count, Part, Place, keeps_links }
+import ./as_before
+import ./board { Board, Count, Part, Place, keeps_links, keeps_pins }
 import ./fill
 import ./folder { Source, Workshop }
 import ./grid { Direction, Grid, cycle }
@@ -192,8 +193,7 @@ pub fn App.seat_as_before(edit self) {
   waiting = @board.head_count(:unplaced)
   if waiting == 0 { return @refuse("Nobody is unplaced.") }
 
-  var after = copy @board
-  after.seat_at(@history.tables_in(round))
+  after = as_before.seated_at(@board, @history.tables_in(round))
   left = after.head_count(:unplaced)
   outcome = "Seated {(waiting - left).with_noun("person", "people")} as in round {round}."
   @notice = if left == 0 { :done(outcome) } else { :caution("{outcome} {left} still unplaced.") }
@@ -204,7 +204,7 @@ pub fn App.seat_as_before(edit self) {
 
 pub fn App.arrange_board(edit self) {
   // Filling and arranging together keep the rules too.
-  claim swaps.keeps_pins(old @board, @board.places)
+  claim keeps_pins(old @board, @board.places)
   claim every person, was in old @board.places {
     @board.is_here(person) == (was is not :absent)
       and if was is :at(_) { @board.places[person] is :at(_) }

@@ -1,13 +1,14 @@
 // Arranges the seated people, and makes room for the unplaced. A search proposes where they go, and
 // this module holds it to the rules.
 import ./anneal
-import ./board { Board, Part, Place, keeps_links }
+import ./board {
+  Board, Part, Place, Table, ends_no_pin, keeps_links, keeps_pins, sit_together, sits_apart,
+}
 import ./exact
-import ./fill { ends_no_pin }
 import ./pairs { Pair }
 import ./puzzle { Cost, Puzzle }
-import ./roster { Roster }
-import ./swaps { keeps_pins, sit_together }
+import ./roster { PersonId, Roster }
+import ./swaps
 
 // With up to this many people here, every board is tried, however many tables there are.
 const max_here_for_exact = 8
@@ -36,7 +37,7 @@ pub fn arranged(board: Board, roster: Roster) -> Board {
   puzzle = Puzzle.new(board, roster, parts)
   is_small = board.places.count(place => place is not :absent) <= max_here_for_exact
   plan = if is_small { exact.best_plan(puzzle) } else { anneal.good_plan(puzzle) }
-  after = with_no_swaps(board.regrouped(puzzle.tables_in(plan)))
+  after = with_no_swaps(regrouped(board, puzzle.tables_in(plan)))
   if after.places != board.places and cost_of(after, roster) >= cost_of(board, roster) {
     panic("the search moves people only for a better board")
   }
@@ -46,6 +47,42 @@ pub fn arranged(board: Board, roster: Roster) -> Board {
   }
 
   after
+}
+
+// Returns the board with each of these parts at its table. But an unplaced part whose party is at
+// just one table joins the others, wherever they go.
+fn regrouped(board: Board, to: Map<Part, Table>) -> Board {
+  require to.all((part, number) => part.lane is not :absent and board.tables.has(number))
+  claim identical(result.ties, board.ties) and result.tables == board.tables
+  claim keeps_links(board.ties.party_of, board.places, result.places)
+
+  // Only those parts move, and only to a table.
+  claim every person, was in board.places {
+    if to.has(board.part_of(person)) {
+      result.places[person] is :at(_)
+    } else {
+      result.places[person] == was
+    }
+  }
+
+  places = List.filled_by(board.places.size, person => regrouped_place(board, to, person))
+  prove every one, place in places {
+    every other, other_place in places {
+      if board.are_linked(one, other) and place is :at(_) and other_place is :at(_) {
+        place == other_place
+          or sits_apart(board.ties.party_of, board.places, board.ties.party_of[one])
+      }
+    }
+  }
+
+  board.reseated(places)
+}
+
+fn regrouped_place(board: Board, to: Map<Part, Table>, person: PersonId) -> Place {
+  part = board.part_of(person)
+  number = to.get(part) else return part.lane
+  home = board.home_table(person) else return :at(number)
+  :at(to.get(Part { ..part, lane: :at(home) }) else home)
 }
 
 spec fn only_rearranges(before: Board, after: Board) -> Bool {

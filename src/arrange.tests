@@ -1,7 +1,7 @@
 import random
 import system { FakeDisk }
-import ./board { Place }
 import ./driver { mixed_six, names_at, pinned_names, press, start, start_example, status_after }
+import ./fill
 import ./fixtures { are_at_one_table, board_of, random_roster, tables_up_to }
 import ./pairs { Rules }
 import ./ties { Meeting }
@@ -41,7 +41,7 @@ fn random_board(
 
 // Whether someone who was unplaced has gone where `f` would require: with their linked set if that
 // was at one table, or else to their own table, if they're a host.
-fn is_where_required(board: Board, after: [Place], person: roster.PersonId) -> Bool {
+fn is_where_required(board: Board, after: [Place], person: PersonId) -> Bool {
   everyone = List.filled_by(after.size, each => each)
   seated =
     everyone.filter(other => board.are_linked(person, other) and board.places[other] is :at(_))

@@ -1,5 +1,4 @@
 import system { FakeDisk }
-import ./board { Place }
 import ./driver { names_at, pinned_names, press, start, start_example, status_after, two_threes }
 import ./history
 

@@ -40,6 +40,13 @@ pub type Board {
   // A pin ends with its person's seat.
   claim every person in @pins { @places.get(person) is some(:at(_)) }
 
+pub spec fn sit_together(places: [Place], pair: Pair) -> Bool {
+  pair.first < places.size
+    and pair.second < places.size
+    and places[pair.first] is :at(_)
+    and places[pair.first] == places[pair.second]
+}
+
 pub spec fn sits_at(party_of: [Party], places: [Place], party: Party, number: Table) -> Bool {
   any person, place in places { party_of.get(person) == party and place == :at(number) }
 }
@@ -73,6 +80,19 @@ pub spec fn keeps_links(party_of: [Party], before: [Place], after: [Place]) -> B
     }
 }
 
+// Nobody who is pinned has moved. Those linked to them at their table stay by `keeps_links`.
+pub spec fn keeps_pins(board: Board, after: [Place]) -> Bool {
+  every person, was in board.places {
+    if board.is_pinned(person) { after.get(person) == was }
+  }
+}
+
+pub spec fn ends_no_pin(before: Board, after: Board) -> Bool {
+  before.places.size == after.places.size and every person in 0..before.places.size {
+    if before.is_pinned(person) { after.is_pinned(person) }
+  }
+}
+
 // Everyone starts unplaced, with no tables.
 pub fn Board.new(take ties: Ties) -> Board {
   claim identical(result.ties, Frozen.of(old ties)) and result.tables.is_empty()
@@ -95,6 +115,17 @@ pub fn Board.with_places(take self, take places: List<Place>) -> Board {
   require places.size == @places.size and places.all(place => @has_lane(place))
 
   Board { ties: @ties, tables: @tables, places }
+}
+
+// Returns the board after a step that moves many people at once. Nobody loses their seat, so the
+// pins stay.
+pub fn Board.reseated(self, take places: List<Place>) -> Board {
+  proved require keeps_links(@ties.party_of, @places, places)
+  proved require every person, place in places {
+    @has_lane(place) and if @places[person] is :at(_) { place is :at(_) }
+  }
+
+  Board { ..copy self, places }
 }
 
 pub fn Board.has_lane(self, lane: Place) -> Bool {
@@ -261,53 +292,6 @@ pub fn Board.move(edit self, person: PersonId, to: Place) {
   unpin_the_unseated(edit @pins, @places)
 }
 
-// Whether seating this unplaced person at the table would take them away from their party: from an
-// unplaced member who isn't wanted there, or from the one table that it's at.
-spec fn Board.would_part(
-  self,
-  person: PersonId,
-  number: Table,
-  wanted: Map<PersonId, Table>,
-) -> Bool {
-  party = @ties.party_of.get(person) else return false
-  any other, place in @places {
-    @ties.party_of.get(other) == party and match place {
-      :unplaced => wanted.get(other) != number
-      :at(theirs) => theirs != number and not sits_apart(@ties.party_of, @places, party)
-      :absent => false
-    }
-  }
-}
-
-// Seats each unplaced person at the table that's wanted for them, if the board has it, and it
-// wouldn't take them away from those linked to them.
-pub fn Board.seat_at(edit self, wanted: Map<PersonId, Table>) {
-  claim every person, was in old @places {
-    if was is :unplaced
-        and wanted.get(person) is some(number)
-        and @tables.has(number)
-        and not (old self).would_part(person, number, wanted) {
-      @places[person] == :at(number)
-    } else {
-      @places[person] == was
-    }
-  }
-
-  @places = List.filled_by(@places.size, person => {
-    if wanted.get(person) is some(number) and @can_seat(person, number, wanted) {
-      Place.at(number)
-    } else {
-      @places[person]
-    }
-  })
-}
-
-fn Board.can_seat(self, person: PersonId, number: Table, wanted: Map<PersonId, Table>) -> Bool {
-  if @places[person] is not :unplaced or not @tables.has(number) { return false }
-  if @home_table(person) is some(home) and home != number { return false }
-  @part_members(person).all(member => wanted.get(member) == number)
-}
-
 fn unpin_the_unseated(edit pins: List<PersonId>, places: [Place]) {
   pins.retain(person => places[person] is :at(_))
 }
@@ -363,41 +347,6 @@ pub fn Board.swapped(self, swap: Swap) -> Board {
   }
 
   Board { ..copy self, places: List.filled_by(@places.size, person => @place_after(swap, person)) }
-}
-
-// Returns the board with each of these parts at its table. But an unplaced part whose party is at
-// just one table joins the others, wherever they go.
-pub fn Board.regrouped(self, to: Map<Part, Table>) -> Board {
-  require to.all((part, number) => part.lane is not :absent and @tables.has(number))
-  claim identical(result.ties, @ties) and result.tables == @tables
-  claim keeps_links(@ties.party_of, @places, result.places)
-
-  // Only those parts move, and only to a table.
-  claim every person, was in @places {
-    if to.has(@part_of(person)) {
-      result.places[person] is :at(_)
-    } else {
-      result.places[person] == was
-    }
-  }
-
-  places = List.filled_by(@places.size, person => @regrouped_place(to, person))
-  prove every one, place in places {
-    every other, other_place in places {
-      if @are_linked(one, other) and place is :at(_) and other_place is :at(_) {
-        place == other_place or sits_apart(@ties.party_of, @places, @ties.party_of[one])
-      }
-    }
-  }
-
-  Board { ..copy self, places }
-}
-
-fn Board.regrouped_place(self, to: Map<Part, Table>, person: PersonId) -> Place {
-  part = @part_of(person)
-  number = to.get(part) else return part.lane
-  home = @home_table(person) else return :at(number)
-  :at(to.get(Part { ..part, lane: :at(home) }) else home)
 }
 
 // Does nothing if the board has that table already.

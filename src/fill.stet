@@ -1,9 +1,8 @@
 // Seats the unplaced people, to give the leader a start.
-import ./board { Board, Place, Table, keeps_links, sits_apart, sits_at }
+import ./board { Board, Place, Table, ends_no_pin, keeps_links, sit_together, sits_apart, sits_at }
 import ./pairs { Pair }
 import ./requirement { Requirement }
 import ./roster { PersonId, Roster }
-import ./swaps { sit_together }
 import ./ties { Meeting, Ties }
 
 // What counts against seating a party at a table, with the most important thing first.
@@ -70,12 +69,6 @@ spec fn heads_at(places: [Place], number: Table) -> Int {
 spec fn only_seats_the_unplaced(before: [Place], after: [Place]) -> Bool {
   before.size == after.size and every person, was in before {
     after[person] == was or (was is :unplaced and after[person] is :at(_))
-  }
-}
-
-pub spec fn ends_no_pin(before: Board, after: Board) -> Bool {
-  before.places.size == after.places.size and every person in 0..before.places.size {
-    if before.is_pinned(person) { after.is_pinned(person) }
   }
 }
 

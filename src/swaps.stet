@@ -1,5 +1,5 @@
 // Finds the swap that does most to bring strangers together.
-import ./board { Board, Count, Place, Swap, Table }
+import ./board { Board, Count, Place, Swap, Table, keeps_pins, sit_together }
 import ./choosing { Gain, Options, fills_seats }
 import ./pairs { Pair, Party }
 import ./roster { PersonId }
@@ -12,14 +12,6 @@ const max_parties_searched_fully = 10
 const max_parties_coming = 3
 
 pub data Suggestion { swap: Swap, gain: Gain }
-
-// These say what the claims mean, and share no code with the search.
-pub spec fn sit_together(places: [Place], pair: Pair) -> Bool {
-  pair.first < places.size
-    and pair.second < places.size
-    and places[pair.first] is :at(_)
-    and places[pair.first] == places[pair.second]
-}
 
 spec fn repeat_meetings(met: [Meeting], places: [Place]) -> Int {
   met.sum(meeting => if sit_together(places, meeting.pair) { meeting.times } else { 0 })
@@ -41,13 +33,6 @@ spec fn keeps_rules(board: Board, after: [Place]) -> Bool {
       after[pair.first] == board.places[pair.first]
         and after[pair.second] == board.places[pair.second]
     }
-  }
-}
-
-// Nobody who is pinned has moved. Those linked to them at their table stay by `keeps_links`.
-pub spec fn keeps_pins(board: Board, after: [Place]) -> Bool {
-  every person, was in board.places {
-    if board.is_pinned(person) { after.get(person) == was }
   }
 }
 
