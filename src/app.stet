@@ -6,9 +6,9 @@ import ./fill
 import ./folder { Source, Workshop }
 import ./grid { Direction, Grid, cycle }
 import ./history { History, Round, Seat }
+import ./notices { Notice, Refusal }
 import ./opening
 import ./pairs { Rules }
-import ./requirement { Requirement }
 import ./roster { PersonId, Roster }
 import ./saving { Concern, Save }
 import ./swaps { Suggestion }
@@ -51,9 +51,6 @@ pub type App {
   claim @board.ties.met == opening.meetings_for(@roster.size(), @rules.together, @history, @round)
   claim every meeting in @board.ties.met { @history.have_met_before(@round, meeting.pair) }
 
-// The view words `unknown_names`, since it lists as many as the screen holds.
-pub type Notice = done(Text) | caution(Text) | refused(Text) | unknown_names
-
 // Each of these is answered with yes or no.
 pub type Question = save_anyway(Save, List<Concern>) | quit_unsaved | leave_unsaved(Round)
 
@@ -69,7 +66,7 @@ pub fn App.new(take workshop: Workshop, tables: Count? = none) -> App {
   App {
     roster: Frozen.of(roster),
     rules: Frozen.of(rules),
-    notice: if history.unknown_names.is_empty() { none } else { :unknown_names },
+    notice: notices.at_start(history),
     history: Frozen.of(history),
     sources: Frozen.of(sources),
     usual_tables,
@@ -86,9 +83,7 @@ pub fn App.highlight_neighbor(edit self, grid: Grid, direction: Direction) {
 }
 
 pub fn App.send_to(edit self, lane: Place) {
-  if lane is :at(number) and not @board.has_lane(lane) {
-    return @refuse("There's no table {number}. Press + to add one.")
-  }
+  if lane is :at(number) and not @board.has_lane(lane) { return @refuse(:no_such_table(number)) }
 
   was_unplaced = @current_lane() is :unplaced
   @move_highlighted(lane)
@@ -104,23 +99,19 @@ fn App.highlight_next_unplaced(edit self) {
 
 // Moves the highlighted person to the next lane, or with a step of -1 to the one before.
 pub fn App.shift(edit self, step: Int) {
-  if @current_lane() is :absent { return @refuse_absent() }
+  if @current_lane() is :absent { return @refuse(:absent(@highlighted)) }
   @move_highlighted(
     cycle(@board.lanes().filter(lane => lane is not :absent), @current_lane(), step)
   )
 }
 
 fn App.move_highlighted(edit self, lane: Place) {
-  if @current_lane() is :absent { return @refuse_absent() }
+  if @current_lane() is :absent { return @refuse(:absent(@highlighted)) }
   if @current_lane() == lane { return }
   @remember()
 
   // allow(slow-guard): a move goes through everyone anyway, and there are fewer tables.
   @board.move(@highlighted, lane)
-}
-
-fn App.refuse_absent(edit self) {
-  @refuse("{@roster.name(@highlighted)} is absent. Press a if they've come.")
 }
 
 pub fn App.toggle_absence(edit self) {
@@ -145,33 +136,18 @@ pub fn App.toggle_absence(edit self) {
 }
 
 pub fn App.toggle_pin(edit self) {
-  name = copy @roster.name(@highlighted)
-  :at(number) = @current_lane() else return @refuse("{name} has no seat to be pinned to.")
-  if @board.is_hosting(@highlighted) {
-    return @refuse("{name} is a host of table {number}, and is always pinned there.")
-  }
+  :at(number) = @current_lane() else return @refuse(:no_seat_to_pin(@highlighted))
+  if @board.is_hosting(@highlighted) { return @refuse(:always_pinned(@highlighted, number)) }
 
   @remember()
   @board.toggle_pin(@highlighted)
 }
 
 pub fn App.fill_tables(edit self) {
-  if not @board.places.has(:unplaced) { return @refuse("Nobody is unplaced.") }
+  if not @board.places.has(:unplaced) { return @refuse(:nobody_unplaced) }
   @remember()
   fill.seat_unplaced(edit @board, @roster)
-  left = @board.members(:unplaced)
-  if left.is_empty() { return }
-  reasons = left
-    .group_by(person => match Requirement.of(@board, person) {
-      :party_table(_) => "Joining their linked set"
-      :host_table(_) => "Sitting at the host's table"
-      :any_table => "Every table"
-    })
-    .map((seating, people) => {
-      "{seating} would break a keep-apart rule for {@roster.names(people)}."
-    })
-
-  @notice = :caution(reasons.join(" "))
+  @notice = notices.after_filling(@board, @roster)
 }
 
 pub fn App.seat_as_before(edit self) {
@@ -189,17 +165,11 @@ pub fn App.seat_as_before(edit self) {
         and @history.seats(earlier).has(Seat { person, table: number }))
   }
 
-  round = @round_before() else return @refuse("This is the first round.")
-  waiting = @board.head_count(:unplaced)
-  if waiting == 0 { return @refuse("Nobody is unplaced.") }
-
+  round = @round_before() else return @refuse(:first_round)
+  if not @board.places.has(:unplaced) { return @refuse(:nobody_unplaced) }
   after = as_before.seated_at(@board, @history.tables_in(round))
-  left = after.head_count(:unplaced)
-  outcome = "Seated {(waiting - left).with_noun("person", "people")} as in round {round}."
-  @notice = if left == 0 { :done(outcome) } else { :caution("{outcome} {left} still unplaced.") }
-  if after.places == @board.places { return }
-  @remember()
-  @board = after
+  @notice = notices.after_seating_as_in(round, @board, after)
+  @keep_if_changed(after)
 }
 
 pub fn App.arrange_board(edit self) {
@@ -213,28 +183,19 @@ pub fn App.arrange_board(edit self) {
   var filled = copy @board
   fill.seat_unplaced(edit filled, @roster)
   after = arrange.arranged(filled, @roster)
-  @notice = about_arranging(filled, after, @roster)
+  @notice = notices.after_arranging(filled, after, @roster)
+  @keep_if_changed(after)
+}
+
+// A key that moves nobody adds no undo step.
+fn App.keep_if_changed(edit self, take after: Board) {
+  proved require identical(after.ties, @board.ties)
+  proved require keeps_links(@board.ties.party_of, @board.places, after.places)
+  claim @board.places == (old after).places
+
   if after.places == @board.places { return }
   @remember()
   @board = after
-}
-
-fn about_arranging(filled: Board, after: Board, roster: Roster) -> Notice {
-  var moved = 0
-  for person, was in filled.places {
-    if after.places[person] != was { moved += 1 }
-  }
-
-  outcome = if moved == 0 {
-    "Found nothing better."
-  } else {
-    "Moved {moved.with_noun("person", "people")}. Repeats {filled.repeat_count()} → {after.repeat_count()}."
-  }
-
-  // Which tables would clash may have changed since the filling, so this doesn't say.
-  left = after.members(:unplaced)
-  if left.is_empty() { return :done(outcome) }
-  :caution("{outcome} A keep-apart rule left {roster.names(left)} unplaced.")
 }
 
 pub fn App.suggestion(self) -> Suggestion? { swaps.best_swap(@board, @highlighted) }
@@ -248,7 +209,7 @@ pub fn App.accept_swap(edit self) {
       old @board.places
     }
 
-  suggestion = @suggestion() else return @refuse("There's no swap to make for this person.")
+  suggestion = @suggestion() else return @refuse(:no_swap)
   @remember()
   @board = @board.swapped(suggestion.swap)
 }
@@ -267,25 +228,25 @@ pub fn App.highlight_next_swap(edit self) {
     }
   }
 
-  @notice = :done("There's no swap to offer for anyone.")
+  @notice = notices.no_swap_for_anyone()
 }
 
 pub fn App.add_table(edit self) {
   @remember()
   number = @board.free_table_number()
   @board.add_table(number)
-  @notice = :done("Added table {number}.")
+  @notice = notices.added_table(number)
 }
 
 pub fn App.remove_table(edit self) {
-  if @board.tables.size <= 1 { return @refuse("That's the only table.") }
+  if @board.tables.size <= 1 { return @refuse(:only_table) }
   @remember()
-  @notice = :done("Removed table {@board.tables[@board.tables.size - 1]}.")
+  @notice = notices.removed_table(@board.tables[@board.tables.size - 1])
   @board.remove_last_table()
 }
 
 pub fn App.undo(edit self) {
-  snapshot = @earlier.pop() else return @refuse("There's nothing to undo.")
+  snapshot = @earlier.pop() else return @refuse(:nothing_to_undo)
   @board = snapshot.board.with_ties(@board.ties)
   @highlighted = snapshot.highlighted
 }
@@ -300,7 +261,7 @@ pub fn App.mark_saved(edit self, take now_saved: History) {
   @board = @board.with_ties(Frozen.of(@board.ties.with_meetings(met)))
   @history = Frozen.of(now_saved)
   @saved_places = @board.places
-  @notice = :done("Saved round {@round}.")
+  @notice = notices.saved(@round)
 }
 
 fn App.round_before(self) -> Round? {
@@ -308,13 +269,13 @@ fn App.round_before(self) -> Round? {
 }
 
 pub fn App.previous_round(edit self) {
-  round = @round_before() else return @refuse("This is the first round.")
+  round = @round_before() else return @refuse(:first_round)
   @ask_to_open(round)
 }
 
 pub fn App.next_round(edit self) {
   round = @history.round_numbers().first_where(number => number > @round)
-    else return @refuse("Save this round before starting another.")
+    else return @refuse(:round_not_saved)
 
   @ask_to_open(round)
 }
@@ -332,9 +293,7 @@ pub fn App.open(edit self, round: Round) {
   @saved_places = @board.places
   @earlier.clear()
   @highlighted = @in_lane_order()[0]
-  if @rules.together.any(link => @board.is_split(link.first)) {
-    @notice = :caution("Some linked people sat apart in this round, so here they move separately.")
-  }
+  if @rules.together.any(link => @board.is_split(link.first)) { @notice = notices.sat_apart() }
 }
 
 fn App.in_lane_order(self) -> List<PersonId> {
@@ -345,4 +304,4 @@ fn App.remember(edit self) {
   @earlier.push(Frozen.of(Snapshot { board: @board, highlighted: @highlighted }))
 }
 
-pub fn App.refuse(edit self, reason: Str) { @notice = :refused(reason) }
+fn App.refuse(edit self, reason: Refusal) { @notice = notices.refusal(reason, @roster) }

@@ -1,6 +1,5 @@
 import random
 import system { FakeDisk }
-import ./app { Notice }
 import ./driver { press, start, two_rounds }
 
 with Fs, Disk, FileInfo, FileControl = FakeDisk.new()
@@ -21,7 +20,7 @@ test "a notice is shown in full until the next key, however many rows it takes" 
   words = List.filled_by(each(1, 9, 10, 11, 60), n => "Guest{n}").join(each(" ", "/"))
   var app = start(rounds: two_rounds)
   without_notice = press(edit app, "", size)
-  app.notice = each(Notice.done(words), :caution(words), :refused(words))
+  app.notice = Notice { tone: each(Tone.all), text: words }
   expect press(edit app, "", size).words().list().join("").ends_with(words.replace(" ", ""))
   expect press(edit app, "x", size) == without_notice
 }
@@ -84,7 +83,7 @@ test "the names that aren't on the roster come newest first, and each is shown w
   // Neither one more name nor all of them would have fitted.
   if shown is some(count) and count < names.size {
     for longer in [endings[count + 1], endings[names.size]] {
-      app.notice = :caution(longer)
+      app.notice = caution(longer)
       expect not unspaced(press(edit app, "", size)).ends_with(unspaced(longer))
     }
   }

@@ -7,6 +7,7 @@ import ./board { Board }
 import ./folder { Source, Trouble }
 import ./handout
 import ./history { History, Seat, Visit }
+import ./notices
 
 // What a save asks about, in the order that it asks.
 pub type Concern =
@@ -46,7 +47,7 @@ pub fn carry_out(edit app: App, path: Path) {
   saved = check_and_save(app, path, save) catch e {
     match e {
       NeedsConsent(needed) => app.question = :save_anyway(save, needed.concerns)
-      Trouble(trouble) => app.refuse("Not saved: {trouble.message}")
+      Trouble(trouble) => app.notice = notices.not_saved(trouble.message)
     }
 
     return
@@ -54,7 +55,7 @@ pub fn carry_out(edit app: App, path: Path) {
 
   app.mark_saved(saved)
   print_lists(edit app, path, save) catch trouble {
-    app.refuse("Saved the round, but not its lists: {trouble.message}")
+    app.notice = notices.saved_without_lists(trouble.message)
   }
 }
 
@@ -96,6 +97,5 @@ fn check_this_round(save: Save, app: App, on_disk: History, seats: [Seat]) {
 fn print_lists(edit app: App, path: Path, save: Save) {
   if not save.prints and not folder.has_lists(path, app.round) { return }
   folder.save_lists(path, app.round, handout.lists(app.roster, app.round, app.board))
-  file = folder.lists_file(app.round)
-  app.notice = :done("Saved round {app.round}. Its lists are in {file}, ready to print.")
+  app.notice = notices.saved_with_lists(app.round, folder.lists_file(app.round))
 }

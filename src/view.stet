@@ -5,6 +5,7 @@ import ./app { App }
 import ./dialogs
 import ./grid { Direction, Grid, narrow_lane }
 import ./lanes { Marks, alarm, good, muted, repeat_style, warning }
+import ./notices { Tone }
 import ./pairs
 import ./roster { NameLength }
 import ./saving { Save }
@@ -22,6 +23,12 @@ table direction_keys(direction: Direction) -> (Key, Key) {
   :down  => (:down, :char('j'))
   :left  => (:left, :char('h'))
   :right => (:right, :char('l'))
+}
+
+table tone_style(tone: Tone) -> Style {
+  :done    => good
+  :caution => warning
+  :refused => alarm
 }
 
 // This runs several times for each key, so the state changes only inside a handler.
@@ -195,36 +202,11 @@ fn without_swap(app: App) -> Str {
 // A long notice covers the rows above it, so that the lanes needn't move. Enter still makes the
 // swap, so the offer is drawn again above the notice.
 fn status_line(app: App, marks: Marks, columns: Size, rows: Size) {
+  notice = app.notice else return ui.label(key_summary, style: muted)
   room = if marks.suggestion is none { rows } else { rows - 1 }
-  (text, style) = match app.notice {
-    some(:done(text)) => (text, good)
-    some(:caution(text)) => (text, warning)
-    some(:refused(text)) => (text, alarm)
-    some(:unknown_names) => (fitted_names(app.history.unknown_names, columns, room), warning)
-    none => return ui.label(key_summary, style: muted)
-  }
-
   ui.label("")
   ui.overlay(:bottom_left, width: :fill, () => {
     if marks.suggestion is not none { advice(app, marks, columns) }
-    ui.text(text, style: style)
+    ui.text(notice.fitted(columns, room), style: tone_style(notice.tone))
   })
-}
-
-// Returns the notice with as many whole names as there's room for.
-fn fitted_names(names: [Text], columns: Size, rows: Int) -> Text {
-  all = unknown_names(names, names.size)
-  if fits(all, columns, rows) { return all }
-  counts = List.filled_by(names.size - 1, position => position + 1)
-  shown = counts.partition_point(count => fits(unknown_names(names, count), columns, rows))
-  unknown_names(names, shown)
-}
-
-fn unknown_names(names: [Text], shown: Size) -> Text {
-  rest = if shown < names.size { " and {names.size - shown} more" } else { "" }
-  "In earlier rounds, but not on the roster: {names[..shown].join(", ")}{rest}"
-}
-
-fn fits(text: Str, columns: Size, rows: Int) -> Bool {
-  tui.wrap([Run { text }], columns).size <= rows
 }

@@ -1,5 +1,6 @@
 import system { FakeDisk }
 import ./driver { mixed_six, press, start, two_rounds }
+import ./notices { Notice }
 
 with Fs, Disk, FileInfo, FileControl = FakeDisk.new()
 
@@ -83,7 +84,7 @@ test "the line about the highlighted person has full names just when they fit" {
 test "no notice hides the offer" {
   var (app, _) = with_offer(1, "Bo", 2)
   words = List.filled_by(each(1, 12, 60), n => "Guest{n}").join(" ")
-  app.notice = :caution(words)
+  app.notice = Notice { tone: :caution, text: words }
   screen = press(edit app, "")
   expect screen.lines().count(line => line.starts_with("Enter: ")) == 1
   expect screen.lines().has("Enter: repeats 1 → 0, swapping with Bo0 Surname at table 2")
