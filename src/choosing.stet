@@ -34,13 +34,13 @@ pub spec fn fills_seats(sizes: [Count], seats: Int, limit: Int, chosen: [Size]) 
     and seats_taken(sizes, chosen) == seats
 }
 
-pub spec fn Options.is_fair(self, chosen: [Size]) -> Bool {
+pub spec fn Options.is_worthwhile(self, chosen: [Size]) -> Bool {
   @repeats.total(chosen) > 0 and @pairs.total(chosen) >= 0 and @faults.total(chosen) == 0
 }
 
 pub spec fn Options.is_exact(self, choice: Choice) -> Bool {
   is_in_order(choice.chosen, @sizes.size)
-    and @is_fair(choice.chosen)
+    and @is_worthwhile(choice.chosen)
     and choice.gain.repeats == @repeats.total(choice.chosen)
     and choice.gain.pairs == @pairs.total(choice.chosen)
 }
@@ -50,16 +50,16 @@ pub spec fn Gain.is_at_least(self, repeats: Int, pairs: Int) -> Bool {
 }
 
 // Either these parties won't do, or `best` gains at least as much.
-pub spec fn Options.is_matched(self, chosen: [Size], best: Choice?) -> Bool {
-  if fills_seats(@sizes, @seats, @limit, chosen) and @is_fair(chosen) {
+pub spec fn Options.does_not_beat(self, chosen: [Size], best: Choice?) -> Bool {
+  if fills_seats(@sizes, @seats, @limit, chosen) and @is_worthwhile(chosen) {
     best is some(leader) and leader.gain.is_at_least(@repeats.total(chosen), @pairs.total(chosen))
   }
 }
 
-// Returns the first of the fair choices that gain the most.
+// Returns the first of the worthwhile choices that gain the most.
 pub fn Options.best(self) -> Choice? {
   claim if result is some(choice) { @is_exact(choice) }
-  claim every chosen: List<Size> { @is_matched(chosen, result) }
+  claim every chosen: List<Size> { @does_not_beat(chosen, result) }
 
   var best: Choice? = none
   totals = Totals { seats: 0, repeats: @repeats.base, pairs: @pairs.base, faults: @faults.base }
@@ -74,16 +74,16 @@ fn Options.extend(self, chosen: [Size], so_far: Totals, edit best: Choice?) {
   proved require so_far.faults == @faults.total(chosen)
   proved require if best is some(leader) { @is_exact(leader) }
   claim if best is some(leader) { @is_exact(leader) }
-  claim is_no_worse(best, old best)
+  claim gains_as_much(best, old best)
   claim every all: List<Size> {
-    if all.size > chosen.size and all[..chosen.size] == chosen { @is_matched(all, best) }
+    if all.size > chosen.size and all[..chosen.size] == chosen { @does_not_beat(all, best) }
   }
 
   first = if chosen.last() is some(last) { last + 1 } else { 0 }
   for position in first..@sizes.size {
     invariant every all: List<Size> {
       if all.size > chosen.size and all[..chosen.size] == chosen and all[chosen.size] < position {
-        @is_matched(all, best)
+        @does_not_beat(all, best)
       }
     }
 
@@ -96,7 +96,7 @@ fn Options.extend(self, chosen: [Size], so_far: Totals, edit best: Choice?) {
 
     if totals.seats < @seats and chosen.size + 1 < @limit {
       @extend(chosen + [position], totals, edit best)
-    } else if totals.seats == @seats and totals.are_fair() {
+    } else if totals.seats == @seats and totals.are_worthwhile() {
       gain = Gain { repeats: totals.repeats, pairs: totals.pairs }
       if best is some(leader) and gain <= leader.gain { continue }
       best = Choice { chosen: chosen + [position], gain }
@@ -104,9 +104,9 @@ fn Options.extend(self, chosen: [Size], so_far: Totals, edit best: Choice?) {
   }
 }
 
-fn Totals.are_fair(self) -> Bool { @repeats > 0 and @pairs >= 0 and @faults == 0 }
+fn Totals.are_worthwhile(self) -> Bool { @repeats > 0 and @pairs >= 0 and @faults == 0 }
 
-spec fn is_no_worse(one: Choice?, other: Choice?) -> Bool {
+spec fn gains_as_much(one: Choice?, other: Choice?) -> Bool {
   if other is some(was) {
     one is some(now) and now.gain.is_at_least(was.gain.repeats, was.gain.pairs)
   }

@@ -1,8 +1,11 @@
 // Finds the swap that does most to bring strangers together.
+part swap_proof
+
 import ./board { Board, Count, Place, Swap, Table, keeps_pins, sit_together }
 import ./choosing { Gain, Options, fills_seats }
 import ./pairs { Pair, Party }
 import ./roster { PersonId }
+import ./swap_terms { is_improvement, is_no_worse, keeps_rules, repeat_meetings, repeated_pairs }
 import ./tally { Measure, Tally, is_in_order, leads_to, worth_of }
 import ./ties { Meeting }
 
@@ -13,38 +16,9 @@ const max_parties_coming = 3
 
 pub data Suggestion { swap: Swap, gain: Gain }
 
-spec fn repeat_meetings(met: [Meeting], places: [Place]) -> Int {
-  met.sum(meeting => if sit_together(places, meeting.pair) { meeting.times } else { 0 })
-}
-
-spec fn repeated_pairs(met: [Meeting], places: [Place]) -> Int {
-  met.sum(meeting => if sit_together(places, meeting.pair) { 1 } else { 0 })
-}
-
-spec fn is_improvement(board: Board, after: [Place]) -> Bool {
-  repeat_meetings(board.ties.met, after) < repeat_meetings(board.ties.met, board.places)
-    and repeated_pairs(board.ties.met, after) <= repeated_pairs(board.ties.met, board.places)
-    and keeps_rules(board, after)
-}
-
-spec fn keeps_rules(board: Board, after: [Place]) -> Bool {
-  keeps_pins(board, after) and every pair in board.ties.apart {
-    if sit_together(after, pair) {
-      after[pair.first] == board.places[pair.first]
-        and after[pair.second] == board.places[pair.second]
-    }
-  }
-}
-
-// Fewer repeats come first, and a tie goes to fewer pairs who have met.
-spec fn is_no_worse(met: [Meeting], one: [Place], other: [Place]) -> Bool {
-  repeat_meetings(met, one) < repeat_meetings(met, other)
-    or (repeat_meetings(met, one) == repeat_meetings(met, other)
-      and repeated_pairs(met, one) <= repeated_pairs(met, other))
-}
-
 // Whether those who come back fill the seats, and are few enough. `chosen` is their positions among
-// the parties at their table.
+// the parties at their table. This shares the search's helpers, so it's left to the tests to check
+// that these are the right swaps to try.
 spec fn is_tried(board: Board, swap: Swap, seats: Int, chosen: [Size]) -> Bool {
   parties = parties_at(board, swap.to)
   swap.to != swap.from
@@ -105,9 +79,9 @@ pub fn best_swap(board: Board, person: PersonId) -> Suggestion? {
   rules = stakes_by_lane(board, from, going, all_rules)
   var best: Suggestion? = none
   for done, to in board.tables {
-    invariant if best is some(leader) { is_fair(board, leader) }
+    invariant if best is some(leader) { is_as_promised(board, leader) }
     invariant every earlier in board.tables[..done] {
-      is_matched(board, from, earlier, going, seats, best)
+      no_swap_beats(board, from, earlier, going, seats, best)
     }
 
     if to == from { continue }
@@ -211,8 +185,8 @@ fn best_with(
     if is_trade(board, swap, after) { are_enough(board, meetings, rules, after) }
   }
 
-  claim if result is some(suggestion) { is_fair(board, suggestion) }
-  claim is_matched(board, swap.from, swap.to, swap.going, seats, result)
+  claim if result is some(suggestion) { is_as_promised(board, suggestion) }
+  claim no_swap_beats(board, swap.from, swap.to, swap.going, seats, result)
 
   // There's nothing to gain among strangers.
   if not meetings.any(meeting => board.share_a_table(meeting.pair)) { return none }
@@ -266,116 +240,4 @@ fn sizes_of(board: Board, number: Table, parties: [Party]) -> List<Count> {
 
 fn limit_for(parties: Size) -> Int {
   if parties <= max_parties_searched_fully { parties } else { max_parties_coming }
-}
-
-// The rest of this file is the proof of `best_swap`.
-spec fn places_after(board: Board, swap: Swap) -> [Place] {
-  range_list(0, board.places.size).map(person => board.place_after(swap, person))
-}
-
-spec fn finishes(swap: Swap, parties: [Party], chosen: [Size], other: Swap) -> Bool {
-  (other.from, other.to, other.going) == (swap.from, swap.to, swap.going)
-    and other.coming.size == chosen.size
-    and every i, position in chosen { parties.get(position) == other.coming[i] }
-}
-
-spec fn is_fair(board: Board, suggestion: Suggestion) -> Bool {
-  (met, after) = (board.ties.met, places_after(board, suggestion.swap))
-  is_improvement(board, after)
-    and suggestion.gain.repeats == repeat_meetings(met, board.places) - repeat_meetings(met, after)
-    and suggestion.gain.pairs == repeated_pairs(met, board.places) - repeated_pairs(met, after)
-}
-
-// No swap that's tried with this table gains more than `best`.
-spec fn is_matched(
-  board: Board,
-  from: Table,
-  to: Table,
-  going: Party,
-  seats: Int,
-  best: Suggestion?,
-) -> Bool {
-  every swap: Swap {
-    every chosen: List<Size> {
-      (met, after) = (board.ties.met, places_after(board, swap))
-      if (swap.from, swap.to, swap.going) == (from, to, going)
-          and is_tried(board, swap, seats, chosen)
-          and is_improvement(board, after) {
-        best is some(leader)
-          and leader.gain.is_at_least(
-            repeat_meetings(met, board.places) - repeat_meetings(met, after),
-            repeated_pairs(met, board.places) - repeated_pairs(met, after),
-          )
-      }
-    }
-  }
-}
-
-spec fn keeps_seats(board: Board, after: [Place]) -> Bool {
-  every person, was in board.places {
-    if was is :at(_) { after.get(person) is some(:at(_)) }
-  }
-}
-
-// Nobody has moved but the party that goes, and some who came back.
-spec fn is_trade(board: Board, swap: Swap, after: [Place]) -> Bool {
-  after.size == board.places.size and every person, was in board.places {
-    after[person] == was
-      or (was == :at(swap.to) and after[person] == :at(swap.from))
-      or (was == :at(swap.from)
-        and after[person] == :at(swap.to)
-        and board.ties.party_of[person] == swap.going)
-  }
-}
-
-// Whether going through just these pairs tells all about the swap.
-spec fn are_enough(board: Board, meetings: [Meeting], rules: [Meeting], after: [Place]) -> Bool {
-  met = board.ties.met
-  worth_of(board, :repeats, meetings, after)
-      == repeat_meetings(met, board.places) - repeat_meetings(met, after)
-    and worth_of(board, :pairs, meetings, after)
-      == repeated_pairs(met, board.places) - repeated_pairs(met, after)
-    and (worth_of(board, :faults, rules, after) == 0) == keeps_rules(board, after)
-}
-
-spec fn stakes_at(
-  board: Board,
-  from: Table,
-  going: Party,
-  all: [Meeting],
-  lane: Place,
-) -> [Meeting] {
-  all.filter(stake => lane_at_stake(board, from, going, stake.pair) == lane)
-}
-
-// Only the pairs that are sorted under a swap's two tables add anything to it.
-proof fn others_add_nothing(
-  board: Board,
-  swap: Swap,
-  measure: Measure,
-  all: [Meeting],
-  after: [Place],
-) {
-  require swap.from != swap.to and is_trade(board, swap, after)
-  require every stake in all { stake.pair.is_among(after.size) }
-
-  claim worth_of(board, measure, all, after)
-    == worth_of(board, measure, stakes_at(board, swap.from, swap.going, all, :at(swap.from)), after)
-      + worth_of(board, measure, stakes_at(board, swap.from, swap.going, all, :at(swap.to)), after)
-
-  if all.size > 0 {
-    others_add_nothing(board, swap, measure, all[..all.size - 1], after)
-  }
-}
-
-proof fn gain_is_exact(board: Board, met: [Meeting], after: [Place]) {
-  require after.size == board.places.size
-  require every meeting in met { meeting.pair.is_among(after.size) }
-
-  claim worth_of(board, :repeats, met, after)
-    == repeat_meetings(met, board.places) - repeat_meetings(met, after)
-  claim worth_of(board, :pairs, met, after)
-    == repeated_pairs(met, board.places) - repeated_pairs(met, after)
-
-  if met.size > 0 { gain_is_exact(board, met[..met.size - 1], after) }
 }

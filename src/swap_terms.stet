@@ -1,0 +1,33 @@
+// What the claims about a suggested swap mean. This shares no code with the search.
+import ./board { Board, Place, keeps_pins, sit_together }
+import ./ties { Meeting }
+
+pub spec fn repeat_meetings(met: [Meeting], places: [Place]) -> Int {
+  met.sum(meeting => if sit_together(places, meeting.pair) { meeting.times } else { 0 })
+}
+
+pub spec fn repeated_pairs(met: [Meeting], places: [Place]) -> Int {
+  met.sum(meeting => if sit_together(places, meeting.pair) { 1 } else { 0 })
+}
+
+pub spec fn is_improvement(board: Board, after: [Place]) -> Bool {
+  repeat_meetings(board.ties.met, after) < repeat_meetings(board.ties.met, board.places)
+    and repeated_pairs(board.ties.met, after) <= repeated_pairs(board.ties.met, board.places)
+    and keeps_rules(board, after)
+}
+
+pub spec fn keeps_rules(board: Board, after: [Place]) -> Bool {
+  keeps_pins(board, after) and every pair in board.ties.apart {
+    if sit_together(after, pair) {
+      after[pair.first] == board.places[pair.first]
+        and after[pair.second] == board.places[pair.second]
+    }
+  }
+}
+
+// Fewer repeats come first, and a tie goes to fewer pairs who have met.
+pub spec fn is_no_worse(met: [Meeting], one: [Place], other: [Place]) -> Bool {
+  repeat_meetings(met, one) < repeat_meetings(met, other)
+    or (repeat_meetings(met, one) == repeat_meetings(met, other)
+      and repeated_pairs(met, one) <= repeated_pairs(met, other))
+}
