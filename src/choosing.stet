@@ -15,14 +15,15 @@ pub data Options {
   sizes: List<Count>,
   seats: Int,
   limit: Int,
+  // The positions of those that a pin holds, which can't come.
+  held: List<Size>,
   repeats: Tally,
   pairs: Tally,
-  // The rules that a swap breaks.
-  faults: Tally,
+  clashes: Tally,
 }
 
 // What a choice comes to so far.
-data Totals { seats: Int, repeats: Int, pairs: Int, faults: Int }
+data Totals { seats: Int, repeats: Int, pairs: Int, clashes: Int }
 
 spec fn seats_taken(sizes: [Count], chosen: [Size]) -> Int {
   chosen.sum(position => sizes.get(position) else 1)
@@ -34,8 +35,15 @@ pub spec fn fills_seats(sizes: [Count], seats: Int, limit: Int, chosen: [Size]) 
     and seats_taken(sizes, chosen) == seats
 }
 
+pub spec fn Options.moves_nobody_held(self, chosen: [Size]) -> Bool {
+  every position in chosen { not @held.has(position) }
+}
+
 pub spec fn Options.is_worthwhile(self, chosen: [Size]) -> Bool {
-  @repeats.total(chosen) > 0 and @pairs.total(chosen) >= 0 and @faults.total(chosen) == 0
+  @moves_nobody_held(chosen)
+    and @repeats.total(chosen) > 0
+    and @pairs.total(chosen) >= 0
+    and @clashes.total(chosen) == 0
 }
 
 pub spec fn Options.is_exact(self, choice: Choice) -> Bool {
@@ -62,7 +70,7 @@ pub fn Options.best(self) -> Choice? {
   claim every chosen: List<Size> { @does_not_beat(chosen, result) }
 
   var best: Choice? = none
-  totals = Totals { seats: 0, repeats: @repeats.base, pairs: @pairs.base, faults: @faults.base }
+  totals = Totals { seats: 0, repeats: @repeats.base, pairs: @pairs.base, clashes: @clashes.base }
   @extend([], totals, edit best)
   best
 }
@@ -71,7 +79,7 @@ pub fn Options.best(self) -> Choice? {
 fn Options.extend(self, chosen: [Size], so_far: Totals, edit best: Choice?) {
   proved require is_in_order(chosen, @sizes.size) and so_far.seats == seats_taken(@sizes, chosen)
   proved require so_far.repeats == @repeats.total(chosen) and so_far.pairs == @pairs.total(chosen)
-  proved require so_far.faults == @faults.total(chosen)
+  proved require so_far.clashes == @clashes.total(chosen) and @moves_nobody_held(chosen)
   proved require if best is some(leader) { @is_exact(leader) }
   claim if best is some(leader) { @is_exact(leader) }
   claim gains_as_much(best, old best)
@@ -87,11 +95,12 @@ fn Options.extend(self, chosen: [Size], so_far: Totals, edit best: Choice?) {
       }
     }
 
+    if @held.has(position) { continue }
     totals = Totals {
       seats: so_far.seats + @sizes[position],
       repeats: so_far.repeats + @repeats.added(chosen, position),
       pairs: so_far.pairs + @pairs.added(chosen, position),
-      faults: so_far.faults + @faults.added(chosen, position),
+      clashes: so_far.clashes + @clashes.added(chosen, position),
     }
 
     if totals.seats < @seats and chosen.size + 1 < @limit {
@@ -104,7 +113,7 @@ fn Options.extend(self, chosen: [Size], so_far: Totals, edit best: Choice?) {
   }
 }
 
-fn Totals.are_worthwhile(self) -> Bool { @repeats > 0 and @pairs >= 0 and @faults == 0 }
+fn Totals.are_worthwhile(self) -> Bool { @repeats > 0 and @pairs >= 0 and @clashes == 0 }
 
 spec fn gains_as_much(one: Choice?, other: Choice?) -> Bool {
   if other is some(was) {

@@ -13,11 +13,13 @@ pub spec fn repeated_pairs(met: [Meeting], places: [Place]) -> Int {
 pub spec fn is_improvement(board: Board, after: [Place]) -> Bool {
   repeat_meetings(board.ties.met, after) < repeat_meetings(board.ties.met, board.places)
     and repeated_pairs(board.ties.met, after) <= repeated_pairs(board.ties.met, board.places)
-    and keeps_rules(board, after)
+    and keeps_pins(board, after)
+    and keeps_apart(board, after)
 }
 
-pub spec fn keeps_rules(board: Board, after: [Place]) -> Bool {
-  keeps_pins(board, after) and every pair in board.ties.apart {
+// Nobody who has moved is with someone they must be kept apart from.
+pub spec fn keeps_apart(board: Board, after: [Place]) -> Bool {
+  every pair in board.ties.apart {
     if sit_together(after, pair) {
       after[pair.first] == board.places[pair.first]
         and after[pair.second] == board.places[pair.second]

@@ -5,8 +5,9 @@ import ./board { Board, Count, Place, Swap, Table, keeps_pins, sit_together }
 import ./choosing { Gain, Options, fills_seats }
 import ./pairs { Pair, Party }
 import ./roster { PersonId }
-import ./swap_terms { is_improvement, is_no_worse, keeps_rules, repeat_meetings, repeated_pairs }
-import ./tally { Measure, Tally, is_in_order, leads_to, worth_of }
+import ./stakes { Measure, Stake, stakes_at, stakes_by_lane, stakes_in, stakes_of, worth_of }
+import ./swap_terms { is_improvement, is_no_worse, keeps_apart, repeat_meetings, repeated_pairs }
+import ./tally { Tally, is_in_order, leads_to }
 import ./ties { Meeting }
 
 // A linked party can swap with several smaller ones. The search for those is exponential, so at a
@@ -73,10 +74,9 @@ pub fn best_swap(board: Board, person: PersonId) -> Suggestion? {
   }
 
   :at(from) = board.places[person] else return none
+  if board.is_held(person) { return none }
   (going, seats) = (board.ties.party_of[person], board.part_members(person).size)
-  meetings = stakes_by_lane(board, from, going, board.ties.met)
-  all_rules = rules_of(board)
-  rules = stakes_by_lane(board, from, going, all_rules)
+  (pinned, by_lane) = (pinned_people(board), stakes_by_lane(board, from, going))
   var best: Suggestion? = none
   for done, to in board.tables {
     invariant if best is some(leader) { is_as_promised(board, leader) }
@@ -86,17 +86,14 @@ pub fn best_swap(board: Board, person: PersonId) -> Suggestion? {
 
     if to == from { continue }
     swap = Swap { from, to, going, coming: [] }
-    (met_here, rules_here) = (stakes_in(meetings, swap), stakes_in(rules, swap))
+    at_stake = stakes_in(by_lane, swap)
     prove every after: List<Place> {
-      if is_trade(board, swap, after) { are_enough(board, met_here, rules_here, after) }
+      if is_trade(board, swap, after) { are_enough(board, at_stake, after) }
     } by {
-      others_add_nothing(board, swap, :repeats, board.ties.met, after)
-      others_add_nothing(board, swap, :pairs, board.ties.met, after)
-      others_add_nothing(board, swap, :faults, all_rules, after)
-      gain_is_exact(board, board.ties.met, after)
+      two_lanes_are_enough(board, swap, at_stake, after)
     }
 
-    found = best_with(board, swap, seats, met_here, rules_here) else continue
+    found = best_with(board, swap, seats, at_stake, pinned) else continue
     if best is some(leader) and found.gain <= leader.gain { continue }
     best = found
   }
@@ -110,65 +107,15 @@ pub fn best_swap(board: Board, person: PersonId) -> Suggestion? {
   best
 }
 
-// Returns the pairs whom no swap may move to one table, in the form that a Tally takes. Someone who
-// is pinned is paired with themselves.
-fn rules_of(board: Board) -> List<Meeting> {
-  claim every rule in result { rule.pair.is_among(board.places.size) }
-  claim every after: List<Place> {
-    if after.size == board.places.size and keeps_seats(board, after) {
-      (worth_of(board, :faults, result, after) == 0) == keeps_rules(board, after)
-    }
-  }
+fn pinned_people(board: Board) -> List<PersonId> {
+  claim lists_the_pinned(board, result)
 
-  var rules = board.ties.apart.map(pair => Meeting { pair, times: 1 })
+  var pinned = List<PersonId>()
   for person in 0..board.places.size {
-    if board.is_pinned(person) {
-      rules.push(Meeting { pair: Pair { first: person, second: person }, times: 1 })
-    }
+    if board.is_pinned(person) { pinned.push(person) }
   }
 
-  rules
-}
-
-// Sorts out the pairs that this party's swaps could part, join or move, so that no table's search
-// has to go through another's.
-fn stakes_by_lane(
-  board: Board,
-  from: Table,
-  going: Party,
-  all: [Meeting],
-) -> Map<Place, List<Meeting>> {
-  claim every lane: Place {
-    (result.get(lane) else []) == stakes_at(board, from, going, all, lane)
-  }
-
-  var by_lane = Map<Place, List<Meeting>>()
-  for done, stake in all {
-    invariant every lane: Place {
-      (by_lane.get(lane) else []) == stakes_at(board, from, going, all[..done], lane)
-    }
-
-    if lane_at_stake(board, from, going, stake.pair) is some(lane) {
-      by_lane.get_or_insert(lane, []).push(stake)
-    }
-  }
-
-  by_lane
-}
-
-// Returns the lane whose swaps could affect the pair. It's the party's own if any swap would.
-fn lane_at_stake(board: Board, from: Table, going: Party, pair: Pair) -> Place? {
-  (first, second, home) = (board.places[pair.first], board.places[pair.second], Place.at(from))
-  if first == home and second == home {
-    party_of = board.ties.party_of
-    return if party_of[pair.first] == going or party_of[pair.second] == going { home } else { none }
-  }
-
-  if first == home { second } else if second == home or second == first { first } else { none }
-}
-
-fn stakes_in(by_lane: Map<Place, List<Meeting>>, swap: Swap) -> List<Meeting> {
-  (by_lane.get(:at(swap.from)) else []) + (by_lane.get(:at(swap.to)) else [])
+  pinned
 }
 
 // Returns the best way to finish a swap that has nobody coming yet.
@@ -176,46 +123,50 @@ fn best_with(
   board: Board,
   swap: Swap,
   seats: Size,
-  meetings: [Meeting],
-  rules: [Meeting],
+  at_stake: [Stake],
+  pinned: [PersonId],
 ) -> Suggestion? {
   proved require swap.coming.is_empty() and swap.from != swap.to
   proved require board.tables.has(swap.from) and board.tables.has(swap.to)
   proved require every after: List<Place> {
-    if is_trade(board, swap, after) { are_enough(board, meetings, rules, after) }
+    if is_trade(board, swap, after) { are_enough(board, at_stake, after) }
   }
+
+  proved require lists_the_pinned(board, pinned)
+  proved require every person in pinned { board.place_after(swap, person) == board.places[person] }
 
   claim if result is some(suggestion) { is_as_promised(board, suggestion) }
   claim no_swap_beats(board, swap.from, swap.to, swap.going, seats, result)
 
   // There's nothing to gain among strangers.
-  if not meetings.any(meeting => board.share_a_table(meeting.pair)) { return none }
+  if not at_stake.any(stake => stake is :met(meeting) and board.share_a_table(meeting.pair)) {
+    return none
+  }
 
   parties = parties_at(board, swap.to)
-  positions: List<Size?> = List.filled_by(board.places.size, person => {
-    if board.places[person] == :at(swap.to) {
-      parties.find(board.ties.party_of[person])
-    } else {
-      none
-    }
-  })
-
+  positions = positions_among(board, swap.to, parties)
   options = Options {
     sizes: sizes_of(board, swap.to, parties),
     seats,
     limit: limit_for(parties.size),
-    repeats: Tally.of(board, swap, parties.size, positions, :repeats, meetings),
-    pairs: Tally.of(board, swap, parties.size, positions, :pairs, meetings),
-    faults: Tally.of(board, swap, parties.size, positions, :faults, rules),
+    held: pinned.filter_map(person => positions[person]),
+    repeats: Tally.of(board, swap, parties.size, positions, :repeats, at_stake),
+    pairs: Tally.of(board, swap, parties.size, positions, :pairs, at_stake),
+    clashes: Tally.of(board, swap, parties.size, positions, :clashes, at_stake),
   }
 
   prove every other: Swap {
     every chosen: List<Size> {
       if is_in_order(chosen, parties.size) and finishes(swap, parties, chosen, other) {
         after = places_after(board, other)
-        leads_to(board, swap, positions, chosen, after) and is_trade(board, swap, after)
+        leads_to(board, swap, positions, chosen, after)
+          and is_trade(board, swap, after)
+          and keeps_pins(board, after) == options.moves_nobody_held(chosen)
       }
     }
+  } by {
+    chosen_parties_come(board, swap, parties, positions, chosen, other)
+    pins_stay_unless_chosen(board, swap, positions, pinned, chosen, places_after(board, other))
   }
 
   choice = try options.best()
@@ -229,6 +180,19 @@ fn parties_at(board: Board, number: Table) -> List<Party> {
   }
 
   Set.of(board.members(:at(number)).map(member => board.ties.party_of[member])).keys()
+}
+
+// Returns the position among `parties` of each person's party, if they're at this table.
+fn positions_among(board: Board, number: Table, parties: [Party]) -> List<Size?> {
+  claim are_positions(board, number, parties, result)
+
+  List.filled_by(board.places.size, person => {
+    if board.places[person] == :at(number) {
+      parties.find(board.ties.party_of[person])
+    } else {
+      none
+    }
+  })
 }
 
 fn sizes_of(board: Board, number: Table, parties: [Party]) -> List<Count> {

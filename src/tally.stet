@@ -1,31 +1,7 @@
 // Adds up what a swap would change. A large table has too many sets of parties to go through every
 // pair for each, so this goes through the pairs once, and then each set takes only a few additions.
 import ./board { Board, Place, Swap }
-import ./ties { Meeting }
-
-// The repeats that a swap saves, the pairs who have met that it parts, or the rules that it breaks.
-pub type Measure = repeats | pairs | faults
-
-// Returns what a pair adds to the measure if they end up in these places. A rule is about a pair
-// who mustn't share a table once either has moved.
-pub fn worth(board: Board, measure: Measure, stake: Meeting, first: Place, second: Place) -> Int {
-  (did_share, will_share) = (board.share_a_table(stake.pair), first is :at(_) and first == second)
-  if measure is :faults {
-    have_stayed =
-      first == board.places[stake.pair.first] and second == board.places[stake.pair.second]
-    return if will_share and not have_stayed { 1 } else { 0 }
-  }
-
-  weight = if measure is :repeats { stake.times } else { 1 }
-  (if did_share { weight } else { 0 }) - (if will_share { weight } else { 0 })
-}
-
-pub spec fn worth_of(board: Board, measure: Measure, stakes: [Meeting], after: [Place]) -> Int {
-  stakes.sum(stake => {
-    (first, second) = (after.get(stake.pair.first), after.get(stake.pair.second))
-    worth(board, measure, stake, first else :absent, second else :absent)
-  })
-}
+import ./stakes { Measure, Stake, worth_of }
 
 // The parties that could come back in a swap are known by their positions in a list, and a choice
 // of them is in that order.
@@ -76,33 +52,34 @@ pub fn Tally.of(
   parties: Size,
   positions: [Size?],
   measure: Measure,
-  stakes: [Meeting],
+  at_stake: [Stake],
 ) -> Tally {
   claim every chosen: List<Size> {
     every after: List<Place> {
       if is_in_order(chosen, parties) and leads_to(board, swap, positions, chosen, after) {
-        result.total(chosen) == worth_of(board, measure, stakes, after)
+        result.total(chosen) == worth_of(board, measure, at_stake, after)
       }
     }
   }
 
   var tally = Tally { base: 0, amounts: List.filled(parties, List.filled(parties, 0)) }
   back = Place.at(swap.from)
-  for done, stake in stakes {
+  for done, stake in at_stake {
     invariant every chosen: List<Size> {
       every after: List<Place> {
         if is_in_order(chosen, parties) and leads_to(board, swap, positions, chosen, after) {
-          tally.total(chosen) == worth_of(board, measure, stakes[..done], after)
+          tally.total(chosen) == worth_of(board, measure, at_stake[..done], after)
         }
       }
     }
 
-    pair = stake.pair
+    if not stake.counts_toward(measure) { continue }
+    pair = stake.pair()
     (first, second) = (board.place_after(swap, pair.first), board.place_after(swap, pair.second))
-    neither = worth(board, measure, stake, first, second)
-    by_first = worth(board, measure, stake, back, second) - neither
-    by_second = worth(board, measure, stake, first, back) - neither
-    by_both = worth(board, measure, stake, back, back) - neither - by_first - by_second
+    neither = stake.worth(board, measure, first, second)
+    by_first = stake.worth(board, measure, back, second) - neither
+    by_second = stake.worth(board, measure, first, back) - neither
+    by_both = stake.worth(board, measure, back, back) - neither - by_first - by_second
     tally.base += neither
     tally.add(positions[pair.first], positions[pair.first], by_first)
     tally.add(positions[pair.second], positions[pair.second], by_second)
