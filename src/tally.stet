@@ -77,10 +77,11 @@ pub fn Tally.of(
     pair = stake.pair()
     (first, second) = (board.place_after(swap, pair.first), board.place_after(swap, pair.second))
     neither = stake.worth(board, measure, first, second)
+    tally.base += neither
+    if positions[pair.first] is none and positions[pair.second] is none { continue }
     by_first = stake.worth(board, measure, back, second) - neither
     by_second = stake.worth(board, measure, first, back) - neither
     by_both = stake.worth(board, measure, back, back) - neither - by_first - by_second
-    tally.base += neither
     tally.add(positions[pair.first], positions[pair.first], by_first)
     tally.add(positions[pair.second], positions[pair.second], by_second)
     tally.add(positions[pair.first], positions[pair.second], by_both)
