@@ -127,9 +127,8 @@ test "it makes even tables of mixed experience" {
 }
 
 test "strangers matter more than the mix" {
-  board = filled(board_of(6, [1, 2], meetings: [
-    Meeting { pair: Pair { first: 1, second: 2 }, times: 1 },
-  ]))
+  meeting = Meeting { pair: Pair { first: 1, second: 2 }, times: 1 }
+  board = filled(board_of(6, [1, 2], meetings: [meeting]))
   expect board.repeat_count() == 0 and board.head_count(:at(1)) == 3
 }
 

@@ -56,15 +56,15 @@ pub fn at_start(history: History) -> Notice? {
 pub fn after_filling(board: Board, roster: Roster) -> Notice? {
   left = board.members(:unplaced)
   if left.is_empty() { return none }
-  by_seat = left.group_by(person => only_seat(Requirement.of(board, person)))
-  reasons = by_seat.map((seat, people) => {
-    "{seat} would break a keep-apart rule for {roster.names(people)}."
+  by_seating = left.group_by(person => seating_in_words(Requirement.of(board, person)))
+  reasons = by_seating.map((seating, people) => {
+    "{seating} would break a keep-apart rule for {roster.names(people)}."
   })
 
   caution(reasons.join(" "))
 }
 
-table only_seat(requirement: Requirement) -> Str {
+table seating_in_words(requirement: Requirement) -> Str {
   :party_table(_) => "Joining their linked set"
   :host_table(_)  => "Sitting at the host's table"
   :any_table      => "Every table"
@@ -82,10 +82,11 @@ pub fn after_arranging(filled: Board, after: Board, roster: Roster) -> Notice {
     if after.places[person] != was { moved += 1 }
   }
 
+  (before, now) = (filled.repeat_count(), after.repeat_count())
   outcome = if moved == 0 {
     "Found nothing better."
   } else {
-    "Moved {moved.with_noun("person", "people")}. Repeats {filled.repeat_count()} → {after.repeat_count()}."
+    "Moved {moved.with_noun("person", "people")}. Repeats {before} → {now}."
   }
 
   // Which tables would clash may have changed since the filling, so this doesn't say.

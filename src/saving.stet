@@ -23,7 +23,7 @@ pub data Save {
 }
 
 // The concerns for one question. They're all of one kind, and at least one hasn't been agreed to.
-pub data NeedsConsent { concerns: List<Concern> }
+data NeedsConsent { concerns: List<Concern> }
 
 pub fn Save.agreeing_to(self, concerns: [Concern]) -> Save {
   Save { prints: @prints, agreed: @agreed + concerns }

@@ -1,4 +1,5 @@
-// What the claims about a suggested swap mean. This shares no code with the search.
+// What the claims about a suggested swap mean. All that this shares with the search is who counts
+// as pinned.
 import ./board { Board, Place, keeps_pins, sit_together }
 import ./ties { Meeting }
 
