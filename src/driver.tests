@@ -10,6 +10,7 @@ import ./saving
 import ./view
 
 pub const down = "\x1b[B"
+pub const right = "\x1b[C"
 pub const shift_left = "\x1b[1;2D"
 pub const shift_right = "\x1b[1;2C"
 pub const escape = "\x1b"
