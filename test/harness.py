@@ -32,6 +32,21 @@ def write_workshop(roster, pairs=None, rounds=None):
     return folder
 
 
+def numbered_names(people):
+    return [f"P{person:03}" for person in range(people)]
+
+
+def well_mixed_workshop(people, tables, pairs=None):
+    """In each of five rounds, everyone's seat is their number times some multiplier."""
+    names = numbered_names(people)
+    rounds = [
+        (number, person * multiplier % people // (people // tables) + 1, name)
+        for number, multiplier in enumerate([1, 7, 31, 113, 389], 1)
+        for person, name in enumerate(names)
+    ]
+    return write_workshop([(name, "") for name in names], pairs, rounds)
+
+
 def tables_by_round(folder):
     """Returns the names at each table of each round. Nobody may have been saved unplaced."""
     rounds = collections.defaultdict(lambda: collections.defaultdict(list))
@@ -44,10 +59,11 @@ def tables_by_round(folder):
 class Program:
     """The program on a pseudo-terminal of 80 by 24. It's killed at the end of a `with` block."""
 
-    def __init__(self, folder, *options, stderr=None):
+    def __init__(self, folder, *options, stderr=None, under=()):
+        """`under` is a command that runs the program, such as valgrind."""
         self.keyboard, self.terminal = pty.openpty()
         fcntl.ioctl(self.terminal, termios.TIOCSWINSZ, struct.pack("4H", 24, 80, 0, 0))
-        command = [os.environ["PROGRAM"], folder, *options]
+        command = [*under, os.environ["PROGRAM"], folder, *options]
         self.process = subprocess.Popen(
             command, stdin=self.terminal, stdout=self.terminal, stderr=stderr
         )
