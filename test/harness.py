@@ -36,6 +36,13 @@ def numbered_names(people):
     return [f"P{person:03}" for person in range(people)]
 
 
+def linked_threes(sets):
+    """Returns the rows that link P001 to P003, P004 to P006, and so on."""
+    names = numbered_names(1 + 3 * sets)
+    firsts = range(1, 3 * sets, 3)
+    return [("together", names[first], names[first + i]) for first in firsts for i in (1, 2)]
+
+
 def well_mixed_workshop(people, tables, pairs=None):
     """In each of five rounds, everyone's seat is their number times some multiplier."""
     names = numbered_names(people)
