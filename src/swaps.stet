@@ -7,7 +7,7 @@ import ./pairs { Pair, Party }
 import ./roster { PersonId }
 import ./stakes { Measure, Stake, stakes_at, stakes_by_lane, stakes_in, stakes_of, worth_of }
 import ./swap_terms { is_improvement, is_no_worse, keeps_apart, repeat_meetings, repeated_pairs }
-import ./tally { Tally, is_in_order, leads_to }
+import ./tally { Tallies, is_in_order, leads_to }
 import ./ties { Meeting }
 
 // A linked party can swap with several smaller ones. The search for those is exponential, so at a
@@ -145,14 +145,15 @@ fn best_with(
 
   parties = parties_at(board, swap.to)
   positions = positions_among(board, swap.to, parties)
+  Tallies { repeats, pairs, clashes } = Tallies.of(board, swap, parties.size, positions, at_stake)
   options = Options {
     sizes: sizes_of(board, swap.to, parties),
     seats,
     limit: limit_for(parties.size),
     held: pinned.filter_map(person => positions[person]),
-    repeats: Tally.of(board, swap, parties.size, positions, :repeats, at_stake),
-    pairs: Tally.of(board, swap, parties.size, positions, :pairs, at_stake),
-    clashes: Tally.of(board, swap, parties.size, positions, :clashes, at_stake),
+    repeats,
+    pairs,
+    clashes,
   }
 
   prove every other: Swap {

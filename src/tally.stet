@@ -45,49 +45,90 @@ spec fn amount_at(amounts: [List<Int>], row: Int, column: Int) -> Int {
   amounts.get(row)?.get(column) else 0
 }
 
-// The swap has nobody coming yet. `positions` has the party of each person who could.
-pub fn Tally.of(
+// A swap's tally of each measure.
+pub data Tallies { repeats: Tally, pairs: Tally, clashes: Tally }
+
+// Whether the tally has what these stakes are worth, whichever parties come.
+pub spec fn Tally.is_of(
+  self,
   board: Board,
   swap: Swap,
   parties: Size,
   positions: [Size?],
   measure: Measure,
-  at_stake: [Stake],
-) -> Tally {
-  claim every chosen: List<Size> {
+  stakes: [Stake],
+) -> Bool {
+  every chosen: List<Size> {
     every after: List<Place> {
       if is_in_order(chosen, parties) and leads_to(board, swap, positions, chosen, after) {
-        result.total(chosen) == worth_of(board, measure, at_stake, after)
+        @total(chosen) == worth_of(board, measure, stakes, after)
       }
     }
   }
+}
 
-  var tally = Tally { base: 0, amounts: List.filled(parties, List.filled(parties, 0)) }
-  back = Place.at(swap.from)
+// The swap has nobody coming yet. `positions` has the party of each person who could. At large
+// tables, `n` spends most of its time here, so one pass over the stakes fills all three.
+pub fn Tallies.of(
+  board: Board,
+  swap: Swap,
+  parties: Size,
+  positions: [Size?],
+  at_stake: [Stake],
+) -> Tallies {
+  claim result.repeats.is_of(board, swap, parties, positions, :repeats, at_stake)
+  claim result.pairs.is_of(board, swap, parties, positions, :pairs, at_stake)
+  claim result.clashes.is_of(board, swap, parties, positions, :clashes, at_stake)
+
+  var repeats = Tally.empty(parties), pairs = Tally.empty(parties), clashes = Tally.empty(parties)
   for done, stake in at_stake {
-    invariant every chosen: List<Size> {
+    invariant repeats.is_of(board, swap, parties, positions, :repeats, at_stake[..done])
+    invariant pairs.is_of(board, swap, parties, positions, :pairs, at_stake[..done])
+    invariant clashes.is_of(board, swap, parties, positions, :clashes, at_stake[..done])
+
+    repeats.count(board, swap, positions, :repeats, stake)
+    pairs.count(board, swap, positions, :pairs, stake)
+    clashes.count(board, swap, positions, :clashes, stake)
+  }
+
+  Tallies { repeats, pairs, clashes }
+}
+
+fn Tally.empty(parties: Size) -> Tally {
+  Tally { base: 0, amounts: List.filled(parties, List.filled(parties, 0)) }
+}
+
+// This is inline so that each copy knows its measure, and needn't test it for every stake.
+inline fn Tally.count(
+  edit self,
+  board: Board,
+  swap: Swap,
+  positions: [Size?],
+  measure: Measure,
+  stake: Stake,
+) {
+  claim every chosen: List<Size> {
+    every parties: Int {
       every after: List<Place> {
         if is_in_order(chosen, parties) and leads_to(board, swap, positions, chosen, after) {
-          tally.total(chosen) == worth_of(board, measure, at_stake[..done], after)
+          @total(chosen) == (old self).total(chosen) + worth_of(board, measure, [stake], after)
         }
       }
     }
-
-    if not stake.counts_toward(measure) { continue }
-    pair = stake.pair()
-    (first, second) = (board.place_after(swap, pair.first), board.place_after(swap, pair.second))
-    neither = stake.worth(board, measure, first, second)
-    tally.base += neither
-    if positions[pair.first] is none and positions[pair.second] is none { continue }
-    by_first = stake.worth(board, measure, back, second) - neither
-    by_second = stake.worth(board, measure, first, back) - neither
-    by_both = stake.worth(board, measure, back, back) - neither - by_first - by_second
-    tally.add(positions[pair.first], positions[pair.first], by_first)
-    tally.add(positions[pair.second], positions[pair.second], by_second)
-    tally.add(positions[pair.first], positions[pair.second], by_both)
   }
 
-  tally
+  if not stake.counts_toward(measure) { return }
+  (pair, back) = (stake.pair(), Place.at(swap.from))
+  (first, second) = (board.place_after(swap, pair.first), board.place_after(swap, pair.second))
+  neither = stake.worth(board, measure, first, second)
+  @base += neither
+  if positions[pair.first] is none and positions[pair.second] is none { return }
+  by_first = stake.worth(board, measure, back, second) - neither
+  by_second = stake.worth(board, measure, first, back) - neither
+  by_both = stake.worth(board, measure, back, back) - neither - by_first - by_second
+  @add(positions[pair.first], positions[pair.first], by_first)
+  @add(positions[pair.second], positions[pair.second], by_second)
+  @add(positions[pair.first], positions[pair.second], by_both)
 }
 
 // Adds an amount that counts if both of these come.
