@@ -1,5 +1,5 @@
 // The pairs whose seats a swap could matter to, and what it would mean for each.
-import ./board { Board, Place, Swap, Table }
+import ./board { Board, Place, Table }
 import ./pairs { Pair, Party }
 import ./ties { Meeting }
 
@@ -99,14 +99,13 @@ pub fn stakes_by_lane(board: Board, from: Table, going: Party) -> Map<Place, Lis
 // Returns the lane whose swaps could affect the pair. It's the party's own if any swap would.
 fn lane_at_stake(board: Board, from: Table, going: Party, pair: Pair) -> Place? {
   (first, second, home) = (board.places[pair.first], board.places[pair.second], Place.at(from))
-  if first == home and second == home {
-    party_of = board.ties.party_of
-    return if party_of[pair.first] == going or party_of[pair.second] == going { home } else { none }
+
+  // Most pairs are in two different lanes, so that's tested first.
+  if first != second {
+    return if first == home { second } else if second == home { first } else { none }
   }
 
-  if first == home { second } else if second == home or second == first { first } else { none }
-}
-
-pub fn stakes_in(by_lane: Map<Place, List<Stake>>, swap: Swap) -> List<Stake> {
-  (by_lane.get(:at(swap.from)) else []) + (by_lane.get(:at(swap.to)) else [])
+  if first != home { return first }
+  party_of = board.ties.party_of
+  if party_of[pair.first] == going or party_of[pair.second] == going { home } else { none }
 }

@@ -5,7 +5,7 @@ import ./board { Board, Count, Place, Swap, Table, keeps_pins, sit_together }
 import ./choosing { Gain, Options, fills_seats }
 import ./pairs { Pair, Party }
 import ./roster { PersonId }
-import ./stakes { Measure, Stake, stakes_at, stakes_by_lane, stakes_in, stakes_of, worth_of }
+import ./stakes { Measure, Stake, stakes_at, stakes_by_lane, stakes_of, worth_of }
 import ./swap_terms { is_improvement, is_no_worse, keeps_apart, repeat_meetings, repeated_pairs }
 import ./tally { Tallies, is_in_order, leads_to }
 import ./ties { Meeting }
@@ -74,9 +74,13 @@ pub fn best_swap(board: Board, person: PersonId) -> Suggestion? {
   }
 
   :at(from) = board.places[person] else return none
-  if board.is_held(person) { return none }
-  (going, seats) = (board.ties.party_of[person], board.part_members(person).size)
+
+  // A pin holds the whole part.
+  members = board.part_members(person)
+  if members.any(member => board.is_pinned(member)) { return none }
+  (going, seats) = (board.ties.party_of[person], members.size)
   (pinned, by_lane) = (pinned_people(board), stakes_by_lane(board, from, going))
+  at_home = by_lane.get(:at(from)) else []
   var best: Suggestion? = none
   for done, to in board.tables {
     invariant if best is some(leader) { is_as_promised(board, leader) }
@@ -86,7 +90,7 @@ pub fn best_swap(board: Board, person: PersonId) -> Suggestion? {
 
     if to == from { continue }
     swap = Swap { from, to, going, coming: [] }
-    at_stake = stakes_in(by_lane, swap)
+    at_stake = at_home + (by_lane.get(:at(to)) else [])
     prove every after: List<Place> {
       if is_trade(board, swap, after) { are_enough(board, at_stake, after) }
     } by {
