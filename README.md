@@ -239,6 +239,7 @@ same rule.
 **Choosing seats**
 - The program tries every swap that it should, and a swap keeps the tables' sizes. The model for
   this tries every set of people.
+- Looking for everyone's swaps keeps within a set number of instructions, on six kinds of board.
 - `f` seats people in the right order, at the tables that it picks, and mixes their experience. A
   model checks each choice that it makes.
 - `b` finds a best board for up to eight people, and those it makes room for go where `f` would
@@ -287,5 +288,7 @@ Most tests are beside their module, in a .tests file of the same name. These are
 | src/readme.tests | The usual week above |
 | src/driver.tests, src/fixtures.tests, src/round_rows.tests | The helpers that the tests share |
 | test/run.py, test/keys.py | Large workshops and timings, in the built program |
+| test/work.py | How many instructions `n` takes. It's skipped without `--thorough`, valgrind or x86-64 |
+| test/mixed.py, slow/thousand.py | What `b` and `n` say on large boards. Run the slow one by hand |
 | test/outside.py | A real named pipe, symbolic link and signal |
 | test/harness.py | The helpers that those scripts share |
